@@ -1,0 +1,88 @@
+// Blocking on a single trunk group: Erlang's loss formula, extended with trunk reservation.
+
+pub type Class = ordinary | priority
+
+// A figure for each class of call: traffic in erlangs, or a chance of blocking.
+pub data ByClass { ordinary: F64 = 0.0, priority: F64 = 0.0 }
+
+pub fn ByClass.get(self, class: Class) -> F64 {
+  match class {
+    :ordinary => @ordinary
+    :priority => @priority
+  }
+}
+
+pub fn ByClass.add(edit self, class: Class, amount: F64) {
+  match class {
+    :ordinary => @ordinary += amount
+    :priority => @priority += amount
+  }
+}
+
+// Whether a call is let in when `free` of the trunk's circuits are idle.
+fn is_admitted(class: Class, free: Int, reserved: Size) -> Bool {
+  // An ordinary call that takes a circuit leaves the whole reserve free.
+  claim if class == :ordinary { result == (free - 1 >= reserved) }
+  claim if class == :priority { result == (free >= 1) }
+
+  match class {
+    :ordinary => free > reserved
+    :priority => free > 0
+  }
+}
+
+// The weights of a trunk's states: of them all, and of those that turn each class away.
+data Tally { total: F64 = 0.0, blocked: ByClass = ByClass {} }
+
+fn Tally.add(edit self, weight: F64, free: Int, reserved: Size) {
+  @total += weight
+  if not is_admitted(:ordinary, free, reserved) { @blocked.ordinary += weight }
+  if not is_admitted(:priority, free, reserved) { @blocked.priority += weight }
+}
+
+// The traffic that is let in while `free` circuits are idle.
+fn admitted_load(load: ByClass, free: Int, reserved: Size) -> F64 {
+  if is_admitted(:ordinary, free, reserved) { load.ordinary + load.priority } else { load.priority }
+}
+
+// The likeliest number of busy circuits.
+fn likeliest_busy(circuits: Size, reserved: Size, load: ByClass) -> Int {
+  unreserved = max(circuits - reserved, 0)
+  max(
+    (load.ordinary + load.priority).floor().to_int_clamped(0, unreserved),
+    load.priority.floor().to_int_clamped(0, circuits),
+  )
+}
+
+// States that are this much less likely than the likeliest one are lost in rounding.
+const negligible = 1e-20
+
+// The chance that a call of each class is turned away by a trunk that is offered `load`.
+//
+// The number of busy circuits is a birth-death chain, in which
+// weight(n + 1) = weight(n) * admitted load / (n + 1). Walking outward from the likeliest state
+// keeps each weight at most 1, so nothing overflows, and takes about 20 * sqrt(load) steps however
+// many circuits there are.
+pub fn blocking(circuits: Size, reserved: Size, load: ByClass) -> ByClass {
+  peak = likeliest_busy(circuits, reserved, load)
+  var tally = Tally {}, weight = 1.0
+  tally.add(weight, circuits - peak, reserved)
+
+  for busy in reverse 0..peak {
+    weight *= F64(busy + 1) / admitted_load(load, circuits - busy, reserved)
+    if weight < negligible { break }
+    tally.add(weight, circuits - busy, reserved)
+  }
+
+  weight = 1.0
+  for busy in peak..circuits {
+    weight *= admitted_load(load, circuits - busy, reserved) / F64(busy + 1)
+    if weight < negligible { break }
+    tally.add(weight, circuits - busy - 1, reserved)
+  }
+
+  ByClass {
+    ordinary: tally.blocked.ordinary / tally.total,
+    priority: tally.blocked.priority / tally.total,
+  }
+}
