@@ -1,0 +1,69 @@
+const sample = """
+  route larm via=b,växjö traffic=2.5 target=0.01% class=priority  # ahead of its trunks
+
+  trunk växjö installed=60 reserved=3 module=30 price=42000.50
+  trunk b price=7 module=1 installed=0
+  route b via=b traffic=0 target=100%
+  """
+
+// The mistake that is found in the sample after one replacement.
+fn mistake_after(was: Str, now: Str) -> Text {
+  _ = parse(sample.replace(was, now)) catch e { return "{e.line else 0}: {e.message}" }
+  "accepted"
+}
+
+test "reads every field, with either kind of line ending" {
+  network = parse(each(sample, "\u{feff}" + sample.replace("\n", "\r\n")))
+  expect network.trunks == [
+    Trunk { name: "växjö", installed: 60, reserved: 3, module_size: 30, price: 42000.50 },
+    Trunk { name: "b", installed: 0, reserved: 0, module_size: 1, price: 7 },
+  ]
+  expect network.routes == [
+    Route { name: "larm", via: [1, 0], traffic: 2.5, target: 0.01, class: :priority },
+    Route { name: "b", via: [1], traffic: 0.0, target: 100, class: :ordinary },
+  ]
+  expect network.routes_over[0] == [0] and network.routes_over[1] == [0, 1]
+}
+
+test "refuses a value that is out of range or ambiguous" {
+  (field, good, bad) = each(
+    ("installed", "60", each("-1", "1.5", "4294967296", "")),
+    ("reserved", "3", "-1"),
+    ("module", "30", "0"),
+    ("price", "42000.50", each("0", "-5", "1.005", "42,000", "1e30")),
+    ("via", "b,växjö", each("", "b,")),
+    ("traffic", "2.5", each("-1", "2,5", "nan", "inf", "1e10")),
+    ("target", "0.01%", each("0.01", "0%", "100.1%", "0.0000001%")),
+    ("class", "priority", "high"),
+  )
+  message = mistake_after("{field}={good}", "{field}={bad}")
+  expect message.contains(": {field} must be ") and message.ends_with("but is \"{bad}\"")
+}
+
+test "says what is wrong, and on which line" {
+  expect mistake_after("reserved", "reserve") == `3: trunk växjö: a trunk has no field "reserve"`
+  expect mistake_after("class", "kind") == `1: route larm: a route has no field "kind"`
+  expect mistake_after("price=7", "") == "4: trunk b: price is missing"
+  expect mistake_after("price=7", "price=7 price=8") == "4: trunk b: price is given twice"
+  expect mistake_after("=7", "=7 000") == `4: trunk b: expected FIELD=VALUE, but found "000"`
+  expect mistake_after("trunk b", "trunk växjö") == "4: trunk växjö: it's listed twice"
+  expect mistake_after("route b", "route larm") == "5: route larm: it's listed twice"
+  expect mistake_after("b,växjö", "b,c") == "1: route larm: no trunk is named c"
+  expect mistake_after("b,växjö", "b,växjö,b") == "1: route larm: it goes over b twice"
+  expect mistake_after("trunk b", "link b") == `4: expected trunk or route, but found "link"`
+  expect mistake_after("trunk b", "trunk") == "4: the trunk needs a name, with no = or comma in it"
+  expect mistake_after("larm", "\u{1b}[2J") == "1: the line has a control character"
+  expect mistake_after("\n", "\r") == "1: the line has a control character"
+}
+
+test "refuses a file that has no routes or isn't UTF-8" {
+  expect parse("# empty") fails Mistake { line: none, message: "the file lists no routes" }
+  expect parse([0xe5]) fails Mistake { line: none, message: "the file isn't UTF-8 text" }
+}
+
+test "a damaged file is read or refused, with no panic" (position: u16, new_byte: u8?) {
+  var bytes = copy sample.bytes
+  at = Int(position) % bytes.size
+  if new_byte is some(byte) { bytes[at] = byte } else { bytes.truncate(at) }
+  _ = parse(bytes) catch e { expect not e.message.is_empty() }
+}

@@ -1,0 +1,47 @@
+// The trunk groups and the call routes that an engineer lists.
+import ./erlang { Class }
+
+pub type Kronor = Decimal(2)
+pub type Percent = Decimal(6)
+
+pub type Price = Kronor where it > 0
+pub type Target = Percent where 0 < it <= 100
+pub type ModuleSize = u32 where it >= 1
+
+// Circuits are counted in 32 bits, and a circuit carries at most one erlang.
+pub type Traffic = F64 where 0.0 <= it <= 4_294_967_295.0
+
+pub data Trunk {
+  name: Text,
+  installed: u32,
+  reserved: u32,  // Ordinary calls are turned away unless more circuits than this are free.
+  module_size: ModuleSize,
+  price: Price,  // of one module
+}
+
+pub data Route {
+  name: Text,
+  via: List<Size>,  // positions in the network's trunks
+  traffic: Traffic,
+  target: Target,
+  class: Class,
+}
+
+pub type Network {
+  pub readonly trunks: List<Trunk>,
+  pub readonly routes: List<Route>,
+  pub readonly routes_over: List<List<Size>>,  // for each trunk, the routes that use it
+}
+
+pub fn Network.new(take trunks: List<Trunk>, take routes: List<Route>) -> Network {
+  require every route in routes {
+    every trunk in route.via { trunk < trunks.size }
+  }
+
+  var routes_over = List.filled(trunks.size, List<Size>())
+  for at, route in routes {
+    for trunk in route.via { routes_over[trunk].push(at) }
+  }
+
+  Network { trunks, routes, routes_over }
+}
