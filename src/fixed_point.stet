@@ -1,0 +1,78 @@
+// The Erlang fixed point. Each trunk is offered the traffic of its routes, less what the other
+// trunks of each route block, so the trunks' blocking has to be solved for all together.
+import ./erlang { ByClass }
+import ./network { Network, Route }
+
+// How far a trunk's blocking may be from what its offered traffic gives, in a converged solution.
+// It's a ten-thousandth of the strictest target that can be written.
+const tolerance = 1e-12
+
+// If it didn't converge, `blocking` is only where the iteration stopped.
+pub data Solution { blocking: List<ByClass>, has_converged: Bool }
+
+// The traffic that reaches a trunk, given the blocking on every trunk.
+pub fn offered_load(network: Network, blocking: [ByClass], trunk: Size) -> ByClass {
+  var load = ByClass {}
+  for at in network.routes_over[trunk] {
+    route = network.routes[at]
+    var thinned: F64 = route.traffic
+    for other in route.via {
+      if other != trunk { thinned *= 1.0 - blocking[other].get(route.class) }
+    }
+
+    load.add(route.class, thinned)
+  }
+
+  load
+}
+
+// The chance that a call is blocked on some trunk of its route. This is 1 - product(1 - b), in a
+// form that keeps the digits of a small chance.
+pub fn route_blocking(route: Route, blocking: [ByClass]) -> F64 {
+  var blocked = 0.0
+  for trunk in route.via {
+    blocked += (1.0 - blocked) * blocking[trunk].get(route.class)
+  }
+
+  blocked
+}
+
+// The blocking that a trunk would have, given that of the others.
+pub fn response(network: Network, circuits: [Size], blocking: [ByClass], trunk: Size) -> ByClass {
+  load = offered_load(network, blocking, trunk)
+  erlang.blocking(circuits[trunk], network.trunks[trunk].reserved, load)
+}
+
+// Whether `blocking` solves every trunk's equation.
+pub fn is_fixed_point(network: Network, circuits: [Size], blocking: [ByClass]) -> Bool {
+  for trunk in 0..network.trunks.size {
+    if not is_close(blocking[trunk], response(network, circuits, blocking, trunk)) { return false }
+  }
+
+  true
+}
+
+fn is_close(a: ByClass, b: ByClass) -> Bool {
+  (a.ordinary - b.ordinary).abs() <= tolerance and (a.priority - b.priority).abs() <= tolerance
+}
+
+// Solves the network with the given number of circuits on each trunk. It always starts from no
+// blocking, so the answer doesn't depend on what was solved before.
+pub fn solve(network: Network, circuits: [Size], max_iterations: Size) -> Solution {
+  claim result.blocking.size == network.trunks.size
+  claim if result.has_converged { is_fixed_point(network, circuits, result.blocking) }
+
+  var blocking = List.filled(network.trunks.size, ByClass {})
+  for _ in 0..max_iterations {
+    // Each trunk sees the updates before it. Updating them all at once can oscillate forever.
+    for trunk in 0..network.trunks.size {
+      blocking[trunk] = response(network, circuits, blocking, trunk)
+    }
+
+    if is_fixed_point(network, circuits, blocking) {
+      return Solution { blocking, has_converged: true }
+    }
+  }
+
+  Solution { blocking, has_converged: false }
+}

@@ -1,0 +1,30 @@
+// Random networks for the tests.
+import random
+import ./input
+import ./network { Network }
+
+fn pick(edit rng: random.Rng, choices: [Str]) -> Text { choices[rng.below(choices.size)] }
+
+// The trunks range from empty to roomy, and some reserve more circuits than they have.
+pub fn random_network(seed: u64, trunks: Size, routes: Size) -> Network {
+  var rng = random.new(seed), text = ""
+  for at in 0..trunks {
+    installed = pick(edit rng, ["0", "3", "10", "30", "60"])
+    reserved = pick(edit rng, ["0", "0", "1", "2", "12"])
+    size = pick(edit rng, ["1", "2", "4", "8", "30"])
+    price = 1 + rng.below(20)
+    text += "trunk t{at} installed={installed} reserved={reserved} module={size} price={price}\n"
+  }
+
+  var names = List.filled_by(trunks, at => "t{at}")
+  for at in 0..routes {
+    rng.shuffle(edit names)
+    via = names.first_items(1 + rng.below(4)).join(",")
+    traffic = pick(edit rng, ["0", "0.4", "3", "7.5", "12", "25"])
+    target = pick(edit rng, ["0.001", "0.5", "1", "1", "2", "5", "40", "100"])
+    class = pick(edit rng, ["ordinary", "ordinary", "priority"])
+    text += "route r{at} via={via} traffic={traffic} target={target}% class={class}\n"
+  }
+
+  input.parse(text)
+}
