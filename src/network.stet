@@ -4,6 +4,8 @@ import ./erlang { Class }
 pub type Kronor = Decimal(2)
 pub type Percent = Decimal(6)
 
+const certain: Percent = 100
+
 pub type Price = Kronor where it > 0
 pub type Target = Percent where 0 < it <= 100
 pub type ModuleSize = u32 where it >= 1
@@ -19,6 +21,11 @@ pub data Trunk {
   price: Price,  // of one module
 }
 
+pub fn Trunk.circuits_with(self, modules: Size) -> Size { @installed + modules * @module_size }
+
+// In öre.
+pub fn Trunk.cost_of(self, modules: Int) -> i128 { i128(@price.units) * modules }
+
 pub data Route {
   name: Text,
   via: List<Size>,  // positions in the network's trunks
@@ -26,6 +33,9 @@ pub data Route {
   target: Target,
   class: Class,
 }
+
+// The route's target, as a chance between 0 and 1.
+pub fn Route.allowed_blocking(self) -> F64 { F64(@target.units) / F64(certain.units) }
 
 pub type Network {
   pub readonly trunks: List<Trunk>,
