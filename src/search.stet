@@ -1,0 +1,47 @@
+// Looks for the cheapest order that is accepted.
+import ./bounds
+import ./fixed_point
+import ./network { Network }
+import ./plan { Order, Plan }
+import ./sketch { Sketch }
+
+pub data NotConverged {}
+
+pub fn find_plan(network: Network, max_iterations: Size) -> Plan {
+  add(network, first_steps(network), bounds.least_order(network), max_iterations)
+    else fail NotConverged {}
+}
+
+// A step is one module, or about a 256th of the traffic if that's more, so that a huge trunk with
+// small modules takes few steps too.
+fn first_steps(network: Network) -> List<Size> {
+  List.filled_by(network.trunks.size, trunk => {
+    traffic = network.routes_over[trunk].sum(route => F64(network.routes[route].traffic))
+    erlangs = traffic.floor().to_int() else panic("each route's traffic fits in 32 bits")
+    Size(1 + erlangs / 256 / network.trunks[trunk].module_size)
+  })
+}
+
+// Adds to the order until every route meets its target. More circuits on one trunk let more traffic
+// through to the others, so this may take several rounds.
+// Returns none if the calculation doesn't converge for the order that it ends with.
+fn add(network: Network, steps: [Size], take order: Order, max_iterations: Size) -> Plan? {
+  from network
+
+  loop {
+    // Overload converges slowly, but even an unfinished solution shows where to add.
+    solution = fixed_point.solve(network, plan.circuits_with(network, order), max_iterations)
+    var missing = List<Size>()
+    for at, route in network.routes {
+      if not plan.meets_target(route, solution.blocking) { missing.push(at) }
+    }
+
+    if missing.is_empty() {
+      return plan.accept(network, order, max_iterations) catch plan.Rejection(_) { return none }
+    }
+
+    var sketch = Sketch(network, steps, order, solution.blocking)
+    sketch.add_for(missing)
+    order = sketch.order
+  }
+}

@@ -1,0 +1,55 @@
+import ./input
+import ./model
+import ./samples
+
+type Few = Int where 1 <= it <= 6
+
+fn order_for(text: Str) -> Order {
+  network = input.parse(text)
+  find_plan(network, 10_000).order
+}
+
+// The most that any route is above its target, by the model.
+fn worst_excess(network: Network, order: [Size]) -> F64 {
+  circuits = List.filled_by(order.size, at => {
+    Size(network.trunks[at].installed + order[at] * network.trunks[at].module_size)
+  })
+
+  var worst = -1.0
+  for at, blocking in model.route_blocking(network, circuits) {
+    worst = max(worst, blocking - F64(network.routes[at].target.units) / 1e8)
+  }
+
+  worst
+}
+
+test "a network with room to spare needs no order" {
+  expect order_for("trunk t installed=900 module=30 price=1\nroute r via=t traffic=5 target=1%")
+    == [0]
+}
+
+test "buys on the cheaper trunk when either would do" {
+  text = """
+    trunk a installed=30 module=30 price=99
+    trunk b installed=30 module=30 price=100
+    route r via=a,b traffic=20 target=1%
+    """
+  expect order_for(text) == [1, 0]
+  expect order_for(text.replace("99", "101")) == [0, 1]
+}
+
+test "gets past a trunk that is swamped by priority calls" {
+  network = input.parse("""
+    trunk cheap installed=3 module=1 price=0.01
+    trunk swamped installed=0 reserved=60 module=1 price=1000
+    trunk roomy installed=300 module=1 price=1
+    route r via=cheap,swamped traffic=1 target=1%
+    route flood via=swamped,roomy traffic=200 target=100% class=priority
+    """)
+  expect worst_excess(network, find_plan(network, 10_000).order) <= 0.0
+}
+
+test "the model agrees that a plan meets every target" (seed: u64, trunks: Few, routes: Few) {
+  network = samples.random_network(seed, trunks, routes)
+  expect worst_excess(network, find_plan(network, 10_000).order) <= 1e-10
+}

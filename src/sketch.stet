@@ -1,0 +1,78 @@
+// A quick estimate of what changing an order would do. The traffic on each trunk is held as it was
+// at the last solution, so a change to one trunk needs no iteration.
+import ./erlang { ByClass }
+import ./fixed_point
+import ./network { Network, Route }
+import ./plan { Order }
+
+pub type Sketch {
+  network: read Network,
+  steps: [Size],  // how many modules to move at a time on each trunk
+  loads: List<ByClass>,
+  pub readonly order: Order,
+  blocking: List<ByClass>,
+  blocking_if_grown: List<ByClass>,  // with one more step
+}
+
+// `blocking` is the solution for `order`.
+pub fn Sketch.new(network: Network, steps: [Size], order: [Size], blocking: [ByClass]) -> Sketch {
+  loads = List.filled_by(order.size, trunk => fixed_point.offered_load(network, blocking, trunk))
+  var sketch = Sketch { network, steps, loads, order, blocking, blocking_if_grown: blocking }
+  for trunk, modules in order {
+    sketch.blocking_if_grown[trunk] = sketch.blocking_with(trunk, modules + steps[trunk])
+  }
+
+  sketch
+}
+
+fn Sketch.resize(edit self, trunk: Size, modules: Size) {
+  @order[trunk] = modules
+  @blocking[trunk] = @blocking_with(trunk, modules)
+  @blocking_if_grown[trunk] = @blocking_with(trunk, modules + @steps[trunk])
+}
+
+fn Sketch.blocking_with(self, at: Size, modules: Size) -> ByClass {
+  trunk = @network.trunks[at]
+  erlang.blocking(trunk.circuits_with(modules), trunk.reserved, @loads[at])
+}
+
+fn Sketch.step_cost(self, trunk: Size) -> i128 { @network.trunks[trunk].cost_of(@steps[trunk]) }
+
+fn Sketch.misses(self, route: Size) -> Bool {
+  not plan.meets_target(@network.routes[route], @blocking)
+}
+
+// Adds modules, the best buy first, until the routes in `missing` meet their targets.
+pub fn Sketch.add_for(edit self, take missing: List<Size>) {
+  while not missing.is_empty() {
+    trunk = @best_buy(missing) else panic("a route that misses its target is blocked somewhere")
+    @resize(trunk, @order[trunk] + @steps[trunk])
+    missing.retain(route => @misses(route))
+  }
+}
+
+// The trunk where one more step does most for the missing routes, for each krona.
+fn Sketch.best_buy(edit self, missing: [Size]) -> Size? {
+  var gains = Map<Size, F64>()
+  for at in missing {
+    route = @network.routes[at]
+    before = shortfall(route, @blocking)
+    for trunk in route.via {
+      if @blocking[trunk].get(route.class) == 0.0 { continue }
+      current = replace(edit @blocking[trunk], @blocking_if_grown[trunk])
+      gains.get_or_insert(trunk, 0.0) += before - shortfall(route, @blocking)
+      @blocking[trunk] = current
+    }
+  }
+
+  // One step may gain nothing measurable on a swamped trunk, so a tie goes to the most blocked.
+  gains.entry_list()
+    .max_by(gain => {
+      (gain.value / F64(@step_cost(gain.key)), @blocking[gain.key].ordinary)
+    })?.key
+}
+
+// How far a route is above its target, as a share of that target.
+fn shortfall(route: Route, blocking: [ByClass]) -> F64 {
+  max(fixed_point.route_blocking(route, blocking) / route.allowed_blocking() - 1.0, 0.0)
+}
