@@ -4,8 +4,6 @@ import ./samples
 
 type Few = Int where 1 <= it <= 6
 
-fn installed(network: Network) -> List<Size> { network.trunks.map(trunk => Size(trunk.installed)) }
-
 // One route over `length` equal trunks.
 fn chain(length: Size, circuits: Size, traffic: Int) -> Network {
   names = List.filled_by(length, at => "t{at}")
@@ -15,7 +13,7 @@ fn chain(length: Size, circuits: Size, traffic: Int) -> Network {
 
 test "two single circuits in a row solve b = (1 - b) / (2 - b)" {
   network = chain(2, 1, 1)
-  solution = solve(network, installed(network), 100)
+  solution = solve(network, network.installed(), 100)
   b = (3.0 - 5.0.sqrt()) / 2.0
   expect solution.has_converged
   expect solution.blocking.all(trunk => (trunk.ordinary - b).abs() < 1e-11)
@@ -24,23 +22,23 @@ test "two single circuits in a row solve b = (1 - b) / (2 - b)" {
 
 test "a long overloaded route converges, but not in three iterations" {
   network = chain(8, 100, 1000)
-  expect solve(network, installed(network), 10_000).has_converged
-  expect not solve(network, installed(network), 3).has_converged
+  expect solve(network, network.installed(), 10_000).has_converged
+  expect not solve(network, network.installed(), 3).has_converged
 }
 
 test "a solution that is slightly off for one trunk and class isn't a fixed point" {
   network = chain(3, 10, 8)
-  var blocking = solve(network, installed(network), 100).blocking
-  expect is_fixed_point(network, installed(network), blocking)
+  var blocking = solve(network, network.installed(), 100).blocking
+  expect is_fixed_point(network, network.installed(), blocking)
   blocking[each(0..3)].add(each(erlang.Class.all), each(1e-11, -1e-11, F64.nan()))
-  expect not is_fixed_point(network, installed(network), blocking)
+  expect not is_fixed_point(network, network.installed(), blocking)
 }
 
 test "matches the model" (seed: u64, trunks: Few, routes: Few) {
   network = samples.random_network(seed, trunks, routes)
-  solution = solve(network, installed(network), 10_000)
+  solution = solve(network, network.installed(), 10_000)
   expect solution.has_converged
-  for at, expected in model.route_blocking(network, installed(network)) {
+  for at, expected in model.route_blocking(network, network.installed()) {
     expect (route_blocking(network.routes[at], solution.blocking) - expected).abs() < 1e-9
   }
 }
@@ -48,6 +46,6 @@ test "matches the model" (seed: u64, trunks: Few, routes: Few) {
 test "thousands of random networks all converge" {
   for seed in 0..5000 {
     network = samples.random_network(u64(seed), 2 + seed % 7, 2 + seed % 23)
-    expect solve(network, installed(network), 10_000).has_converged
+    expect solve(network, network.installed(), 10_000).has_converged
   }
 }

@@ -55,3 +55,6 @@ pub fn Network.new(take trunks: List<Trunk>, take routes: List<Route>) -> Networ
 
   Network { trunks, routes, routes_over }
 }
+
+// The circuits that each trunk has today.
+pub fn Network.installed(self) -> List<Size> { @trunks.map(trunk => Size(trunk.installed)) }

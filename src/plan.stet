@@ -55,8 +55,6 @@ pub fn meets_target(route: Route, blocking: [ByClass]) -> Bool {
   fixed_point.route_blocking(route, blocking) <= route.allowed_blocking()
 }
 
-pub fn empty_order(network: Network) -> Order { List.filled(network.trunks.size, Size(0)) }
-
 pub fn circuits_with(network: Network, order: [Size]) -> List<Size> {
   List.filled_by(network.trunks.size, at => network.trunks[at].circuits_with(order[at]))
 }
