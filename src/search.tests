@@ -53,3 +53,40 @@ test "the model agrees that a plan meets every target" (seed: u64, trunks: Few, 
   network = samples.random_network(seed, trunks, routes)
   expect worst_excess(network, find_plan(network, 10_000).order) <= 1e-10
 }
+
+test "trims the cheap modules that a later, larger one made needless" {
+  expect order_for("""
+    trunk small installed=30 module=1 price=1
+    trunk b installed=30 module=30 price=100
+    trunk c installed=30 module=30 price=100
+    trunk d installed=30 module=30 price=500
+    route long via=small,b,c traffic=10 target=1%
+    route other via=b,c,d traffic=10 target=1%
+    route on_small via=small traffic=10 target=1%
+    route on_d via=d traffic=10 target=1%
+    """)
+    == [0, 1, 1, 0]
+}
+
+test "by the model, no module of a plan can be left out" (seed: u64, trunks: Few, routes: Few) {
+  network = samples.random_network(seed, trunks, routes)
+  found = find_plan(network, 10_000)
+  for trunk, modules in found.order {
+    if modules == 0 { continue }
+    var order = copy found.order
+    order[trunk] -= 1
+    expect worst_excess(network, order) > 0.0
+  }
+}
+
+test "huge trunks are sized to the single circuit" {
+  network = input.parse("""
+    trunk a installed=0 reserved=5 module=1 price=3
+    trunk b installed=0 module=1 price=2
+    route r via=a,b traffic=100000 target=1%
+    route s via=b traffic=50000 target=2%
+    """)
+  var order = copy find_plan(network, 10_000).order
+  order[each(0, 1)] -= 1
+  expect plan.accept(network, order, 10_000) fails :misses_target
+}

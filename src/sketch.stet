@@ -76,3 +76,8 @@ fn Sketch.best_buy(edit self, missing: [Size]) -> Size? {
 fn shortfall(route: Route, blocking: [ByClass]) -> F64 {
   max(fixed_point.route_blocking(route, blocking) / route.allowed_blocking() - 1.0, 0.0)
 }
+
+// The trunks, by the price of a step.
+pub fn dearest_first(network: Network, steps: [Size]) -> List<Size> {
+  List.filled_by(steps.size, at => Size(at)).sorted_by(at => -network.trunks[at].cost_of(steps[at]))
+}
