@@ -22,12 +22,20 @@ pub fn least_order(network: Network) -> Order {
     trunk = network.trunks[at]
     load = least_load(network, at)
     smallest_where(modules => {
-      blocking = erlang.blocking(trunk.circuits_with(modules), trunk.reserved, load)
-      network.routes_over[at].all(over => {
-        route = network.routes[over]
-        blocking.get(route.class) <= route.allowed_blocking()
-      })
+      is_enough_alone(
+        network,
+        at,
+        erlang.blocking(trunk.circuits_with(modules), trunk.reserved, load),
+      )
     })
+  })
+}
+
+// Whether the routes over a trunk would meet their targets if no other trunk blocked anything.
+pub fn is_enough_alone(network: Network, trunk: Size, blocking: ByClass) -> Bool {
+  network.routes_over[trunk].all(at => {
+    route = network.routes[at]
+    blocking.get(route.class) <= route.allowed_blocking()
   })
 }
 

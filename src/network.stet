@@ -58,3 +58,17 @@ pub fn Network.new(take trunks: List<Trunk>, take routes: List<Route>) -> Networ
 
 // The circuits that each trunk has today.
 pub fn Network.installed(self) -> List<Size> { @trunks.map(trunk => Size(trunk.installed)) }
+
+pub fn Network.trunk_positions(self) -> List<Size> { List.filled_by(@trunks.size, at => Size(at)) }
+
+// The other trunks that share a route with any of these.
+pub fn Network.neighbors(self, trunks: [Size]) -> List<Size> {
+  var is_neighbor = List.filled(@trunks.size, false)
+  for trunk in trunks {
+    for route in @routes_over[trunk] {
+      for other in @routes[route].via { is_neighbor[other] = true }
+    }
+  }
+
+  @trunk_positions().filter(at => is_neighbor[at] and not trunks.has(at))
+}

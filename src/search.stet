@@ -1,4 +1,5 @@
 // Looks for the cheapest order that is accepted.
+import parallel
 import ./bounds
 import ./fixed_point
 import ./network { Network }
@@ -22,7 +23,7 @@ pub fn find_plan(network: Network, max_iterations: Size) -> Plan {
 
   var search = Search { network, max_iterations, least, steps, best }
   loop {
-    while search.trim() {}
+    while search.exchange(network.trunk_positions()) or search.trim() {}
     if search.steps.all(step => step == 1) { return search.best }
     for edit step in search.steps { step = step.ceil_div(2) }
   }
@@ -62,17 +63,51 @@ fn add(network: Network, steps: [Size], take order: Order, max_iterations: Size)
   }
 }
 
-// Takes a step off each trunk that can spare it, the dearest first. Returns whether any could.
-fn Search.trim(edit self) -> Bool {
-  var has_improved = false
-  for trunk in sketch.dearest_first(@network, @steps) {
-    if @best.order[trunk] - @steps[trunk] < @least[trunk] { continue }
-    var order = copy @best.order
-    order[trunk] -= @steps[trunk]
-    if @adopt(order) { has_improved = true }
+// Moves capacity between these trunks and their neighbors. Returns whether that saved money.
+//
+// Solving the network is the slow part, so all the exchanges are sketched and then solved together.
+// If one that the sketch misjudged spoils them, each half of the trunks gets a try of its own.
+fn Search.exchange(edit self, trunks: [Size]) -> Bool {
+  var draft = Sketch(@network, @steps, @best.order, @best.blocking)
+  for trunk in trunks { draft.exchange_around(trunk) }
+  if draft.order == @best.order { return false }
+  if add(@network, @steps, draft.order, @max_iterations) is some(found) and @adopt(found.order) {
+    return true
   }
 
-  has_improved
+  if trunks.size == 1 { return false }
+  half = trunks.size / 2
+  has_improved = @exchange(trunks[..half])
+  @exchange(trunks[half..]) or has_improved
+}
+
+// Takes a step off each trunk that can spare it, the dearest first. Returns whether any could.
+fn Search.trim(edit self) -> Bool {
+  can_spare = parallel.map(
+    @network.trunk_positions(),
+    trunk => @trimmed(trunk) is some(order) and @is_accepted(order),
+  )
+  spare = @network.trunk_positions().filter(trunk => can_spare[trunk])
+
+  // Two trunks may each be able to spare a step when they can't both, so solve them again.
+  for trunk in sketch.dearest_first(@network, @steps, spare) {
+    if @trimmed(trunk) is some(order) { _ = @adopt(order) }
+  }
+
+  not spare.is_empty()
+}
+
+// The best order with a step less on one trunk, unless that is known to be too little.
+fn Search.trimmed(self, trunk: Size) -> Order? {
+  if @best.order[trunk] - @steps[trunk] < @least[trunk] { return none }
+  var order = copy @best.order
+  order[trunk] -= @steps[trunk]
+  order
+}
+
+fn Search.is_accepted(self, order: Order) -> Bool {
+  _ = plan.accept(@network, order, @max_iterations) catch plan.Rejection(_) { return false }
+  true
 }
 
 // Makes the order the best so far if it's cheaper and is accepted. Returns whether it did.

@@ -4,6 +4,7 @@ import ./erlang { ByClass }
 import ./fixed_point
 import ./network { Network, Route }
 import ./plan { Order }
+import ./bounds
 
 pub type Sketch {
   network: read Network,
@@ -42,23 +43,25 @@ fn Sketch.misses(self, route: Size) -> Bool {
   not plan.meets_target(@network.routes[route], @blocking)
 }
 
-// Adds modules, the best buy first, until the routes in `missing` meet their targets.
-pub fn Sketch.add_for(edit self, take missing: List<Size>) {
+// Adds modules, the best buy first, until the routes in `missing` meet their targets. They
+// have to be able to without more on the trunk `except`.
+pub fn Sketch.add_for(edit self, take missing: List<Size>, except: Size? = none) {
   while not missing.is_empty() {
-    trunk = @best_buy(missing) else panic("a route that misses its target is blocked somewhere")
+    trunk =
+      @best_buy(missing, except) else panic("a route that misses its target is blocked somewhere")
     @resize(trunk, @order[trunk] + @steps[trunk])
     missing.retain(route => @misses(route))
   }
 }
 
 // The trunk where one more step does most for the missing routes, for each krona.
-fn Sketch.best_buy(edit self, missing: [Size]) -> Size? {
+fn Sketch.best_buy(edit self, missing: [Size], except: Size?) -> Size? {
   var gains = Map<Size, F64>()
   for at in missing {
     route = @network.routes[at]
     before = shortfall(route, @blocking)
     for trunk in route.via {
-      if @blocking[trunk].get(route.class) == 0.0 { continue }
+      if except == trunk or @blocking[trunk].get(route.class) == 0.0 { continue }
       current = replace(edit @blocking[trunk], @blocking_if_grown[trunk])
       gains.get_or_insert(trunk, 0.0) += before - shortfall(route, @blocking)
       @blocking[trunk] = current
@@ -77,7 +80,50 @@ fn shortfall(route: Route, blocking: [ByClass]) -> F64 {
   max(fixed_point.route_blocking(route, blocking) / route.allowed_blocking() - 1.0, 0.0)
 }
 
+// Tries a step less and a step more on the trunk, each with the opposite change on its neighbors,
+// and keeps whichever saves money.
+pub fn Sketch.exchange_around(edit self, trunk: Size) {
+  if @with_step_less(trunk) is some(other) and other.cost() < @cost() { self = other }
+  other = @with_step_more(trunk)
+  if other.cost() < @cost() { self = other }
+}
+
+fn Sketch.cost(self) -> i128 { plan.cost_of(@network, @order) }
+
+// Returns none if the trunk would block too much for its neighbors to make up for.
+fn Sketch.with_step_less(take self, trunk: Size) -> Sketch? {
+  before = copy @order
+  @resize(trunk, try Size.of(@order[trunk] - @steps[trunk]))
+  if not bounds.is_enough_alone(@network, trunk, @blocking[trunk]) { return none }
+
+  @add_for(@network.routes_over[trunk].filter(route => @misses(route)), except: trunk)
+  @trim_around(@network.trunk_positions().filter(at => @order[at] > before[at]))
+  self
+}
+
+fn Sketch.with_step_more(take self, trunk: Size) -> Sketch {
+  @resize(trunk, @order[trunk] + @steps[trunk])
+  @trim_around([trunk])
+  self
+}
+
+// Takes what can be spared off the other trunks that share a route with one that has grown.
+fn Sketch.trim_around(edit self, grown: [Size]) {
+  for trunk in dearest_first(@network, @steps, @network.neighbors(grown)) {
+    while @can_spare_step(trunk) { @resize(trunk, @order[trunk] - @steps[trunk]) }
+  }
+}
+
+fn Sketch.can_spare_step(edit self, trunk: Size) -> Bool {
+  fewer = Size.of(@order[trunk] - @steps[trunk]) else return false
+  if_shrunk = @blocking_with(trunk, fewer)
+  current = replace(edit @blocking[trunk], if_shrunk)
+  is_enough = not @network.routes_over[trunk].any(route => @misses(route))
+  @blocking[trunk] = current
+  is_enough
+}
+
 // The trunks, by the price of a step.
-pub fn dearest_first(network: Network, steps: [Size]) -> List<Size> {
-  List.filled_by(steps.size, at => Size(at)).sorted_by(at => -network.trunks[at].cost_of(steps[at]))
+pub fn dearest_first(network: Network, steps: [Size], trunks: [Size]) -> List<Size> {
+  trunks.sorted_by(at => -network.trunks[at].cost_of(steps[at]))
 }
