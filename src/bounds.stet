@@ -16,18 +16,22 @@ pub fn least_load(network: Network, trunk: Size) -> ByClass {
   load
 }
 
+// The traffic that a trunk is offered if no other trunk blocks anything.
+pub fn full_load(network: Network, trunk: Size) -> ByClass {
+  var load = ByClass {}
+  for at in network.routes_over[trunk] {
+    load.add(network.routes[at].class, network.routes[at].traffic)
+  }
+
+  load
+}
+
 // With fewer modules than these, a trunk would make one of its routes miss all by itself.
 pub fn least_order(network: Network) -> Order {
   List.filled_by(network.trunks.size, at => {
     trunk = network.trunks[at]
     load = least_load(network, at)
-    smallest_where(modules => {
-      is_enough_alone(
-        network,
-        at,
-        erlang.blocking(trunk.circuits_with(modules), trunk.reserved, load),
-      )
-    })
+    smallest_where(modules => is_enough_alone(network, at, trunk.blocking_with(modules, load)))
   })
 }
 

@@ -12,6 +12,8 @@ pub fn ByClass.get(self, class: Class) -> F64 {
   }
 }
 
+pub fn ByClass.total(self) -> F64 { @ordinary + @priority }
+
 pub fn ByClass.add(edit self, class: Class, amount: F64) {
   match class {
     :ordinary => @ordinary += amount
@@ -42,14 +44,14 @@ fn Tally.add(edit self, weight: F64, free: Int, reserved: Size) {
 
 // The traffic that is let in while `free` circuits are idle.
 fn admitted_load(load: ByClass, free: Int, reserved: Size) -> F64 {
-  if is_admitted(:ordinary, free, reserved) { load.ordinary + load.priority } else { load.priority }
+  if is_admitted(:ordinary, free, reserved) { load.total() } else { load.priority }
 }
 
 // The likeliest number of busy circuits.
 fn likeliest_busy(circuits: Size, reserved: Size, load: ByClass) -> Int {
   unreserved = max(circuits - reserved, 0)
   max(
-    (load.ordinary + load.priority).floor().to_int_clamped(0, unreserved),
+    load.total().floor().to_int_clamped(0, unreserved),
     load.priority.floor().to_int_clamped(0, circuits),
   )
 }

@@ -8,7 +8,7 @@ import ./network { Network, Route }
 const tolerance = 1e-12
 
 // If it didn't converge, `blocking` is only where the iteration stopped.
-pub data Solution { blocking: List<ByClass>, has_converged: Bool }
+pub data Solution { blocking: List<ByClass>, has_converged: Bool, iterations: Size }
 
 // The traffic that reaches a trunk, given the blocking on every trunk.
 pub fn offered_load(network: Network, blocking: [ByClass], trunk: Size) -> ByClass {
@@ -63,16 +63,16 @@ pub fn solve(network: Network, circuits: [Size], max_iterations: Size) -> Soluti
   claim if result.has_converged { is_fixed_point(network, circuits, result.blocking) }
 
   var blocking = List.filled(network.trunks.size, ByClass {})
-  for _ in 0..max_iterations {
+  for done in 0..max_iterations {
     // Each trunk sees the updates before it. Updating them all at once can oscillate forever.
     for trunk in 0..network.trunks.size {
       blocking[trunk] = response(network, circuits, blocking, trunk)
     }
 
     if is_fixed_point(network, circuits, blocking) {
-      return Solution { blocking, has_converged: true }
+      return Solution { blocking, has_converged: true, iterations: done + 1 }
     }
   }
 
-  Solution { blocking, has_converged: false }
+  Solution { blocking, has_converged: false, iterations: max_iterations }
 }

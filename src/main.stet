@@ -20,6 +20,7 @@ type Iterations = u32 where it >= 1
 data Options {
   file: cli.FileOrDash,
   max_iterations: Iterations = 10_000,  // give up on a calculation after N iterations
+  effort: u32 = 300,                    // how long to go on looking for a cheaper order
 }
 
 Options is cli.Cli { file as "FILE" }
@@ -46,12 +47,12 @@ fn main() -> u8 {
   }
 
   limit = options.max_iterations
-  accepted = search.find_plan(network, limit) catch search.NotConverged(_) {
+  found = search.find_plan(network, limit, options.effort) catch search.NotConverged(_) {
     return stop(:no_plan, "no plan: the calculation didn't converge with --max-iterations {limit}")
   }
 
   today = fixed_point.solve(network, network.installed(), limit)
-  io.with_stdout(print => print(report.text(accepted, today))) catch e {
+  io.with_stdout(print => print(report.text(found.plan, found.is_cheapest, today))) catch e {
     return stop(:lost_output, "the output is incomplete: {e}")
   }
 

@@ -32,6 +32,7 @@ test "prints the order list and each route's blocking" with scenarios {
     local  ordinary     1.00  50.000000%  0.306748%      1%
 
     Plan accepted: the calculation converged, and every route meets its target.
+    No cheaper order meets every target.
 
     """
   with_tool(() => {
@@ -44,6 +45,13 @@ test "says when there's nothing to order" with scenarios {
   with_tool(() => {
     expect run_command("-", input: small.replace("1%", "50%")).stdout
       .starts_with("Nothing to order")
+  })
+}
+
+test "says when a cheaper order hasn't been ruled out" with scenarios {
+  with_tool(() => {
+    run = run_command("- --effort 0", input: overloaded.replace("500", "84"))
+    expect run.exit_code == 0 and run.stdout.ends_with("may find a cheaper order.\n")
   })
 }
 

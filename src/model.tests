@@ -46,3 +46,17 @@ pub fn route_blocking(network: Network, circuits: [Size]) -> List<F64> {
 
   network.routes.map(route => 1.0 - passing(route, blocking, none))
 }
+
+// The most that any route is above its target, once the order is installed.
+pub fn worst_excess(network: Network, order: [Size]) -> F64 {
+  circuits = List.filled_by(order.size, at => {
+    Size(network.trunks[at].installed + order[at] * network.trunks[at].module_size)
+  })
+
+  var worst = -1.0
+  for at, blocking in route_blocking(network, circuits) {
+    worst = max(worst, blocking - F64(network.routes[at].target.units) / 1e8)
+  }
+
+  worst
+}

@@ -1,5 +1,5 @@
 // The trunk groups and the call routes that an engineer lists.
-import ./erlang { Class }
+import ./erlang { ByClass, Class }
 
 pub type Kronor = Decimal(2)
 pub type Percent = Decimal(6)
@@ -22,6 +22,10 @@ pub data Trunk {
 }
 
 pub fn Trunk.circuits_with(self, modules: Size) -> Size { @installed + modules * @module_size }
+
+pub fn Trunk.blocking_with(self, modules: Size, load: ByClass) -> ByClass {
+  erlang.blocking(@circuits_with(modules), @reserved, load)
+}
 
 // In öre.
 pub fn Trunk.cost_of(self, modules: Int) -> i128 { i128(@price.units) * modules }

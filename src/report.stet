@@ -5,12 +5,12 @@ import ./network { Percent }
 import ./plan { Plan }
 
 // `today` is the solution for the installed circuits alone.
-pub fn text(accepted: Plan, today: Solution) -> Text {
+pub fn text(accepted: Plan, is_cheapest: Bool, today: Solution) -> Text {
   [
     order_list(accepted),
     trunk_table(accepted),
     route_table(accepted, today),
-    "Plan accepted: the calculation converged, and every route meets its target.\n",
+    verdict(is_cheapest),
   ].join("\n")
 }
 
@@ -47,7 +47,7 @@ fn trunk_table(accepted: Plan) -> Text {
       "{trunk.installed}",
       "{accepted.circuits[at]}",
       "{trunk.reserved}",
-      (load.ordinary + load.priority).to_fixed(2),
+      load.total().to_fixed(2),
       percent(accepted.blocking[at].ordinary),
       percent(accepted.blocking[at].priority),
     ])
@@ -79,6 +79,16 @@ fn route_table(accepted: Plan, today: Solution) -> Text {
   }
 
   lines
+}
+
+fn verdict(is_cheapest: Bool) -> Text {
+  price = if is_cheapest {
+    "No cheaper order meets every target."
+  } else {
+    "No single module can be left out, but a larger --effort may find a cheaper order."
+  }
+
+  "Plan accepted: the calculation converged, and every route meets its target.\n{price}\n"
 }
 
 // With as many decimals as a target can have, so that rounding never shows a route above its

@@ -7,12 +7,21 @@ fn pick(edit rng: random.Rng, choices: [Str]) -> Text { choices[rng.below(choice
 
 // The trunks range from empty to roomy, and some reserve more circuits than they have.
 pub fn random_network(seed: u64, trunks: Size, routes: Size) -> Network {
+  generate(seed, trunks, routes, ["1", "2", "4", "8", "30"], 1)
+}
+
+// Its modules are large and alike in price, so that there are few enough orders to try them all.
+pub fn coarse_network(seed: u64, trunks: Size, routes: Size) -> Network {
+  generate(seed, trunks, routes, ["6", "10", "30"], 20)
+}
+
+fn generate(seed: u64, trunks: Size, routes: Size, sizes: [Str], lowest_price: Int) -> Network {
   var rng = random.new(seed), text = ""
   for at in 0..trunks {
     installed = pick(edit rng, ["0", "3", "10", "30", "60"])
     reserved = pick(edit rng, ["0", "0", "1", "2", "12"])
-    size = pick(edit rng, ["1", "2", "4", "8", "30"])
-    price = 1 + rng.below(20)
+    size = pick(edit rng, sizes)
+    price = lowest_price + rng.below(20)
     text += "trunk t{at} installed={installed} reserved={reserved} module={size} price={price}\n"
   }
 

@@ -1,11 +1,14 @@
 // Looks for the cheapest order that is accepted.
 import parallel
 import ./bounds
+import ./exhaustive
 import ./fixed_point
 import ./network { Network }
 import ./plan { Order, Plan }
 import ./sketch { Sketch }
 
+// `is_cheapest` says that every cheaper order was ruled out.
+pub data Found { plan: Plan, is_cheapest: Bool }
 pub data NotConverged {}
 
 type Search {
@@ -16,25 +19,25 @@ type Search {
   best: Plan,
 }
 
-pub fn find_plan(network: Network, max_iterations: Size) -> Plan {
+// `effort` limits the last stage, which tries every order that might still be cheaper.
+pub fn find_plan(network: Network, max_iterations: Size, effort: u32) -> Found {
   least = bounds.least_order(network)
   steps = first_steps(network)
   best = add(network, steps, least, max_iterations) else fail NotConverged {}
 
   var search = Search { network, max_iterations, least, steps, best }
-  loop {
-    while search.exchange(network.trunk_positions()) or search.trim() {}
-    if search.steps.all(step => step == 1) { return search.best }
-    for edit step in search.steps { step = step.ceil_div(2) }
-  }
+  search.refine()
+  outcome = exhaustive.improve(network, search.least, search.best.order, max_iterations, effort)
+  if search.adopt(outcome.order) { search.refine() }
+  Found { plan: search.best, is_cheapest: outcome.is_cheapest }
 }
 
 // A step is one module, or about a 256th of the traffic if that's more, so that a huge trunk with
 // small modules takes few steps too.
 fn first_steps(network: Network) -> List<Size> {
   List.filled_by(network.trunks.size, trunk => {
-    traffic = network.routes_over[trunk].sum(route => F64(network.routes[route].traffic))
-    erlangs = traffic.floor().to_int() else panic("each route's traffic fits in 32 bits")
+    load = bounds.full_load(network, trunk)
+    erlangs = load.total().floor().to_int() else panic("each route's traffic fits in 32 bits")
     Size(1 + erlangs / 256 / network.trunks[trunk].module_size)
   })
 }
@@ -60,6 +63,15 @@ fn add(network: Network, steps: [Size], take order: Order, max_iterations: Size)
     var draft = Sketch(network, steps, order, solution.blocking)
     draft.add_for(missing)
     order = draft.order
+  }
+}
+
+// Exchanges and trims in ever smaller steps, until not even a single module can be trimmed.
+fn Search.refine(edit self) {
+  loop {
+    while @exchange(@network.trunk_positions()) or @trim() {}
+    if @steps.all(step => step == 1) { return }
+    for edit step in @steps { step = step.ceil_div(2) }
   }
 }
 

@@ -4,23 +4,10 @@ import ./samples
 
 type Few = Int where 1 <= it <= 6
 
+// With no effort, so that the exhaustive stage can't make up for a fault in the others.
 fn order_for(text: Str) -> Order {
   network = input.parse(text)
-  find_plan(network, 10_000).order
-}
-
-// The most that any route is above its target, by the model.
-fn worst_excess(network: Network, order: [Size]) -> F64 {
-  circuits = List.filled_by(order.size, at => {
-    Size(network.trunks[at].installed + order[at] * network.trunks[at].module_size)
-  })
-
-  var worst = -1.0
-  for at, blocking in model.route_blocking(network, circuits) {
-    worst = max(worst, blocking - F64(network.routes[at].target.units) / 1e8)
-  }
-
-  worst
+  find_plan(network, 10_000, 0).plan.order
 }
 
 test "a network with room to spare needs no order" {
@@ -46,12 +33,12 @@ test "gets past a trunk that is swamped by priority calls" {
     route r via=cheap,swamped traffic=1 target=1%
     route flood via=swamped,roomy traffic=200 target=100% class=priority
     """)
-  expect worst_excess(network, find_plan(network, 10_000).order) <= 0.0
+  expect model.worst_excess(network, find_plan(network, 10_000, 0).plan.order) <= 0.0
 }
 
 test "the model agrees that a plan meets every target" (seed: u64, trunks: Few, routes: Few) {
   network = samples.random_network(seed, trunks, routes)
-  expect worst_excess(network, find_plan(network, 10_000).order) <= 1e-10
+  expect model.worst_excess(network, find_plan(network, 10_000, each(0, 1)).plan.order) <= 1e-10
 }
 
 test "trims the cheap modules that a later, larger one made needless" {
@@ -70,12 +57,12 @@ test "trims the cheap modules that a later, larger one made needless" {
 
 test "by the model, no module of a plan can be left out" (seed: u64, trunks: Few, routes: Few) {
   network = samples.random_network(seed, trunks, routes)
-  found = find_plan(network, 10_000)
+  found = find_plan(network, 10_000, each(0, 1)).plan
   for trunk, modules in found.order {
     if modules == 0 { continue }
     var order = copy found.order
     order[trunk] -= 1
-    expect worst_excess(network, order) > 0.0
+    expect model.worst_excess(network, order) > 0.0
   }
 }
 
@@ -86,7 +73,7 @@ test "huge trunks are sized to the single circuit" {
     route r via=a,b traffic=100000 target=1%
     route s via=b traffic=50000 target=2%
     """)
-  var order = copy find_plan(network, 10_000).order
+  var order = copy find_plan(network, 10_000, 0).plan.order
   order[each(0, 1)] -= 1
   expect plan.accept(network, order, 10_000) fails :misses_target
 }

@@ -32,9 +32,8 @@ fn Sketch.resize(edit self, trunk: Size, modules: Size) {
   @blocking_if_grown[trunk] = @blocking_with(trunk, modules + @steps[trunk])
 }
 
-fn Sketch.blocking_with(self, at: Size, modules: Size) -> ByClass {
-  trunk = @network.trunks[at]
-  erlang.blocking(trunk.circuits_with(modules), trunk.reserved, @loads[at])
+fn Sketch.blocking_with(self, trunk: Size, modules: Size) -> ByClass {
+  @network.trunks[trunk].blocking_with(modules, @loads[trunk])
 }
 
 fn Sketch.step_cost(self, trunk: Size) -> i128 { @network.trunks[trunk].cost_of(@steps[trunk]) }
