@@ -60,12 +60,22 @@ fn likeliest_busy(circuits: Size, reserved: Size, load: ByClass) -> Int {
 const negligible = 1e-20
 
 // The chance that a call of each class is turned away by a trunk that is offered `load`.
-//
+pub fn blocking(circuits: Size, reserved: Size, load: ByClass) -> ByClass {
+  tally = tally_states(circuits, reserved, load)
+  ByClass {
+    ordinary: tally.blocked.ordinary / tally.total,
+    priority: tally.blocked.priority / tally.total,
+  }
+}
+
 // The number of busy circuits is a birth-death chain, in which
 // weight(n + 1) = weight(n) * admitted load / (n + 1). Walking outward from the likeliest state
 // keeps each weight at most 1, so nothing overflows, and takes about 20 * sqrt(load) steps however
 // many circuits there are.
-pub fn blocking(circuits: Size, reserved: Size, load: ByClass) -> ByClass {
+fn tally_states(circuits: Size, reserved: Size, load: ByClass) -> Tally {
+  // A trunk that has only reserved circuits turns ordinary calls away in every state.
+  claim if circuits <= reserved { identical(result.blocked.ordinary, result.total) }
+
   peak = likeliest_busy(circuits, reserved, load)
   var tally = Tally {}, weight = 1.0
   tally.add(weight, circuits - peak, reserved)
@@ -83,8 +93,5 @@ pub fn blocking(circuits: Size, reserved: Size, load: ByClass) -> ByClass {
     tally.add(weight, circuits - busy - 1, reserved)
   }
 
-  ByClass {
-    ordinary: tally.blocked.ordinary / tally.total,
-    priority: tally.blocked.priority / tally.total,
-  }
+  tally
 }

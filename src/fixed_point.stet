@@ -45,6 +45,14 @@ pub fn response(network: Network, circuits: [Size], blocking: [ByClass], trunk: 
 
 // Whether `blocking` solves every trunk's equation.
 pub fn is_fixed_point(network: Network, circuits: [Size], blocking: [ByClass]) -> Bool {
+  claim if result {
+    every trunk in 0..network.trunks.size {
+      due = response(network, circuits, blocking, trunk)
+      (blocking[trunk].ordinary - due.ordinary).abs() <= 1e-12
+        and (blocking[trunk].priority - due.priority).abs() <= 1e-12
+    }
+  }
+
   for trunk in 0..network.trunks.size {
     if not is_close(blocking[trunk], response(network, circuits, blocking, trunk)) { return false }
   }

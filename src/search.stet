@@ -18,9 +18,13 @@ type Search {
   steps: List<Size>,  // how many modules to move at a time on each trunk
   best: Plan,
 }
+  claim identical(@best.network, @network)
+  claim every method { identical(@network, old @network) }
 
 // `effort` limits the last stage, which tries every order that might still be cheaper.
 pub fn find_plan(network: Network, max_iterations: Size, effort: u32) -> Found {
+  claim if succeeds { identical(result.plan.network, network) }
+
   least = bounds.least_order(network)
   steps = first_steps(network)
   best = add(network, steps, least, max_iterations) else fail NotConverged {}
@@ -47,6 +51,7 @@ fn first_steps(network: Network) -> List<Size> {
 // Returns none if the calculation doesn't converge for the order that it ends with.
 fn add(network: Network, steps: [Size], take order: Order, max_iterations: Size) -> Plan? {
   from network
+  claim if result is some(found) { identical(found.network, network) }
 
   loop {
     // Overload converges slowly, but even an unfinished solution shows where to add.
