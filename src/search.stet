@@ -75,9 +75,21 @@ fn add(network: Network, steps: [Size], take order: Order, max_iterations: Size)
 fn Search.refine(edit self) {
   loop {
     while @exchange(@network.trunk_positions()) or @trim() {}
-    if @steps.all(step => step == 1) { return }
-    for edit step in @steps { step = step.ceil_div(2) }
+    if not @shrink_steps() { return }
   }
+}
+
+// Halves the dearest steps, and returns false if all are down to one module. The cheap ones wait,
+// or it could take a vast number of them to make up for one dear step.
+fn Search.shrink_steps(edit self) -> Bool {
+  coarse = @network.trunk_positions().filter(trunk => @steps[trunk] > 1)
+  costs = coarse.map(trunk => @network.trunks[trunk].cost_of(@steps[trunk]))
+  dearest = costs.max() else return false
+  for at, trunk in coarse {
+    if costs[at] > dearest / 2 { @steps[trunk] = @steps[trunk].ceil_div(2) }
+  }
+
+  true
 }
 
 // Moves capacity between these trunks and their neighbors. Returns whether that saved money.

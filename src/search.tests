@@ -77,3 +77,12 @@ test "huge trunks are sized to the single circuit" {
   order[each(0, 1)] -= 1
   expect plan.accept(network, order, 10_000) fails :misses_target
 }
+
+test "a dear trunk beside a nearly free one gets no more than it needs alone" {
+  alone = """
+    trunk dear installed=0 module=1 price=1000000000
+    trunk cheap installed=0 module=1 price=0.01
+    route r via=dear traffic=1000000 target=0.01%
+    """
+  expect order_for(alone.replace("via=dear", "via=dear,cheap"))[0] == order_for(alone)[0]
+}

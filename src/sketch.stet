@@ -6,6 +6,10 @@ import ./network { Network, Route }
 import ./plan { Order }
 import ./bounds
 
+// The most steps that are taken in a row. A larger change is left to another round or to coarser
+// steps, since on a huge trunk it could take a hundred thousand.
+const max_moves = 256
+
 pub type Sketch {
   network: read Network,
   steps: [Size],  // how many modules to move at a time on each trunk
@@ -42,10 +46,11 @@ fn Sketch.misses(self, route: Size) -> Bool {
   not plan.meets_target(@network.routes[route], @blocking)
 }
 
-// Adds modules, the best buy first, until the routes in `missing` meet their targets. They
-// have to be able to without more on the trunk `except`.
+// Adds modules, the best buy first, until the routes in `missing` meet their targets or it has made
+// `max_moves`. They have to be able to meet them without more on the trunk `except`.
 pub fn Sketch.add_for(edit self, take missing: List<Size>, except: Size? = none) {
-  while not missing.is_empty() {
+  for _ in 0..max_moves {
+    if missing.is_empty() { return }
     trunk =
       @best_buy(missing, except) else panic("a route that misses its target is blocked somewhere")
     @resize(trunk, @order[trunk] + @steps[trunk])
@@ -96,6 +101,8 @@ fn Sketch.with_step_less(take self, trunk: Size) -> Sketch? {
   if not bounds.is_enough_alone(@network, trunk, @blocking[trunk]) { return none }
 
   @add_for(@network.routes_over[trunk].filter(route => @misses(route)), except: trunk)
+  if @network.routes_over[trunk].any(route => @misses(route)) { return none }
+
   @trim_around(@network.trunk_positions().filter(at => @order[at] > before[at]))
   self
 }
@@ -109,7 +116,10 @@ fn Sketch.with_step_more(take self, trunk: Size) -> Sketch {
 // Takes what can be spared off the other trunks that share a route with one that has grown.
 fn Sketch.trim_around(edit self, grown: [Size]) {
   for trunk in dearest_first(@network, @steps, @network.neighbors(grown)) {
-    while @can_spare_step(trunk) { @resize(trunk, @order[trunk] - @steps[trunk]) }
+    for _ in 0..max_moves {
+      if not @can_spare_step(trunk) { break }
+      @resize(trunk, @order[trunk] - @steps[trunk])
+    }
   }
 }
 
