@@ -5,7 +5,8 @@
   while more than `reserved` circuits are free, and a priority call may take any free circuit. The
   other reading, a fixed set of circuits for priority calls alone, would give other figures.
 - **Must the order be the very cheapest?** The spec describes adding and trimming, which can't
-  promise that, so we take it as the aim and not as a condition for accepting a plan.
+  promise that, so we take it as the aim and not as a condition for accepting a plan. The report
+  says whether every cheaper order was ruled out.
 - **Do blocked calls try another path?** We assume not. A route is one fixed path, and a call that
   is blocked on it is lost.
 
@@ -16,3 +17,17 @@
 4. No installed circuit is ever removed.
 5. Ordinary calls never count reserved circuits as available.
 6. I'm never told to buy a module that the plan would be accepted without.
+
+## Other rules
+- A route that is exactly on its target meets it. The comparison is made before rounding.
+- A route with no traffic is still held to its target, so it needs a usable circuit on each trunk.
+- A trunk may reserve more circuits than it has. The reserve doesn't grow when modules are added.
+- There's no ceiling on how far a trunk may grow.
+- A price is above 0, with at most two decimals. A target is above 0% and at most 100%, with at most
+  six. Circuit counts and traffic in the file are at most 4294967295.
+- Names are case-sensitive, and have no space, comma, `=` or `#`. A route may share a trunk's name.
+- A file is refused for an unknown or repeated field, a repeated name, a route that uses a trunk
+  twice, a control character, or having no routes. One mistake is reported at a time.
+- An order whose calculation doesn't converge is passed over, even if it's cheaper.
+- If only today's circuits fail to converge, the plan stands, and the Today column shows `?`.
+- The same file and options always give the same plan.

@@ -85,7 +85,7 @@ fn verdict(is_cheapest: Bool) -> Text {
   price = if is_cheapest {
     "No cheaper order meets every target."
   } else {
-    "No single module can be left out, but a larger --effort may find a cheaper order."
+    "No single module can be trimmed. More --effort or --max-iterations may find a cheaper order."
   }
 
   "Plan accepted: the calculation converged, and every route meets its target.\n{price}\n"
