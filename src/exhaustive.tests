@@ -47,3 +47,18 @@ test "trying every cheaper order on the model finds none" (seed: u64, trunks: Fe
   expect found.is_cheapest
   expect not model_has_order(network, [], found.plan.cost())
 }
+
+test "the plan takes up a saving that adding, exchanging and trimming missed" {
+  network = input.parse("""
+    trunk a installed=20 module=2 price=4
+    trunk b installed=20 module=4 price=6
+    trunk c installed=20 module=2 price=9
+    route ab via=a,b traffic=10 target=2%
+    route bc via=b,c traffic=8 target=1%
+    route ac via=a,c traffic=5 target=1%
+    """)
+  found = search.find_plan(network, 10_000, 100)
+  expect found.is_cheapest and found.plan.cost() < search.find_plan(network, 10_000, 0).plan.cost()
+  expect not model_has_order(network, [], found.plan.cost())
+  expect model_has_order(network, [], found.plan.cost() + 1)
+}

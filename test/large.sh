@@ -4,7 +4,8 @@ set -eu
 
 awk 'BEGIN {
   for (t = 0; t < 500; t++)
-    printf "trunk t%d installed=%d reserved=%d module=30 price=%d\n", t, t % 97, t % 4, 9000 + t * 77
+    printf "trunk t%d installed=%d reserved=%d module=30 price=%d\n",
+      t, t % 97, t % 4, 9000 + t * 77
   for (r = 0; r < 5000; r++) {
     via = "t" (r % 500)
     for (hop = 1; hop <= r % 7 % 4; hop++) via = via ",t" ((r + hop * (1 + r % 101)) % 500)
