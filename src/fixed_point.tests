@@ -38,7 +38,7 @@ test "matches the model" (seed: u64, trunks: Few, routes: Few) {
   network = samples.random_network(seed, trunks, routes)
   solution = solve(network, network.installed(), 10_000)
   expect solution.has_converged
-  for at, expected in model.route_blocking(network, network.installed()) {
+  for at, expected in model.solve(network, network.installed()).route_blocking {
     expect (route_blocking(network.routes[at], solution.blocking) - expected).abs() < 1e-9
   }
 }

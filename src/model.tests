@@ -24,37 +24,59 @@ fn passing(route: Route, blocking: [(F64, F64)], skipped: Int?) -> F64 {
   chance
 }
 
-// Each route's blocking. Every round moves all the trunks a little toward what their traffic gives.
-pub fn route_blocking(network: Network, circuits: [Size]) -> List<F64> {
+// The ordinary and the priority erlangs that reach a trunk.
+fn thinned_traffic(network: Network, blocking: [(F64, F64)], trunk: Int) -> (F64, F64) {
+  var ordinary = 0.0, priority = 0.0
+  for route in network.routes {
+    if not route.via.has(trunk) { continue }
+    thinned = route.traffic * passing(route, blocking, trunk)
+    if route.class == :priority { priority += thinned } else { ordinary += thinned }
+  }
+
+  (ordinary, priority)
+}
+
+// A pair has the ordinary figure, and then the priority one.
+pub data Solved {
+  trunk_traffic: List<(F64, F64)>,
+  trunk_blocking: List<(F64, F64)>,
+  route_blocking: List<F64>,
+}
+
+// Every round moves all the trunks a little toward what their traffic gives.
+pub fn solve(network: Network, circuits: [Size]) -> Solved {
   var blocking = List.filled(circuits.size, (0.5, 0.5)), change = 1.0
   while change > 1e-13 {
     before = copy blocking
     change = 0.0
     for at, (was_ordinary, was_priority) in before {
-      var ordinary = 0.0, priority = 0.0
-      for route in network.routes {
-        if not route.via.has(at) { continue }
-        thinned = route.traffic * passing(route, before, at)
-        if route.class == :priority { priority += thinned } else { ordinary += thinned }
-      }
-
+      (ordinary, priority) = thinned_traffic(network, before, at)
       next = trunk_blocking(circuits[at], network.trunks[at].reserved, ordinary, priority)
       change += (next.0 - was_ordinary).abs() + (next.1 - was_priority).abs()
       blocking[at] = (0.7 * was_ordinary + 0.3 * next.0, 0.7 * was_priority + 0.3 * next.1)
     }
   }
 
-  network.routes.map(route => 1.0 - passing(route, blocking, none))
+  // A NaN would pass for a route that is within its target.
+  if change.is_nan() { panic("the model overflowed") }
+
+  Solved {
+    trunk_traffic: List.filled_by(circuits.size, at => thinned_traffic(network, blocking, at)),
+    route_blocking: network.routes.map(route => 1.0 - passing(route, blocking, none)),
+    trunk_blocking: blocking,
+  }
+}
+
+pub fn circuits_with(network: Network, order: [Size]) -> List<Size> {
+  List.filled_by(order.size, at => {
+    Size(network.trunks[at].installed + order[at] * network.trunks[at].module_size)
+  })
 }
 
 // The most that any route is above its target, once the order is installed.
 pub fn worst_excess(network: Network, order: [Size]) -> F64 {
-  circuits = List.filled_by(order.size, at => {
-    Size(network.trunks[at].installed + order[at] * network.trunks[at].module_size)
-  })
-
   var worst = -1.0
-  for at, blocking in route_blocking(network, circuits) {
+  for at, blocking in solve(network, circuits_with(network, order)).route_blocking {
     worst = max(worst, blocking - F64(network.routes[at].target.units) / 1e8)
   }
 

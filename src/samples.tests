@@ -6,16 +6,20 @@ import ./network { Network }
 fn pick(edit rng: random.Rng, choices: [Str]) -> Text { choices[rng.below(choices.size)] }
 
 // The trunks range from empty to roomy, and some reserve more circuits than they have.
-pub fn random_network(seed: u64, trunks: Size, routes: Size) -> Network {
+pub fn random_file(seed: u64, trunks: Size, routes: Size) -> Text {
   generate(seed, trunks, routes, ["1", "2", "4", "8", "30"], 1)
+}
+
+pub fn random_network(seed: u64, trunks: Size, routes: Size) -> Network {
+  input.parse(random_file(seed, trunks, routes))
 }
 
 // Its modules are large and alike in price, so that there are few enough orders to try them all.
 pub fn coarse_network(seed: u64, trunks: Size, routes: Size) -> Network {
-  generate(seed, trunks, routes, ["6", "10", "30"], 20)
+  input.parse(generate(seed, trunks, routes, ["6", "10", "30"], 20))
 }
 
-fn generate(seed: u64, trunks: Size, routes: Size, sizes: [Str], lowest_price: Int) -> Network {
+fn generate(seed: u64, trunks: Size, routes: Size, sizes: [Str], lowest_price: Int) -> Text {
   var rng = random.new(seed), text = ""
   for at in 0..trunks {
     installed = pick(edit rng, ["0", "3", "10", "30", "60"])
@@ -35,5 +39,5 @@ fn generate(seed: u64, trunks: Size, routes: Size, sizes: [Str], lowest_price: I
     text += "route r{at} via={via} traffic={traffic} target={target}% class={class}\n"
   }
 
-  input.parse(text)
+  text
 }
