@@ -39,22 +39,55 @@ pub data Route {
 }
 
 // The route's target, as a chance between 0 and 1.
-pub fn Route.allowed_blocking(self) -> F64 { F64(@target.units) / F64(certain.units) }
+pub fn Route.allowed_blocking(self) -> F64 {
+  // A target is counted in millionths of a percent.
+  claim (result * 100.0 * 1e6 - F64(@target.units)).abs() <= 1e-7
+  claim 0.0 < result <= 1.0
+
+  F64(@target.units) / F64(certain.units)
+}
 
 pub type Network {
   pub readonly trunks: List<Trunk>,
   pub readonly routes: List<Route>,
   pub readonly routes_over: List<List<Size>>,  // for each trunk, the routes that use it
 }
+  claim @routes_over.size == @trunks.size
+  claim every route in @routes {
+    every trunk in route.via { trunk < @trunks.size }
+  }
+
+  // No route is missing from a trunk that it uses, or listed there twice.
+  claim every trunk, listed in @routes_over { listed == routes_using(@routes, trunk) }
+
+// The positions of the routes that go over a trunk.
+pub spec fn routes_using(routes: [Route], trunk: Size) -> List<Int> {
+  claim every at in result { 0 <= at < routes.size and routes[at].via.has(trunk) }
+
+  last = routes.last() else return []
+  before = routes_using(routes[..routes.size - 1], trunk)
+  if last.via.has(trunk) { before + [routes.size - 1] } else { before }
+}
 
 pub fn Network.new(take trunks: List<Trunk>, take routes: List<Route>) -> Network {
   require every route in routes {
-    every trunk in route.via { trunk < trunks.size }
+    every hop, trunk in route.via { trunk < trunks.size and not route.via[..hop].has(trunk) }
   }
+
+  claim identical(result.trunks, old trunks) and identical(result.routes, old routes)
 
   var routes_over = List.filled(trunks.size, List<Size>())
   for at, route in routes {
-    for trunk in route.via { routes_over[trunk].push(at) }
+    invariant every trunk, listed in routes_over { listed == routes_using(routes[..at], trunk) }
+
+    for hop, used in route.via {
+      invariant every trunk, listed in routes_over {
+        before = routes_using(routes[..at], trunk)
+        listed == if route.via[..hop].has(trunk) { before + [at] } else { before }
+      }
+
+      routes_over[used].push(at)
+    }
   }
 
   Network { trunks, routes, routes_over }
