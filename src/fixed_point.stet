@@ -2,6 +2,9 @@
 // trunks of each route block, so the trunks' blocking has to be solved for all together.
 import ./erlang { ByClass }
 import ./network { Network, Route }
+import ./textbook
+
+part proofs/fixed_point
 
 // How far a trunk's blocking may be from what its offered traffic gives, in a converged solution.
 // It's a ten-thousandth of the strictest target that can be written.
@@ -12,25 +15,54 @@ pub data Solution { blocking: List<ByClass>, has_converged: Bool, iterations: Si
 
 // The traffic that reaches a trunk, given the blocking on every trunk.
 pub fn offered_load(network: Network, blocking: [ByClass], trunk: Size) -> ByClass {
+  claim identical(result.ordinary, textbook.offered(network.routes, blocking, trunk, :ordinary))
+  claim identical(result.priority, textbook.offered(network.routes, blocking, trunk, :priority))
+
   var load = ByClass {}
-  for at in network.routes_over[trunk] {
+  for done, at in network.routes_over[trunk] {
+    invariant identical(
+      load,
+      load_of(network.routes, network.routes_over[trunk][..done], blocking, trunk),
+    )
+
     route = network.routes[at]
     var thinned: F64 = route.traffic
-    for other in route.via {
+    for hop, other in route.via {
+      invariant identical(
+        thinned,
+        textbook.surviving(
+          route.traffic,
+          route.via[..hop].filter(each => each != trunk),
+          route.class,
+          blocking,
+        ),
+      )
+
       if other != trunk { thinned *= 1.0 - blocking[other].get(route.class) }
     }
 
     load.add(route.class, thinned)
   }
 
+  proof other_routes_add_nothing(network.routes, network.routes.size, blocking, trunk)
   load
 }
 
 // The chance that a call is blocked on some trunk of its route. This is 1 - product(1 - b), in a
 // form that keeps the digits of a small chance.
 pub fn route_blocking(route: Route, blocking: [ByClass]) -> F64 {
+  // It's the textbook's figure, apart from rounding at each trunk.
+  claim if textbook.are_chances(blocking) {
+    (result - textbook.lost_share(route, blocking)).abs() <= F64(route.via.size) * 1e-15
+  }
+
   var blocked = 0.0
-  for trunk in route.via {
+  for hop, trunk in route.via {
+    invariant if textbook.are_chances(blocking) {
+      passing = textbook.surviving(1.0, route.via[..hop], route.class, blocking)
+      0.0 <= passing <= 1.0 and (blocked - (1.0 - passing)).abs() <= F64(hop) * 1e-15
+    }
+
     blocked += (1.0 - blocked) * blocking[trunk].get(route.class)
   }
 
