@@ -1,4 +1,7 @@
 // Blocking on a single trunk group: Erlang's loss formula, extended with trunk reservation.
+import ./textbook
+
+part proofs/erlang
 
 pub type Class = ordinary | priority
 
@@ -61,11 +64,32 @@ const negligible = 1e-20
 
 // The chance that a call of each class is turned away by a trunk that is offered `load`.
 pub fn blocking(circuits: Size, reserved: Size, load: ByClass) -> ByClass {
+  spec chain = textbook.chain_of(circuits, reserved, load)
+  claim identical(result.ordinary, chain.ordinary_blocking())
+  claim identical(result.priority, chain.priority_blocking())
+
   tally = tally_states(circuits, reserved, load)
   ByClass {
     ordinary: tally.blocked.ordinary / tally.total,
     priority: tally.blocked.priority / tally.total,
   }
+}
+
+// An ordinary call is never better off than on a trunk that doesn't have the reserved circuits at
+// all, apart from rounding. This leaves out a trunk whose priority traffic alone would fill the
+// rest.
+pub proof fn reserve_never_helps_ordinary_calls(unreserved: Size, reserved: u32, load: ByClass) {
+  require textbook.chain_of(unreserved, 0, load).is_in_range(),
+    unreserved + reserved <= 1_000_000_000_000_000
+  require load.priority <= F64(unreserved)
+
+  claim blocking(unreserved + reserved, reserved, load).ordinary
+    >= blocking(unreserved, 0, load).ordinary - F64(Int(reserved) + 1) * 1e-15
+
+  long = textbook.chain_of(unreserved + reserved, reserved, load)
+  short = textbook.chain_of(unreserved, 0, load)
+  same_peak(long, short)
+  longer_blocks_more(long, short)
 }
 
 // The number of busy circuits is a birth-death chain, in which
@@ -76,11 +100,19 @@ fn tally_states(circuits: Size, reserved: Size, load: ByClass) -> Tally {
   // A trunk that has only reserved circuits turns ordinary calls away in every state.
   claim if circuits <= reserved { identical(result.blocked.ordinary, result.total) }
 
+  spec chain = textbook.chain_of(circuits, reserved, load)
+  claim identical(result.total, chain.weight_from(0))
+  claim identical(result.blocked.ordinary, chain.weight_from(chain.unreserved()))
+  claim identical(result.blocked.priority, chain.weight_from(circuits))
+
   peak = likeliest_busy(circuits, reserved, load)
   var tally = Tally {}, weight = 1.0
   tally.add(weight, circuits - peak, reserved)
 
   for busy in reverse 0..peak {
+    invariant identical(weight, chain.weight(busy))
+    invariant tally.leads_down(chain, busy - 1)
+
     weight *= F64(busy + 1) / admitted_load(load, circuits - busy, reserved)
     if weight < negligible { break }
     tally.add(weight, circuits - busy, reserved)
@@ -88,6 +120,9 @@ fn tally_states(circuits: Size, reserved: Size, load: ByClass) -> Tally {
 
   weight = 1.0
   for busy in peak..circuits {
+    invariant identical(weight, chain.weight(busy))
+    invariant tally.leads_up(chain, busy + 1)
+
     weight *= admitted_load(load, circuits - busy, reserved) / F64(busy + 1)
     if weight < negligible { break }
     tally.add(weight, circuits - busy - 1, reserved)

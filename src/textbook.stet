@@ -34,3 +34,65 @@ pub spec fn offered(routes: [Route], blocking: [ByClass], trunk: Size, class: Cl
   if route.class != class or not route.via.has(trunk) { return before }
   before + surviving(route.traffic, route.via.filter(other => other != trunk), class, blocking)
 }
+
+// One trunk and the erlangs that it's offered. Its state is the number of busy circuits.
+pub spec data Chain { circuits: Size, reserved: Size, ordinary: F64, priority: F64 }
+
+// Up to here, a float holds each count exactly.
+pub spec fn Chain.is_in_range(self) -> Bool {
+  @circuits <= 1_000_000_000_000_000 and 0.0 <= @ordinary <= 1e15 and 0.0 <= @priority <= 1e15
+}
+
+// The circuits that ordinary calls can count on. With this many busy or more, they're turned away.
+pub spec fn Chain.unreserved(self) -> Int { max(@circuits - @reserved, 0) }
+
+pub spec fn Chain.ordinary_blocking(self) -> F64 { @weight_from(@unreserved()) / @weight_from(0) }
+pub spec fn Chain.priority_blocking(self) -> F64 { @weight_from(@circuits) / @weight_from(0) }
+
+// The erlangs that are let in, in a state that has a free circuit.
+pub spec fn Chain.arriving(self, busy: Int) -> F64 {
+  if busy < @unreserved() { @ordinary + @priority } else { @priority }
+}
+
+// The likeliest state.
+pub spec fn Chain.peak(self) -> Int {
+  claim 0 <= result <= @circuits
+
+  with_all_calls = (@ordinary + @priority).floor().to_int_clamped(0, @unreserved())
+  max(with_all_calls, @priority.floor().to_int_clamped(0, @circuits))
+}
+
+// How likely a state is, beside the peak. Calls begin as often as they end, so
+// weight(n) * arriving(n) = weight(n + 1) * (n + 1).
+pub spec fn Chain.weight(self, busy: Int) -> F64 {
+  decreases (busy - @peak()).abs()
+
+  if not (0 <= busy <= @circuits) { return 0.0 }
+  if busy < @peak() { return @weight(busy + 1) * (F64(busy + 1) / @arriving(busy)) }
+  if busy > @peak() { return @weight(busy - 1) * (@arriving(busy - 1) / F64(busy)) }
+  1.0
+}
+
+// The weight of the states with at least `first` busy circuits. The sum goes outward from the peak,
+// and stops where a weight is too small to survive rounding.
+pub spec fn Chain.weight_from(self, first: Int) -> F64 {
+  @add_upward(@add_downward(0.0, @peak(), first), @peak() + 1, first)
+}
+
+pub spec fn Chain.add_downward(self, sum: F64, busy: Int, first: Int) -> F64 {
+  decreases busy + 1
+
+  if busy < 0 or @weight(busy) < 1e-20 { return sum }
+  @add_downward(if busy >= first { sum + @weight(busy) } else { sum }, busy - 1, first)
+}
+
+pub spec fn Chain.add_upward(self, sum: F64, busy: Int, first: Int) -> F64 {
+  decreases @circuits - busy + 1
+
+  if busy > @circuits or @weight(busy) < 1e-20 { return sum }
+  @add_upward(if busy >= first { sum + @weight(busy) } else { sum }, busy + 1, first)
+}
+
+pub spec fn chain_of(circuits: Size, reserved: Size, load: ByClass) -> Chain {
+  Chain { circuits, reserved, ordinary: load.ordinary, priority: load.priority }
+}
