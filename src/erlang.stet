@@ -17,6 +17,8 @@ pub fn ByClass.get(self, class: Class) -> F64 {
 
 pub fn ByClass.total(self) -> F64 { @ordinary + @priority }
 
+pub fn ByClass.are_chances(self) -> Bool { 0.0 <= @ordinary <= 1.0 and 0.0 <= @priority <= 1.0 }
+
 pub fn ByClass.add(edit self, class: Class, amount: F64) {
   match class {
     :ordinary => @ordinary += amount
@@ -83,11 +85,13 @@ pub proof fn reserve_never_helps_ordinary_calls(unreserved: Size, reserved: u32,
     unreserved + reserved <= 1_000_000_000_000_000
   require load.priority <= F64(unreserved)
 
+  spec long = textbook.chain_of(unreserved + reserved, reserved, load)
+  spec short = textbook.chain_of(unreserved, 0, load)
   claim blocking(unreserved + reserved, reserved, load).ordinary
     >= blocking(unreserved, 0, load).ordinary - F64(Int(reserved) + 1) * 1e-15
+  claim long.ordinary_blocking() >= short.ordinary_blocking() - F64(Int(reserved) + 1) * 1e-15
+  claim 0.0 <= short.ordinary_blocking() <= 1.0
 
-  long = textbook.chain_of(unreserved + reserved, reserved, load)
-  short = textbook.chain_of(unreserved, 0, load)
   same_peak(long, short)
   longer_blocks_more(long, short)
 }

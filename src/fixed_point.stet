@@ -71,6 +71,10 @@ pub fn route_blocking(route: Route, blocking: [ByClass]) -> F64 {
 
 // The blocking that a trunk would have, given that of the others.
 pub fn response(network: Network, circuits: [Size], blocking: [ByClass], trunk: Size) -> ByClass {
+  spec chain = textbook.chain_in(network, blocking, trunk, circuits.get(trunk) else 0)
+  claim identical(result.ordinary, chain.ordinary_blocking())
+  claim identical(result.priority, chain.priority_blocking())
+
   load = offered_load(network, blocking, trunk)
   erlang.blocking(circuits[trunk], network.trunks[trunk].reserved, load)
 }
@@ -85,6 +89,9 @@ pub fn is_fixed_point(network: Network, circuits: [Size], blocking: [ByClass]) -
     }
   }
 
+  claim result == textbook.is_solution(network, circuits, blocking)
+
+  if not blocking.all(trunk => trunk.are_chances()) { return false }
   for trunk in 0..network.trunks.size {
     if not is_close(blocking[trunk], response(network, circuits, blocking, trunk)) { return false }
   }
@@ -101,6 +108,7 @@ fn is_close(a: ByClass, b: ByClass) -> Bool {
 pub fn solve(network: Network, circuits: [Size], max_iterations: Size) -> Solution {
   claim result.blocking.size == network.trunks.size
   claim if result.has_converged { is_fixed_point(network, circuits, result.blocking) }
+  claim if result.has_converged { textbook.is_solution(network, circuits, result.blocking) }
 
   var blocking = List.filled(network.trunks.size, ByClass {})
   for done in 0..max_iterations {

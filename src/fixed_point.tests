@@ -34,6 +34,12 @@ test "a solution that is slightly off for one trunk and class isn't a fixed poin
   expect not is_fixed_point(network, network.installed(), blocking)
 }
 
+test "a chance below 0 isn't a fixed point, however close it is" {
+  network = chain(1, 10, 0)
+  expect is_fixed_point(network, [10], [ByClass {}])
+  expect not is_fixed_point(network, [10], [ByClass { priority: -1e-13 }])
+}
+
 test "matches the model" (seed: u64, trunks: Few, routes: Few) {
   network = samples.random_network(seed, trunks, routes)
   solution = solve(network, network.installed(), 10_000)

@@ -3,6 +3,7 @@
 import ./erlang { ByClass }
 import ./fixed_point
 import ./network { Network, Route }
+import ./textbook
 
 // How many modules to add to each trunk.
 pub type Order = List<Size>
@@ -25,11 +26,52 @@ pub type Plan {
 
   // The calculation converged.
   claim fixed_point.is_fixed_point(@network, @circuits, @blocking)
+  claim textbook.is_solution(@network, @circuits, @blocking)
 
   // Every route meets its own target.
   claim every route in @network.routes {
     fixed_point.route_blocking(route, @blocking) <= route.allowed_blocking()
   }
+
+  claim every route in @network.routes { textbook.is_within_target(route, @blocking) }
+
+// A plan never shows less ordinary blocking on a trunk than its unreserved circuits alone would
+// have, apart from the tolerance and rounding.
+pub proof fn reserve_is_not_counted(accepted: Plan, at: Size) {
+  require at < accepted.circuits.size
+
+  spec reserved = accepted.network.trunks[at].reserved
+
+  require reserved <= accepted.circuits[at]
+
+  spec chain = textbook.chain_in(accepted.network, accepted.blocking, at, accepted.circuits[at])
+
+  require chain.is_in_range(), chain.priority <= F64(chain.unreserved())
+
+  spec without_reserve = textbook.Chain { ..chain, circuits: chain.unreserved(), reserved: 0 }
+  claim accepted.blocking[at].ordinary
+    >= without_reserve.ordinary_blocking() - F64(Int(reserved) + 1) * 1e-15 - 2e-12
+
+  load = ByClass { ordinary: chain.ordinary, priority: chain.priority }
+  erlang.reserve_never_helps_ordinary_calls(chain.unreserved(), reserved, load)
+  prove 0.0 <= without_reserve.ordinary_blocking() <= 1.0
+  prove chain.ordinary_blocking()
+    >= without_reserve.ordinary_blocking() - F64(Int(reserved) + 1) * 1e-15
+  prove 0.0 <= accepted.blocking[at].ordinary <= 1.0
+  prove (accepted.blocking[at].ordinary - chain.ordinary_blocking()).abs() <= 1e-12
+  close_to_larger(
+    accepted.blocking[at].ordinary,
+    chain.ordinary_blocking(),
+    without_reserve.ordinary_blocking() - F64(Int(reserved) + 1) * 1e-15,
+  )
+}
+
+proof fn close_to_larger(shown: F64, due: F64, least: F64) {
+  require 0.0 <= shown <= 1.0, (shown - due).abs() <= 1e-12, -1.0 <= least <= 1.0, due >= least
+  claim shown >= least - 2e-12
+
+  cases due <= 2.0
+}
 
 pub type Rejection = misses_target | not_converged
 
@@ -52,6 +94,8 @@ pub fn accept(network: Network, take order: Order, max_iterations: Size) -> Plan
 }
 
 pub fn meets_target(route: Route, blocking: [ByClass]) -> Bool {
+  claim if result and textbook.are_chances(blocking) { textbook.is_within_target(route, blocking) }
+
   fixed_point.route_blocking(route, blocking) <= route.allowed_blocking()
 }
 

@@ -1,7 +1,7 @@
 // What the figures have to be, in the terms of a textbook on teletraffic. The claims are stated in
 // these functions, which never run and call none of the code's. Keep them apart from it.
 import ./erlang { ByClass, Class }
-import ./network { Route }
+import ./network { Network, Route }
 
 pub spec fn are_chances(blocking: [ByClass]) -> Bool {
   every trunk in blocking {
@@ -95,4 +95,29 @@ pub spec fn Chain.add_upward(self, sum: F64, busy: Int, first: Int) -> F64 {
 
 pub spec fn chain_of(circuits: Size, reserved: Size, load: ByClass) -> Chain {
   Chain { circuits, reserved, ordinary: load.ordinary, priority: load.priority }
+}
+
+// A trunk with this many circuits, and the traffic that the other trunks let through to it.
+pub spec fn chain_in(network: Network, blocking: [ByClass], trunk: Size, circuits: Size) -> Chain {
+  Chain {
+    circuits,
+    reserved: network.trunks.get(trunk)?.reserved else 0,
+    ordinary: offered(network.routes, blocking, trunk, :ordinary),
+    priority: offered(network.routes, blocking, trunk, :priority),
+  }
+}
+
+// The Erlang fixed point: each trunk's blocking is what its thinned traffic gives, within 1e-12.
+pub spec fn is_solution(network: Network, circuits: [Size], blocking: [ByClass]) -> Bool {
+  are_chances(blocking) and every trunk in 0..network.trunks.size {
+    chain = chain_in(network, blocking, trunk, circuits.get(trunk) else 0)
+    (refusal(blocking, trunk, :ordinary) - chain.ordinary_blocking()).abs() <= 1e-12
+      and (refusal(blocking, trunk, :priority) - chain.priority_blocking()).abs() <= 1e-12
+  }
+}
+
+// Whether a route loses no more than its target, apart from rounding at each trunk. A target is
+// counted in millionths of a percent.
+pub spec fn is_within_target(route: Route, blocking: [ByClass]) -> Bool {
+  lost_share(route, blocking) <= F64(route.target.units) / 1e8 + F64(route.via.size + 2) * 2e-15
 }

@@ -270,6 +270,7 @@ proof fn same_peak(long: textbook.Chain, short: textbook.Chain) {
 proof fn longer_blocks_more(long: textbook.Chain, short: textbook.Chain) {
   require extends(long, short), long.is_in_range(), long.reserved < 1 << 32
   claim long.ordinary_blocking() >= short.ordinary_blocking() - F64(long.reserved + 1) * 1e-15
+  claim 0.0 <= short.ordinary_blocking() <= 1.0
 
   peak = long.peak()
   shut = short.circuits
