@@ -1,19 +1,30 @@
 // What holds of every acceptable order, which tells the search where it needn't look.
 import ./erlang { ByClass }
-import ./network { Network }
+import ./fixed_point
+import ./network { Network, Route }
 import ./plan { Order }
 
-// The least traffic that a trunk is offered under any acceptable order. A route that meets its
-// target can't have lost more than that share on its other trunks.
-pub fn least_load(network: Network, trunk: Size) -> ByClass {
+// Rounding and the fixed point's tolerance can put a figure slightly on the wrong side of its
+// bound, so each bound leaves this much room for every trunk of a route.
+const margin = 1e-11
+
+fn margin_for(route: Route) -> F64 { F64(route.via.size) * margin }
+
+// The least traffic that a trunk is offered under any acceptable order.
+fn least_load(network: Network, trunk: Size) -> ByClass {
   var load = ByClass {}
   for at in network.routes_over[trunk] {
-    route = network.routes[at]
-    lost = if route.via.size > 1 { route.allowed_blocking() } else { 0.0 }
-    load.add(route.class, route.traffic * (1.0 - lost))
+    load.add(network.routes[at].class, least_traffic(network.routes[at]))
   }
 
   load
+}
+
+// A route that meets its target can't have lost more than that share on its other trunks.
+fn least_traffic(route: Route) -> F64 {
+  if route.via.size == 1 { return route.traffic }
+  kept = route.traffic * (1.0 - route.allowed_blocking())
+  max(kept - (route.traffic + 1.0) * margin_for(route), 0.0)
 }
 
 // The traffic that a trunk is offered if no other trunk blocks anything.
@@ -26,20 +37,29 @@ pub fn full_load(network: Network, trunk: Size) -> ByClass {
   load
 }
 
+// The least blocking that a trunk with these modules has under any acceptable order.
+pub fn best_case(network: Network, trunk: Size, modules: Size) -> ByClass {
+  network.trunks[trunk].blocking_with(modules, least_load(network, trunk))
+}
+
+// False only if the route misses its target whenever its trunks block at least this much.
+pub fn may_meet_target(route: Route, best_cases: [ByClass]) -> Bool {
+  fixed_point.route_blocking(route, best_cases) <= route.allowed_blocking() + margin_for(route)
+}
+
 // With fewer modules than these, a trunk would make one of its routes miss all by itself.
 pub fn least_order(network: Network) -> Order {
-  List.filled_by(network.trunks.size, at => {
-    trunk = network.trunks[at]
-    load = least_load(network, at)
-    smallest_where(modules => is_enough_alone(network, at, trunk.blocking_with(modules, load)))
+  List.filled_by(network.trunks.size, trunk => {
+    smallest_where(modules => may_be_enough(network, trunk, modules))
   })
 }
 
-// Whether the routes over a trunk would meet their targets if no other trunk blocked anything.
-pub fn is_enough_alone(network: Network, trunk: Size, blocking: ByClass) -> Bool {
+// Whether the routes over a trunk might meet their targets if no other trunk blocked anything.
+fn may_be_enough(network: Network, trunk: Size, modules: Size) -> Bool {
+  blocking = best_case(network, trunk, modules)
   network.routes_over[trunk].all(at => {
     route = network.routes[at]
-    blocking.get(route.class) <= route.allowed_blocking()
+    blocking.get(route.class) <= route.allowed_blocking() + margin_for(route)
   })
 }
 

@@ -69,9 +69,8 @@ fn Walk.new(network: Network, least: [Size]) -> Walk {
 // Records the current trunk's best case, and returns whether its routes can still meet their
 // targets.
 fn Walk.try_choice(edit self) -> Bool {
-  load = bounds.least_load(@network, @at)
-  @best_case[@at] = @network.trunks[@at].blocking_with(@order[@at], load)
-  @network.routes_over[@at].all(route => plan.meets_target(@network.routes[route], @best_case))
+  @best_case[@at] = bounds.best_case(@network, @at, @order[@at])
+  @network.routes_over[@at].all(route => bounds.may_meet_target(@network.routes[route], @best_case))
 }
 
 // Whether the current trunk would block nothing without its last module, even at its full traffic.

@@ -48,17 +48,34 @@ test "trying every cheaper order on the model finds none" (seed: u64, trunks: Fe
   expect not model_has_order(network, [], found.plan.cost())
 }
 
+// Only the exhaustive stage finds its cheapest order.
+const triangle = """
+  trunk a installed=20 module=2 price=4
+  trunk b installed=20 module=4 price=6
+  trunk c installed=20 module=2 price=9
+  route ab via=a,b traffic=10 target=2%
+  route bc via=b,c traffic=8 target=1%
+  route ac via=a,c traffic=5 target=1%
+  """
+
 test "the plan takes up a saving that adding, exchanging and trimming missed" {
-  network = input.parse("""
-    trunk a installed=20 module=2 price=4
-    trunk b installed=20 module=4 price=6
-    trunk c installed=20 module=2 price=9
-    route ab via=a,b traffic=10 target=2%
-    route bc via=b,c traffic=8 target=1%
-    route ac via=a,c traffic=5 target=1%
-    """)
+  network = input.parse(triangle)
   found = search.find_plan(network, 10_000, 100)
   expect found.is_cheapest and found.plan.cost() < search.find_plan(network, 10_000, 0).plan.cost()
   expect not model_has_order(network, [], found.plan.cost())
   expect model_has_order(network, [], found.plan.cost() + 1)
+}
+
+// Rounding puts `tie` a last digit above its target at its own traffic, and on it with the trickle.
+test "a route that is on its target only by rounding doesn't hide a cheaper order" {
+  network = input.parse(
+    triangle + "\n" + """
+      trunk single installed=1 module=30 price=1000
+      trunk roomy installed=30 module=30 price=1000
+      route tie via=single traffic=0.23456790123456792 target=19%
+      route trickle via=single,roomy traffic=2.7755575615628914e-17 target=100%
+      """
+  )
+  found = search.find_plan(network, 10_000, 100)
+  expect found.is_cheapest and found.plan.cost() == 3800
 }

@@ -4,7 +4,6 @@ import ./erlang { ByClass }
 import ./fixed_point
 import ./network { Network, Route }
 import ./plan { Order }
-import ./bounds
 
 // The most steps that are taken in a row. A larger change is left to another round or to coarser
 // steps, since on a huge trunk it could take a hundred thousand.
@@ -98,13 +97,21 @@ fn Sketch.cost(self) -> i128 { plan.cost_of(@network, @order) }
 fn Sketch.with_step_less(take self, trunk: Size) -> Sketch? {
   before = copy @order
   @resize(trunk, try Size.of(@order[trunk] - @steps[trunk]))
-  if not bounds.is_enough_alone(@network, trunk, @blocking[trunk]) { return none }
+  if not @is_enough_alone(trunk) { return none }
 
   @add_for(@network.routes_over[trunk].filter(route => @misses(route)), except: trunk)
   if @network.routes_over[trunk].any(route => @misses(route)) { return none }
 
   @trim_around(@network.trunk_positions().filter(at => @order[at] > before[at]))
   self
+}
+
+// Whether the routes over a trunk would meet their targets if no other trunk blocked anything.
+fn Sketch.is_enough_alone(self, trunk: Size) -> Bool {
+  @network.routes_over[trunk].all(at => {
+    route = @network.routes[at]
+    @blocking[trunk].get(route.class) <= route.allowed_blocking()
+  })
 }
 
 fn Sketch.with_step_more(take self, trunk: Size) -> Sketch {
