@@ -3,6 +3,9 @@ import ./erlang { ByClass }
 import ./fixed_point
 import ./network { Network, Route }
 import ./plan { Order }
+import ./textbook
+
+part proofs/bounds
 
 // Rounding and the fixed point's tolerance can put a figure slightly on the wrong side of its
 // bound, so each bound leaves this much room for every trunk of a route.
@@ -12,8 +15,23 @@ fn margin_for(route: Route) -> F64 { F64(route.via.size) * margin }
 
 // The least traffic that a trunk is offered under any acceptable order.
 fn least_load(network: Network, trunk: Size) -> ByClass {
+  require trunk < network.trunks.size
+
+  claim every blocking: List<ByClass> {
+    if textbook.meets_targets(network, blocking) {
+      result.ordinary <= textbook.offered(network.routes, blocking, trunk, :ordinary)
+        and result.priority <= textbook.offered(network.routes, blocking, trunk, :priority)
+    }
+  } by {
+    fixed_point.other_routes_add_nothing(network.routes, network.routes.size, blocking, trunk)
+  }
+
   var load = ByClass {}
-  for at in network.routes_over[trunk] {
+  for done, at in network.routes_over[trunk] {
+    invariant is_least_so_far(network, trunk, done, load)
+
+    proof adding_least(network, trunk, done, load)
+
     load.add(network.routes[at].class, least_traffic(network.routes[at]))
   }
 
@@ -29,8 +47,23 @@ fn least_traffic(route: Route) -> F64 {
 
 // The traffic that a trunk is offered if no other trunk blocks anything.
 pub fn full_load(network: Network, trunk: Size) -> ByClass {
+  require trunk < network.trunks.size
+
+  claim every blocking: List<ByClass> {
+    if textbook.meets_targets(network, blocking) {
+      result.ordinary >= textbook.offered(network.routes, blocking, trunk, :ordinary)
+        and result.priority >= textbook.offered(network.routes, blocking, trunk, :priority)
+    }
+  } by {
+    fixed_point.other_routes_add_nothing(network.routes, network.routes.size, blocking, trunk)
+  }
+
   var load = ByClass {}
-  for at in network.routes_over[trunk] {
+  for done, at in network.routes_over[trunk] {
+    invariant is_full_so_far(network, trunk, done, load)
+
+    proof adding_full(network, trunk, done, load)
+
     load.add(network.routes[at].class, network.routes[at].traffic)
   }
 
@@ -42,8 +75,30 @@ pub fn best_case(network: Network, trunk: Size, modules: Size) -> ByClass {
   network.trunks[trunk].blocking_with(modules, least_load(network, trunk))
 }
 
+// The margin covers a best case that is this little above the real figure.
+pub spec fn is_best_case(least: ByClass, real: ByClass) -> Bool {
+  0.0 <= least.ordinary <= 1.0
+    and least.ordinary <= real.ordinary + 5e-12
+    and 0.0 <= least.priority <= 1.0
+    and least.priority <= real.priority + 5e-12
+}
+
+pub spec fn are_best_cases(least: [ByClass], real: [ByClass]) -> Bool {
+  least.size == real.size
+    and textbook.are_chances(real)
+    and every at in 0..real.size { is_best_case(least[at], real[at]) }
+}
+
 // False only if the route misses its target whenever its trunks block at least this much.
 pub fn may_meet_target(route: Route, best_cases: [ByClass]) -> Bool {
+  claim every blocking: List<ByClass> {
+    if are_best_cases(best_cases, blocking) and textbook.is_within_target(route, blocking) {
+      result
+    }
+  } by {
+    best_case_loses_less(route, best_cases, blocking)
+  }
+
   fixed_point.route_blocking(route, best_cases) <= route.allowed_blocking() + margin_for(route)
 }
 

@@ -121,3 +121,9 @@ pub spec fn is_solution(network: Network, circuits: [Size], blocking: [ByClass])
 pub spec fn is_within_target(route: Route, blocking: [ByClass]) -> Bool {
   lost_share(route, blocking) <= F64(route.target.units) / 1e8 + F64(route.via.size + 2) * 2e-15
 }
+
+pub spec fn meets_targets(network: Network, blocking: [ByClass]) -> Bool {
+  blocking.size == network.trunks.size
+    and are_chances(blocking)
+    and every route in network.routes { is_within_target(route, blocking) }
+}

@@ -1,7 +1,7 @@
 part of fixed_point
 
 // The traffic that the routes at these positions offer a trunk.
-spec fn load_of(routes: [Route], listed: [Int], blocking: [ByClass], trunk: Size) -> ByClass {
+pub spec fn load_of(routes: [Route], listed: [Int], blocking: [ByClass], trunk: Size) -> ByClass {
   at = listed.last() else return ByClass {}
   before = load_of(routes, listed[..listed.size - 1], blocking, trunk)
   route = routes.get(at) else return before
@@ -13,7 +13,12 @@ spec fn load_of(routes: [Route], listed: [Int], blocking: [ByClass], trunk: Size
   }
 }
 
-proof fn other_routes_add_nothing(routes: [Route], count: Int, blocking: [ByClass], trunk: Size) {
+pub proof fn other_routes_add_nothing(
+  routes: [Route],
+  count: Int,
+  blocking: [ByClass],
+  trunk: Size,
+) {
   require 0 <= count <= routes.size
   decreases count
 
