@@ -2,7 +2,7 @@
 import ./erlang { ByClass }
 import ./fixed_point
 import ./network { Network, Route }
-import ./plan { Order }
+import ./plan { Order, Plan }
 import ./textbook
 
 part proofs/bounds
@@ -13,14 +13,20 @@ const margin = 1e-11
 
 fn margin_for(route: Route) -> F64 { F64(route.via.size) * margin }
 
+// The bounds are proved for any plan for the network, given that its trunks' blocking is monotone.
+pub spec fn apply_to(network: Network, rival: Plan) -> Bool {
+  identical(rival.network, network)
+    and every trunk in 0..network.trunks.size { rival.chain(trunk).is_monotone() }
+}
+
 // The least traffic that a trunk is offered under any acceptable order.
 fn least_load(network: Network, trunk: Size) -> ByClass {
   require trunk < network.trunks.size
 
   claim every blocking: List<ByClass> {
     if textbook.meets_targets(network, blocking) {
-      result.ordinary <= textbook.offered(network.routes, blocking, trunk, :ordinary)
-        and result.priority <= textbook.offered(network.routes, blocking, trunk, :priority)
+      0.0 <= result.ordinary <= textbook.offered(network.routes, blocking, trunk, :ordinary)
+        and 0.0 <= result.priority <= textbook.offered(network.routes, blocking, trunk, :priority)
     }
   } by {
     fixed_point.other_routes_add_nothing(network.routes, network.routes.size, blocking, trunk)
@@ -72,6 +78,16 @@ pub fn full_load(network: Network, trunk: Size) -> ByClass {
 
 // The least blocking that a trunk with these modules has under any acceptable order.
 pub fn best_case(network: Network, trunk: Size, modules: Size) -> ByClass {
+  require trunk < network.trunks.size
+
+  claim every rival: Plan {
+    if apply_to(network, rival) and rival.order[trunk] <= modules {
+      is_best_case(result, rival.blocking[trunk])
+    }
+  } by {
+    easier_is_best_case(rival, trunk, modules, least_load(network, trunk))
+  }
+
   network.trunks[trunk].blocking_with(modules, least_load(network, trunk))
 }
 
@@ -104,13 +120,39 @@ pub fn may_meet_target(route: Route, best_cases: [ByClass]) -> Bool {
 
 // With fewer modules than these, a trunk would make one of its routes miss all by itself.
 pub fn least_order(network: Network) -> Order {
-  List.filled_by(network.trunks.size, trunk => {
-    smallest_where(modules => may_be_enough(network, trunk, modules))
-  })
+  claim is_lower_bound(network, result)
+
+  List.filled_by(network.trunks.size, trunk => least_modules(network, trunk))
+}
+
+pub spec fn is_lower_bound(network: Network, least: [Size]) -> Bool {
+  least.size == network.trunks.size and every rival: Plan {
+    if apply_to(network, rival) {
+      every trunk, modules in least { modules <= rival.order[trunk] }
+    }
+  }
+}
+
+fn least_modules(network: Network, trunk: Size) -> Size {
+  require trunk < network.trunks.size
+
+  claim every rival: Plan {
+    if apply_to(network, rival) { result <= rival.order[trunk] }
+  }
+
+  smallest_where(modules => may_be_enough(network, trunk, modules))
 }
 
 // Whether the routes over a trunk might meet their targets if no other trunk blocked anything.
 fn may_be_enough(network: Network, trunk: Size, modules: Size) -> Bool {
+  require trunk < network.trunks.size
+
+  claim every rival: Plan {
+    if apply_to(network, rival) and rival.order[trunk] <= modules { result }
+  } by {
+    best_case_is_enough(rival, trunk, best_case(network, trunk, modules))
+  }
+
   blocking = best_case(network, trunk, modules)
   network.routes_over[trunk].all(at => {
     route = network.routes[at]
@@ -120,13 +162,19 @@ fn may_be_enough(network: Network, trunk: Size, modules: Size) -> Bool {
 
 // `is_enough` has to be true from some count upward, and false below it.
 fn smallest_where(is_enough: fn(Size) -> Bool) -> Size {
+  claim is_enough(result) and (result == 0 or not is_enough(result - 1))
+
   var low: Size = 0, high: Size = 0
   while not is_enough(high) {
+    invariant low <= high and (low == 0 or not is_enough(low - 1))
+
     low = high + 1
     high = 2 * high + 1
   }
 
   while low < high {
+    invariant low <= high and is_enough(high) and (low == 0 or not is_enough(low - 1))
+
     middle = (low + high) / 2
     if is_enough(middle) { high = middle } else { low = middle + 1 }
   }

@@ -1,3 +1,4 @@
+import random
 import ./model
 
 type Few = Int where 0 <= it <= 150
@@ -48,4 +49,63 @@ test "reserved circuits never help ordinary calls" (
   with_reserve = blocking(unreserved + reserved, reserved, load).ordinary
   expect with_reserve >= blocking(unreserved, 0, load).ordinary - 1e-13
   expect blocking(min(unreserved, reserved), reserved, load).ordinary == 1.0
+}
+
+// The proofs about the search's bounds rest on this, as `Chain.is_monotone` in textbook.stet.
+fn expect_no_worse(easier: ByClass, harder: ByClass) {
+  expect 0.0 <= easier.ordinary <= min(harder.ordinary + 3e-12, 1.0)
+  expect 0.0 <= easier.priority <= min(harder.priority + 3e-12, 1.0)
+}
+
+test "more circuits or less traffic never block more, on every small trunk" {
+  loads = [0.0, 1e-300, 0.3, 1.0, 2.5, 7.0, 12.0, 400.0]
+  for circuits in 0..=14 {
+    for reserved in 0..=15 {
+      for at, ordinary in loads {
+        for other, priority in loads {
+          load = ByClass { ordinary, priority }
+          harder = blocking(circuits, reserved, load)
+          expect_no_worse(blocking(circuits + 1, reserved, load), harder)
+          for less in loads[..at] {
+            expect_no_worse(
+              blocking(circuits, reserved, ByClass { ordinary: less, priority }),
+              harder,
+            )
+          }
+
+          for less in loads[..other] {
+            expect_no_worse(
+              blocking(circuits, reserved, ByClass { ordinary, priority: less }),
+              harder,
+            )
+          }
+        }
+      }
+    }
+  }
+}
+
+test "nor do they on a trunk of any size, down to the last digit of its traffic" (seed: u64) {
+  var rng = random.new(seed)
+  erlangs = 4e9.pow(rng.float())
+  priority = erlangs * [0.0, 0.01, 0.5, 1.0][rng.below(4)]
+  load = ByClass { ordinary: erlangs - priority, priority }
+
+  // From swamped to idle, and most often where the blocking is changing fastest.
+  spare = [-0.9 * erlangs, -erlangs.sqrt(), erlangs.sqrt(), 10.0 * erlangs.sqrt()][rng.below(4)]
+  circuits = (erlangs + spare * rng.float()).to_int_clamped(0, 1 << 40)
+  reserved = [0, 1, 12, circuits / 2][rng.below(4)]
+  harder = blocking(circuits, reserved, load)
+
+  expect_no_worse(blocking(circuits + 1 + rng.below(3), reserved, load), harder)
+  for kept in [1.0 - 2e-16, 1.0 - 1e-12, 0.999, rng.float()] {
+    expect_no_worse(
+      blocking(circuits, reserved, ByClass { ..load, ordinary: load.ordinary * kept }),
+      harder,
+    )
+    expect_no_worse(
+      blocking(circuits, reserved, ByClass { ..load, priority: priority * kept }),
+      harder,
+    )
+  }
 }

@@ -35,6 +35,10 @@ pub type Plan {
 
   claim every route in @network.routes { textbook.is_within_target(route, @blocking) }
 
+pub spec fn Plan.chain(self, trunk: Size) -> textbook.Chain {
+  textbook.chain_in(@network, @blocking, trunk, @circuits.get(trunk) else 0)
+}
+
 // A plan never shows less ordinary blocking on a trunk than its unreserved circuits alone would
 // have, apart from the tolerance and rounding.
 pub proof fn reserve_is_not_counted(accepted: Plan, at: Size) {
@@ -44,7 +48,7 @@ pub proof fn reserve_is_not_counted(accepted: Plan, at: Size) {
 
   require reserved <= accepted.circuits[at]
 
-  spec chain = textbook.chain_in(accepted.network, accepted.blocking, at, accepted.circuits[at])
+  spec chain = accepted.chain(at)
 
   require chain.is_in_range(), chain.priority <= F64(chain.unreserved())
 

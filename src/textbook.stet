@@ -93,6 +93,26 @@ pub spec fn Chain.add_upward(self, sum: F64, busy: Int, first: Int) -> F64 {
   @add_upward(if busy >= first { sum + @weight(busy) } else { sum }, busy + 1, first)
 }
 
+// With more circuits or less traffic, the trunk would block no more than it does, apart from
+// rounding. That's a theorem of exact arithmetic, but of these floats it's only tested.
+pub spec fn Chain.is_monotone(self) -> Bool {
+  every circuits: Size {
+    every load: ByClass {
+      if circuits >= @circuits
+          and 0.0 <= load.ordinary <= @ordinary
+          and 0.0 <= load.priority <= @priority {
+        easier = chain_of(circuits, @reserved, load)
+        is_no_worse(easier.ordinary_blocking(), @ordinary_blocking())
+          and is_no_worse(easier.priority_blocking(), @priority_blocking())
+      }
+    }
+  }
+}
+
+pub spec fn is_no_worse(chance: F64, other: F64) -> Bool {
+  0.0 <= chance <= 1.0 and chance <= other + 3e-12
+}
+
 pub spec fn chain_of(circuits: Size, reserved: Size, load: ByClass) -> Chain {
   Chain { circuits, reserved, ordinary: load.ordinary, priority: load.priority }
 }

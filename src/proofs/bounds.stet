@@ -236,3 +236,95 @@ proof fn best_case_loses_less(route: Route, least: List<ByClass>, real: List<ByC
   prove textbook.are_chances(least)
   if route.via.size == 0 { return }
 }
+
+proof fn close_is_best_case(least: F64, due: F64, real: F64) {
+  require textbook.is_no_worse(least, due), 0.0 <= real <= 1.0, (real - due).abs() <= 1e-12
+  claim least <= real + 5e-12
+
+  cases -1.0 <= due <= 2.0
+}
+
+proof fn easier_is_best_case(rival: Plan, trunk: Size, modules: Size, load: ByClass) {
+  require trunk < rival.order.size, rival.order[trunk] <= modules
+
+  spec chain = rival.chain(trunk)
+  spec group = rival.network.trunks[trunk]
+  spec circuits = group.installed + modules * group.module_size
+
+  require chain.is_monotone(), circuits <= 1 << 56
+  require 0.0 <= load.ordinary <= chain.ordinary, 0.0 <= load.priority <= chain.priority
+
+  spec easier = textbook.chain_of(circuits, group.reserved, load)
+  claim is_best_case(
+    ByClass { ordinary: easier.ordinary_blocking(), priority: easier.priority_blocking() },
+    rival.blocking[trunk],
+  )
+
+  prove circuits >= chain.circuits
+  close_is_best_case(
+    easier.ordinary_blocking(),
+    chain.ordinary_blocking(),
+    rival.blocking[trunk].ordinary,
+  )
+  close_is_best_case(
+    easier.priority_blocking(),
+    chain.priority_blocking(),
+    rival.blocking[trunk].priority,
+  )
+}
+
+// A route lets no more through than any one of its trunks does.
+proof fn passes_less_than_trunk(
+  via: [Size],
+  class: erlang.Class,
+  blocking: [ByClass],
+  trunk: Size,
+) {
+  require textbook.are_chances(blocking)
+  decreases via.size
+
+  spec passing = textbook.surviving(1.0, via, class, blocking)
+  claim 0.0 <= passing <= 1.0
+  claim if via.has(trunk) { passing <= 1.0 - textbook.refusal(blocking, trunk, class) }
+
+  last = via.last() else return
+  rest = via[..via.size - 1]
+  passes_less_than_trunk(rest, class, blocking, trunk)
+  thinning_keeps_order(
+    textbook.surviving(1.0, rest, class, blocking),
+    1.0,
+    textbook.refusal(blocking, last, class),
+  )
+  thinning_keeps_order(
+    0.0,
+    textbook.surviving(1.0, rest, class, blocking),
+    textbook.refusal(blocking, last, class),
+  )
+}
+
+proof fn within_margin(route: Route, least: F64, real: F64, passing: F64) {
+  require 0.0 <= real <= 1.0,
+    0.0 <= passing <= 1.0 - real,
+    0.0 <= least <= real + 5e-12,
+    route.via.size > 0
+  require 1.0 - passing <= F64(route.target.units) / 1e8 + F64(route.via.size + 2) * 2e-15
+  claim least <= route.allowed_blocking() + margin_for(route)
+}
+
+proof fn best_case_is_enough(rival: Plan, trunk: Size, least: ByClass) {
+  require trunk < rival.order.size, is_best_case(least, rival.blocking[trunk])
+  claim every at in rival.network.routes_over[trunk] {
+    route = rival.network.routes[at]
+    least.get(route.class) <= route.allowed_blocking() + margin_for(route)
+  } by {
+    listed = rival.network.routes[at]
+    prove listed.via.has(trunk) and textbook.is_within_target(listed, rival.blocking)
+    passes_less_than_trunk(listed.via, listed.class, rival.blocking, trunk)
+    within_margin(
+      listed,
+      least.get(listed.class),
+      textbook.refusal(rival.blocking, trunk, listed.class),
+      textbook.surviving(1.0, listed.via, listed.class, rival.blocking),
+    )
+  }
+}
