@@ -19,6 +19,11 @@ pub spec fn apply_to(network: Network, rival: Plan) -> Bool {
     and every trunk in 0..network.trunks.size { rival.chain(trunk).is_monotone() }
 }
 
+// A plan that `accept` would make of some order.
+pub spec fn is_rival(network: Network, max_iterations: Size, rival: Plan) -> Bool {
+  apply_to(network, rival) and rival.is_solved_in(max_iterations)
+}
+
 // The least traffic that a trunk is offered under any acceptable order.
 fn least_load(network: Network, trunk: Size) -> ByClass {
   require trunk < network.trunks.size

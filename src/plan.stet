@@ -39,6 +39,13 @@ pub spec fn Plan.chain(self, trunk: Size) -> textbook.Chain {
   textbook.chain_in(@network, @blocking, trunk, @circuits.get(trunk) else 0)
 }
 
+// Whether solving the plan's circuits gives its figures, so that `accept` would make this plan.
+pub spec fn Plan.is_solved_in(self, max_iterations: Size) -> Bool {
+  if not (fixed_point.solve(@network, @circuits, max_iterations) returns _) { return false }
+  solution = fixed_point.solve(@network, @circuits, max_iterations)
+  solution.has_converged and identical(solution.blocking, @blocking)
+}
+
 // A plan never shows less ordinary blocking on a trunk than its unreserved circuits alone would
 // have, apart from the tolerance and rounding.
 pub proof fn reserve_is_not_counted(accepted: Plan, at: Size) {
@@ -87,6 +94,16 @@ pub fn accept(network: Network, take order: Order, max_iterations: Size) -> Plan
     result.order == old order and identical(result.network, network)
   }
 
+  // It's rejected only if it doesn't converge or misses a target.
+  claim if succeeds { result.is_solved_in(max_iterations) }
+  claim every other: Plan {
+    if identical(other.network, network)
+        and other.order == old order
+        and other.is_solved_in(max_iterations) {
+      succeeds
+    }
+  }
+
   circuits = circuits_with(network, order)
   solution = fixed_point.solve(network, circuits, max_iterations)
   if not solution.has_converged { fail Rejection.not_converged }
@@ -104,6 +121,10 @@ pub fn meets_target(route: Route, blocking: [ByClass]) -> Bool {
 }
 
 pub fn circuits_with(network: Network, order: [Size]) -> List<Size> {
+  claim every other: Plan {
+    if identical(other.network, network) and other.order == order { other.circuits == result }
+  }
+
   List.filled_by(network.trunks.size, at => network.trunks[at].circuits_with(order[at]))
 }
 

@@ -19,11 +19,41 @@ type Search {
   best: Plan,
 }
   claim identical(@best.network, @network)
-  claim every method { identical(@network, old @network) }
+  claim bounds.is_lower_bound(@network, @least)
+  claim @steps.size == @network.trunks.size and every step in @steps { step >= 1 }
+  claim every method {
+    identical(@network, old @network) and @max_iterations == old @max_iterations
+  }
+
+// Whether the order would be rejected with this many modules fewer on one trunk.
+pub spec fn is_needed(
+  network: Network,
+  max_iterations: Size,
+  order: [Size],
+  trunk: Size,
+  modules: Size,
+) -> Bool {
+  require trunk < order.size
+
+  order[trunk] < modules or every rival: Plan {
+    if bounds.is_rival(network, max_iterations, rival) {
+      rival.order != order.with_item_at(trunk, order[trunk] - modules)
+    }
+  }
+}
+
+pub spec fn has_no_spare_module(found: Plan, max_iterations: Size) -> Bool {
+  every trunk in 0..found.order.size {
+    is_needed(found.network, max_iterations, found.order, trunk, 1)
+  }
+}
 
 // `effort` limits the last stage, which tries every order that might still be cheaper.
 pub fn find_plan(network: Network, max_iterations: Size, effort: u32) -> Found {
   claim if succeeds { identical(result.plan.network, network) }
+
+  // The engineer is never told to buy a module that the plan would be accepted without.
+  claim if succeeds { has_no_spare_module(result.plan, max_iterations) }
 
   least = bounds.least_order(network)
   steps = first_steps(network)
@@ -39,10 +69,12 @@ pub fn find_plan(network: Network, max_iterations: Size, effort: u32) -> Found {
 // A step is one module, or about a 256th of the traffic if that's more, so that a huge trunk with
 // small modules takes few steps too.
 fn first_steps(network: Network) -> List<Size> {
+  claim result.size == network.trunks.size and every step in result { step >= 1 }
+
   List.filled_by(network.trunks.size, trunk => {
     load = bounds.full_load(network, trunk)
     erlangs = load.total().floor().to_int() else panic("each route's traffic fits in 32 bits")
-    Size(1 + erlangs / 256 / network.trunks[trunk].module_size)
+    Size(1 + Size(erlangs) / 256 / network.trunks[trunk].module_size)
   })
 }
 
@@ -73,6 +105,8 @@ fn add(network: Network, steps: [Size], take order: Order, max_iterations: Size)
 
 // Exchanges and trims in ever smaller steps, until not even a single module can be trimmed.
 fn Search.refine(edit self) {
+  claim has_no_spare_module(@best, @max_iterations)
+
   loop {
     while @exchange(@network.trunk_positions()) or @trim() {}
     if not @shrink_steps() { return }
@@ -82,6 +116,10 @@ fn Search.refine(edit self) {
 // Halves the dearest steps, and returns false if all are down to one module. The cheap ones wait,
 // or it could take a vast number of them to make up for one dear step.
 fn Search.shrink_steps(edit self) -> Bool {
+  claim if not result {
+    identical(self, old self) and every step in @steps { step == 1 }
+  }
+
   coarse = @network.trunk_positions().filter(trunk => @steps[trunk] > 1)
   costs = coarse.map(trunk => @network.trunks[trunk].cost_of(@steps[trunk]))
   dearest = costs.max() else return false
@@ -112,10 +150,13 @@ fn Search.exchange(edit self, trunks: [Size]) -> Bool {
 
 // Takes a step off each trunk that can spare it, the dearest first. Returns whether any could.
 fn Search.trim(edit self) -> Bool {
-  can_spare = parallel.map(
-    @network.trunk_positions(),
-    trunk => @trimmed(trunk) is some(order) and @is_accepted(order),
-  )
+  claim if not result {
+    every trunk, step in @steps {
+      is_needed(@network, @max_iterations, @best.order, trunk, step)
+    }
+  }
+
+  can_spare = parallel.map(@network.trunk_positions(), trunk => @can_spare_step(trunk))
   spare = @network.trunk_positions().filter(trunk => can_spare[trunk])
 
   // Two trunks may each be able to spare a step when they can't both, so solve them again.
@@ -126,6 +167,16 @@ fn Search.trim(edit self) -> Bool {
   not spare.is_empty()
 }
 
+fn Search.can_spare_step(self, trunk: Size) -> Bool {
+  require trunk < @steps.size
+
+  claim result or is_needed(@network, @max_iterations, @best.order, trunk, @steps[trunk])
+
+  order = @trimmed(trunk) else return false
+  _ = plan.accept(@network, order, @max_iterations) catch plan.Rejection(_) { return false }
+  true
+}
+
 // The best order with a step less on one trunk, unless that is known to be too little.
 fn Search.trimmed(self, trunk: Size) -> Order? {
   if @best.order[trunk] - @steps[trunk] < @least[trunk] { return none }
@@ -134,13 +185,10 @@ fn Search.trimmed(self, trunk: Size) -> Order? {
   order
 }
 
-fn Search.is_accepted(self, order: Order) -> Bool {
-  _ = plan.accept(@network, order, @max_iterations) catch plan.Rejection(_) { return false }
-  true
-}
-
 // Makes the order the best so far if it's cheaper and is accepted. Returns whether it did.
 fn Search.adopt(edit self, take order: Order) -> Bool {
+  claim if not result { identical(self, old self) }
+
   if plan.cost_of(@network, order) >= @best.cost() { return false }
   @best = plan.accept(@network, order, @max_iterations) catch plan.Rejection(_) { return false }
   true
