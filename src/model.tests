@@ -7,6 +7,11 @@ pub fn trunk_blocking(circuits: Int, reserved: Int, ordinary: F64, priority: F64
   for busy in 0..circuits {
     arriving = if busy < circuits - reserved { ordinary + priority } else { priority }
     weights.push(weights[busy] * arriving / F64(busy + 1))
+
+    // Only their ratios matter, and on a large trunk they would overflow.
+    if weights[busy + 1] > 1e250 {
+      for edit weight in weights { weight *= 1e-250 }
+    }
   }
 
   total = weights.sum()

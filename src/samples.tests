@@ -3,11 +3,18 @@ import random
 import ./input
 import ./network { Network }
 
-fn pick(edit rng: random.Rng, choices: [Str]) -> Text { choices[rng.below(choices.size)] }
+fn pick(edit rng: random.Rng, choices: [Text]) -> Text { choices[rng.below(choices.size)] }
+
+// What a generated network chooses from.
+data Mix {
+  module_sizes: List<Text>,
+  lowest_price: Int = 1,
+  traffic: List<Text> = ["0", "0.4", "3", "7.5", "12", "25"],
+}
 
 // The trunks range from empty to roomy, and some reserve more circuits than they have.
 pub fn random_file(seed: u64, trunks: Size, routes: Size) -> Text {
-  generate(seed, trunks, routes, ["1", "2", "4", "8", "30"], 1)
+  generate(seed, trunks, routes, Mix { module_sizes: ["1", "2", "4", "8", "30"] })
 }
 
 pub fn random_network(seed: u64, trunks: Size, routes: Size) -> Network {
@@ -16,16 +23,23 @@ pub fn random_network(seed: u64, trunks: Size, routes: Size) -> Network {
 
 // Its modules are large and alike in price, so that there are few enough orders to try them all.
 pub fn coarse_network(seed: u64, trunks: Size, routes: Size) -> Network {
-  input.parse(generate(seed, trunks, routes, ["6", "10", "30"], 20))
+  mix = Mix { module_sizes: ["6", "10", "30"], lowest_price: 20 }
+  input.parse(generate(seed, trunks, routes, mix))
 }
 
-fn generate(seed: u64, trunks: Size, routes: Size, sizes: [Str], lowest_price: Int) -> Text {
+// Its traffic is heavy enough for the search to move several modules at a time.
+pub fn heavy_network(seed: u64, trunks: Size, routes: Size) -> Network {
+  mix = Mix { module_sizes: ["1", "1", "2"], traffic: ["520", "700.5", "1100"] }
+  input.parse(generate(seed, trunks, routes, mix))
+}
+
+fn generate(seed: u64, trunks: Size, routes: Size, mix: Mix) -> Text {
   var rng = random.new(seed), text = ""
   for at in 0..trunks {
     installed = pick(edit rng, ["0", "3", "10", "30", "60"])
     reserved = pick(edit rng, ["0", "0", "1", "2", "12"])
-    size = pick(edit rng, sizes)
-    price = lowest_price + rng.below(20)
+    size = pick(edit rng, mix.module_sizes)
+    price = mix.lowest_price + rng.below(20)
     text += "trunk t{at} installed={installed} reserved={reserved} module={size} price={price}\n"
   }
 
@@ -33,7 +47,7 @@ fn generate(seed: u64, trunks: Size, routes: Size, sizes: [Str], lowest_price: I
   for at in 0..routes {
     rng.shuffle(edit names)
     via = names.first_items(1 + rng.below(4)).join(",")
-    traffic = pick(edit rng, ["0", "0.4", "3", "7.5", "12", "25"])
+    traffic = pick(edit rng, mix.traffic)
     target = pick(edit rng, ["0.001", "0.5", "1", "1", "2", "5", "40", "100"])
     class = pick(edit rng, ["ordinary", "ordinary", "priority"])
     text += "route r{at} via={via} traffic={traffic} target={target}% class={class}\n"

@@ -55,14 +55,46 @@ test "trims the cheap modules that a later, larger one made needless" {
     == [0, 1, 1, 0]
 }
 
-test "by the model, no module of a plan can be left out" (seed: u64, trunks: Few, routes: Few) {
-  network = samples.random_network(seed, trunks, routes)
-  found = find_plan(network, 10_000, each(0, 1)).plan
+fn expect_no_spare_module(found: Plan) {
   for trunk, modules in found.order {
     if modules == 0 { continue }
     var order = copy found.order
     order[trunk] -= 1
-    expect model.worst_excess(network, order) > 0.0
+    expect model.worst_excess(found.network, order) > 0.0
+  }
+}
+
+test "by the model, no module of a plan can be left out" (seed: u64, trunks: Few, routes: Few) {
+  network = samples.random_network(seed, trunks, routes)
+  expect_no_spare_module(find_plan(network, 10_000, each(0, 1)).plan)
+}
+
+test "nor can one where the search moves several modules at a time" {
+  seed = each(0..12)
+  network = samples.heavy_network(u64(seed), 2 + seed % 3, 3)
+  expect first_steps(network).any(step => step > 1)
+
+  found = find_plan(network, 10_000, 0).plan
+  expect model.worst_excess(network, found.order) <= 1e-10
+  expect_no_spare_module(found)
+}
+
+test "nor can one on a network of thirty trunks" {
+  network = samples.random_network(u64(each(0..4)), 30, 40)
+  found = find_plan(network, 10_000, 1).plan
+  expect model.worst_excess(network, found.order) <= 1e-10
+  expect_no_spare_module(found)
+}
+
+// The model is too slow for so many, so this asks `accept`, which doesn't use the bounds.
+test "nor is any heavy network's plan accepted without one" (seed: u64, trunks: Few, routes: Few) {
+  network = samples.heavy_network(seed, trunks + 2, routes + 2)
+  found = find_plan(network, 10_000, 0).plan
+  for trunk, modules in found.order {
+    if modules == 0 { continue }
+    var order = copy found.order
+    order[trunk] -= 1
+    expect plan.accept(network, order, 10_000) fails :misses_target
   }
 }
 

@@ -121,6 +121,17 @@ LC_ALL=C awk '
       check_figure($5, 100 * (1 - passing(r, -1)), 6e-7, $1 ": Planned")
       check($5 + 0 <= $6 + 0, $1 " misses its target")
     }
+
+    # No module can be left out. Each try needs a new solution, so this samples the trunks.
+    for (t = 0; t < trunks; t += 25) {
+      if (planned[t] == installed[t]) continue
+      planned[t] -= 30
+      solve(planned)
+      misses = 0
+      for (r = 0; r < routes; r++) misses += 100 * (1 - passing(r, -1)) > target[r] + 0
+      check(misses > 0, "t" t " has a module to spare")
+      planned[t] += 30
+    }
     exit failed
   }
 ' network report
