@@ -81,6 +81,42 @@ pub fn full_load(network: Network, trunk: Size) -> ByClass {
   load
 }
 
+// Whether a trunk with these modules blocks nothing, even at its full traffic.
+pub fn blocks_nothing(network: Network, trunk: Size, modules: Size) -> Bool {
+  require trunk < network.trunks.size
+
+  claim every rival: Plan {
+    if result and apply_to(network, rival) and rival.order[trunk] > modules {
+      has_idle_module(rival, trunk)
+    }
+  } by {
+    group = network.trunks[trunk]
+    prove textbook.meets_targets(network, rival.blocking)
+    prove group.circuits_with(modules) <= rival.circuits[trunk] - group.module_size
+    is_idle_by(
+      rival,
+      trunk,
+      textbook.chain_of(group.circuits_with(modules), group.reserved, full_load(network, trunk)),
+    )
+  }
+
+  network.trunks[trunk].blocking_with(modules, full_load(network, trunk)).ordinary == 0.0
+}
+
+// Whether the plan buys a module for a trunk that would block nothing without it.
+pub spec fn has_idle_module(rival: Plan, trunk: Size) -> Bool {
+  require trunk < rival.order.size
+
+  chain = rival.chain(trunk)
+  rival.order[trunk] > 0 and any harder: textbook.Chain {
+    harder.circuits <= chain.circuits - rival.network.trunks[trunk].module_size
+      and harder.reserved == chain.reserved
+      and harder.ordinary >= chain.ordinary
+      and harder.priority >= chain.priority
+      and harder.ordinary_blocking() == 0.0
+  }
+}
+
 // The least blocking that a trunk with these modules has under any acceptable order.
 pub fn best_case(network: Network, trunk: Size, modules: Size) -> ByClass {
   require trunk < network.trunks.size

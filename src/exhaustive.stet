@@ -5,7 +5,9 @@ import ./bounds
 import ./erlang { ByClass }
 import ./fixed_point
 import ./network { Network }
-import ./plan { Order }
+import ./plan { Order, Plan }
+
+part proofs/exhaustive
 
 pub data Outcome {
   order: Order,       // the cheapest that was found, or else the known one
@@ -21,6 +23,31 @@ type Walk {
   cost: i128,
   best_case: List<ByClass>,  // the least blocking that each trunk could end up with
 }
+  claim @at < @order.size and @order.size == @best_case.size == @least.size == @network.trunks.size
+  claim bounds.is_lower_bound(@network, @least)
+  claim @cost == plan.exact_cost(@network, @order)
+  claim every trunk in 0..@at {
+    is_best_case_for(@network, trunk, @order[trunk], @best_case[trunk])
+  }
+  claim every trunk in @at + 1..@order.size {
+    @order[trunk] == @least[trunk] and identical(@best_case[trunk], ByClass {})
+  }
+  claim every method { identical(@network, old @network) }
+
+// Whether every order that would be accepted costs at least this much. That leaves out an order
+// with an idle module, which gives the same figures as a cheaper one without it.
+pub spec fn is_least_cost(network: Network, max_iterations: Size, cost: Int) -> Bool {
+  every rival: Plan {
+    if is_contender(network, max_iterations, rival) {
+      plan.exact_cost(network, rival.order) >= cost
+    }
+  }
+}
+
+pub spec fn is_contender(network: Network, max_iterations: Size, rival: Plan) -> Bool {
+  bounds.is_rival(network, max_iterations, rival)
+    and every trunk in 0..rival.order.size { not bounds.has_idle_module(rival, trunk) }
+}
 
 // About how many states and routes are visited for each unit of effort.
 const work_per_effort = 1_000_000
@@ -32,10 +59,29 @@ pub fn improve(
   max_iterations: Size,
   effort: u32,
 ) -> Outcome {
+  require network.trunks.size > 0
+  proved require bounds.is_lower_bound(network, least)
+
+  claim if result.is_cheapest {
+    is_least_cost(network, max_iterations, plan.exact_cost(network, result.order))
+  }
+
+  claim result.order == known or plan.is_acceptable(network, result.order, max_iterations)
+
   var outcome = Outcome { order: known, is_cheapest: true }, to_beat = plan.cost_of(network, known)
   var walk = Walk(network, least), work_left = Int(effort) * work_per_effort
   loop {
+    invariant identical(walk.network, network)
+      and to_beat == plan.exact_cost(network, outcome.order)
+    invariant outcome.order == known or plan.is_acceptable(network, outcome.order, max_iterations)
+    invariant if outcome.is_cheapest { walk.has_passed_none_under(max_iterations, to_beat) }
+
     while walk.cost >= to_beat or walk.has_idle_module() {
+      invariant identical(walk.network, network)
+      invariant if outcome.is_cheapest { walk.has_passed_none_under(max_iterations, to_beat) }
+
+      proof later_choices_cost_more(walk)
+
       if not walk.back_up() { return outcome }
     }
 
@@ -45,7 +91,7 @@ pub fn improve(
     if not walk.try_choice() {
       walk.add_module()
     } else if walk.at + 1 < network.trunks.size {
-      walk.at += 1
+      walk.go_on()
     } else {
       solution = fixed_point.solve(network, plan.circuits_with(network, walk.order), max_iterations)
       work_left -= solution.iterations * network.trunk_positions().sum(at => walk.work_on(at))
@@ -62,6 +108,14 @@ pub fn improve(
 }
 
 fn Walk.new(network: Network, least: [Size]) -> Walk {
+  require network.trunks.size > 0
+  proved require bounds.is_lower_bound(network, least)
+
+  claim identical(result.network, network)
+    and result.at == 0
+    and result.order == least
+    and result.least == least
+
   best_case = List.filled(least.size, ByClass {})
   Walk { network, least, order: least, cost: plan.cost_of(network, least), best_case }
 }
@@ -69,27 +123,65 @@ fn Walk.new(network: Network, least: [Size]) -> Walk {
 // Records the current trunk's best case, and returns whether its routes can still meet their
 // targets.
 fn Walk.try_choice(edit self) -> Bool {
+  claim @at == old @at and @order == old @order
+  claim is_best_case_for(@network, @at, @order[@at], @best_case[@at])
+  claim every rival: Plan {
+    if bounds.apply_to(@network, rival) and @is_on(rival.order) { result }
+  } by {
+    best_cases_hold(self, rival)
+  }
+
   @best_case[@at] = bounds.best_case(@network, @at, @order[@at])
   @network.routes_over[@at].all(route => bounds.may_meet_target(@network.routes[route], @best_case))
 }
 
-// Whether the current trunk would block nothing without its last module, even at its full traffic.
+// Whether the current trunk would block nothing without its last module.
 fn Walk.has_idle_module(self) -> Bool {
-  if @order[@at] == @least[@at] { return false }
-  load = bounds.full_load(@network, @at)
-  @network.trunks[@at].blocking_with(@order[@at] - 1, load).ordinary == 0.0
+  claim every rival: Plan {
+    if result and bounds.apply_to(@network, rival) and @has_ahead(rival.order) {
+      bounds.has_idle_module(rival, @at)
+    }
+  }
+
+  @order[@at] > @least[@at] and bounds.blocks_nothing(@network, @at, @order[@at] - 1)
 }
 
 fn Walk.add_module(edit self) {
+  claim @at == old @at and @order == (old @order).with_item_at(@at, (old @order)[@at] + 1)
+  claim every order: Order {
+    if @has_passed(order) { (old self).has_passed(order) or (old self).is_on(order) }
+  }
+
   @order[@at] += 1
+  proof cost_changes(@network, old @order, @order, @at, @order.size)
   @cost += @network.trunks[@at].cost_of(1)
+}
+
+fn Walk.go_on(edit self) {
+  require @at + 1 < @order.size
+  proved require is_best_case_for(@network, @at, @order[@at], @best_case[@at])
+
+  claim every rival: Plan {
+    if bounds.apply_to(@network, rival) and @has_passed(rival.order) {
+      (old self).has_passed(rival.order)
+    }
+  }
+
+  @at += 1
 }
 
 // Goes on to the next choice for the trunk before. Returns false if this is the first trunk.
 fn Walk.back_up(edit self) -> Bool {
+  claim every order: Order {
+    if order.size == @order.size and (not result or @has_passed(order)) {
+      (old self).has_passed(order) or (old self).has_ahead(order)
+    }
+  }
+
   if @at == 0 { return false }
   @cost -= @network.trunks[@at].cost_of(@order[@at] - @least[@at])
   @order[@at] = @least[@at]
+  proof cost_changes(@network, old @order, @order, @at, @order.size)
   @best_case[@at] = ByClass {}
   @at -= 1
   @add_module()

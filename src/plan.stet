@@ -86,6 +86,16 @@ proof fn close_to_larger(shown: F64, due: F64, least: F64) {
 
 pub type Rejection = misses_target | not_converged
 
+// Whether the order's calculation converges, with every route within its target.
+pub spec fn is_acceptable(network: Network, order: Order, max_iterations: Size) -> Bool {
+  if not (circuits_with(network, order) returns _) { return false }
+  circuits = circuits_with(network, order)
+  if not (fixed_point.solve(network, circuits, max_iterations) returns _) { return false }
+  solution = fixed_point.solve(network, circuits, max_iterations)
+  solution.has_converged
+    and every route in network.routes { meets_target(route, solution.blocking) }
+}
+
 // Solves the network with the order installed, and fails with a Rejection if it isn't good enough.
 pub fn accept(network: Network, take order: Order, max_iterations: Size) -> Plan {
   require order.size == network.trunks.size
@@ -96,6 +106,7 @@ pub fn accept(network: Network, take order: Order, max_iterations: Size) -> Plan
 
   // It's rejected only if it doesn't converge or misses a target.
   claim if succeeds { result.is_solved_in(max_iterations) }
+  claim if is_acceptable(network, old order, max_iterations) { succeeds }
   claim every other: Plan {
     if identical(other.network, network)
         and other.order == old order
@@ -128,9 +139,14 @@ pub fn circuits_with(network: Network, order: [Size]) -> List<Size> {
   List.filled_by(network.trunks.size, at => network.trunks[at].circuits_with(order[at]))
 }
 
+pub spec fn exact_cost(network: Network, order: [Size]) -> Int {
+  range_list(0, order.size).sum(at => order[at] * (network.trunks.get(at)?.price.units else 0))
+}
+
 // The price of a whole order, in öre.
 pub fn cost_of(network: Network, order: [Size]) -> i128 {
   claim result == range_list(0, order.size).sum(at => order[at] * network.trunks[at].price.units)
+  claim result == exact_cost(network, order)
 
   var total: i128 = 0
   for at, modules in order { total += network.trunks[at].cost_of(modules) }

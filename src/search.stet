@@ -24,6 +24,9 @@ type Search {
   claim every method {
     identical(@network, old @network) and @max_iterations == old @max_iterations
   }
+  claim every method {
+    plan.exact_cost(@network, @best.order) <= plan.exact_cost(@network, old @best.order)
+  }
 
 // Whether the order would be rejected with this many modules fewer on one trunk.
 pub spec fn is_needed(
@@ -54,6 +57,9 @@ pub fn find_plan(network: Network, max_iterations: Size, effort: u32) -> Found {
 
   // The engineer is never told to buy a module that the plan would be accepted without.
   claim if succeeds { has_no_spare_module(result.plan, max_iterations) }
+  claim if succeeds and result.is_cheapest {
+    exhaustive.is_least_cost(network, max_iterations, plan.exact_cost(network, result.plan.order))
+  }
 
   least = bounds.least_order(network)
   steps = first_steps(network)
@@ -188,6 +194,9 @@ fn Search.trimmed(self, trunk: Size) -> Order? {
 // Makes the order the best so far if it's cheaper and is accepted. Returns whether it did.
 fn Search.adopt(edit self, take order: Order) -> Bool {
   claim if not result { identical(self, old self) }
+  claim if plan.is_acceptable(@network, old order, @max_iterations) {
+    plan.exact_cost(@network, @best.order) <= plan.exact_cost(@network, old order)
+  }
 
   if plan.cost_of(@network, order) >= @best.cost() { return false }
   @best = plan.accept(@network, order, @max_iterations) catch plan.Rejection(_) { return false }

@@ -328,3 +328,15 @@ proof fn best_case_is_enough(rival: Plan, trunk: Size, least: ByClass) {
     )
   }
 }
+
+proof fn is_idle_by(rival: Plan, trunk: Size, harder: textbook.Chain) {
+  require trunk < rival.order.size, rival.order[trunk] > 0
+
+  spec chain = rival.chain(trunk)
+
+  require harder.circuits <= chain.circuits - rival.network.trunks[trunk].module_size
+  require harder.reserved == chain.reserved, harder.ordinary_blocking() == 0.0
+  require harder.ordinary >= chain.ordinary, harder.priority >= chain.priority
+
+  claim has_idle_module(rival, trunk)
+}

@@ -1,0 +1,81 @@
+part of exhaustive
+
+spec fn is_best_case_for(network: Network, trunk: Size, modules: Size, least: ByClass) -> Bool {
+  require trunk < network.trunks.size
+
+  every rival: Plan {
+    if bounds.apply_to(network, rival) and rival.order[trunk] <= modules {
+      bounds.is_best_case(least, rival.blocking[trunk])
+    }
+  }
+}
+
+// Whether an order has the walk's choices for the first `count` trunks.
+spec fn Walk.agrees(self, order: [Size], count: Int) -> Bool {
+  require count <= @order.size
+
+  order.size == @order.size and every trunk in 0..count { order[trunk] == @order[trunk] }
+}
+
+// The walk goes through the orders as a dictionary lists them. These are behind it.
+spec fn Walk.has_passed(self, order: [Size]) -> Bool {
+  any trunk in 0..=@at { @agrees(order, trunk) and order[trunk] < @order[trunk] }
+}
+
+// These have the current choice for the current trunk.
+spec fn Walk.is_on(self, order: [Size]) -> Bool { @agrees(order, @at + 1) }
+
+// These have that choice or a later one, so backing up skips them.
+spec fn Walk.has_ahead(self, order: [Size]) -> Bool {
+  @agrees(order, @at) and order[@at] >= @order[@at]
+}
+
+spec fn Walk.has_passed_none_under(self, max_iterations: Size, cost: Int) -> Bool {
+  every rival: Plan {
+    if is_contender(@network, max_iterations, rival) and @has_passed(rival.order) {
+      plan.exact_cost(@network, rival.order) >= cost
+    }
+  }
+}
+
+spec fn cost_of_first(network: Network, order: [Size], count: Int) -> Int {
+  require count <= order.size
+
+  range_list(0, count).sum(at => order[at] * (network.trunks.get(at)?.price.units else 0))
+}
+
+// `after` differs from `before` only on one trunk.
+proof fn cost_changes(network: Network, before: [Size], after: [Size], trunk: Size, count: Int) {
+  require trunk < before.size == network.trunks.size, 0 <= count <= before.size
+  require after == before.with_item_at(trunk, after.get(trunk) else 0)
+  decreases count
+
+  spec change = (after[trunk] - before[trunk]) * network.trunks[trunk].price.units
+  claim cost_of_first(network, after, count)
+    == cost_of_first(network, before, count) + if trunk < count { change } else { 0 }
+
+  if count > 0 { cost_changes(network, before, after, trunk, count - 1) }
+}
+
+proof fn more_costs_more(network: Network, fewer: [Size], more: [Size]) {
+  require fewer.size == more.size == network.trunks.size,
+    every at in 0..more.size { fewer[at] <= more[at] }
+  claim plan.exact_cost(network, fewer) <= plan.exact_cost(network, more)
+}
+
+proof fn later_choices_cost_more(walk: Walk) {
+  claim every rival: Plan {
+    if bounds.apply_to(walk.network, rival) and walk.has_ahead(rival.order) {
+      plan.exact_cost(walk.network, rival.order) >= walk.cost
+    }
+  } by {
+    more_costs_more(walk.network, walk.order, rival.order)
+  }
+}
+
+proof fn best_cases_hold(walk: Walk, rival: Plan) {
+  require is_best_case_for(walk.network, walk.at, walk.order[walk.at], walk.best_case[walk.at])
+  claim if bounds.apply_to(walk.network, rival) and walk.is_on(rival.order) {
+    bounds.are_best_cases(walk.best_case, rival.blocking)
+  }
+}
