@@ -1,6 +1,7 @@
 import ./input
 import ./plan
 import ./samples
+import ./search
 
 type Few = Int where 1 <= it <= 5
 
@@ -26,4 +27,32 @@ test "no order below the bound is accepted" (seed: u64, trunks: Few, routes: Few
     order[trunk] = modules - 1
     expect plan.accept(network, order, 10_000) fails :misses_target
   }
+}
+
+type Many = Int where 1 <= it <= 30
+
+test "a plan's trunks block no less than their best case" (seed: u64, trunks: Many, routes: Many) {
+  network = each(samples.random_network(seed, trunks, routes), samples.heavy_network(seed, 3, 3))
+  found = search.find_plan(network, 10_000, 0).plan
+  for trunk, modules in found.order {
+    best = best_case(network, trunk, modules)
+    expect best.ordinary <= found.blocking[trunk].ordinary + 5e-12
+    expect best.priority <= found.blocking[trunk].priority + 5e-12
+  }
+}
+
+// The proof about the cheapest order leaves out the orders that have such a module.
+test "a module on a trunk that blocks nothing changes no figure" (
+  seed: u64,
+  trunks: Many,
+  routes: Many,
+) {
+  network = samples.random_network(seed, trunks, routes)
+  var order = least_order(network)
+  trunk = routes % trunks
+  while not blocks_nothing(network, trunk, order[trunk]) { order[trunk] += 1 }
+
+  before = fixed_point.solve(network, plan.circuits_with(network, order), 10_000)
+  order[trunk] += 1
+  expect fixed_point.solve(network, plan.circuits_with(network, order), 10_000) == before
 }

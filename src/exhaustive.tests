@@ -79,3 +79,78 @@ test "a route that is on its target only by rounding doesn't hide a cheaper orde
   found = search.find_plan(network, 10_000, 100)
   expect found.is_cheapest and found.plan.cost() == 3800
 }
+
+// The least that an acceptable order costs, if it begins with `chosen` and that's below `limit`. It
+// asks `accept` about every order, and so uses none of the bounds.
+fn least_cost(network: Network, chosen: List<Size>, limit: i128) -> i128 {
+  if chosen.size == network.trunks.size {
+    return (plan.accept(network, chosen, 10_000) catch plan.Rejection(_) { return limit }).cost()
+  }
+
+  var least = limit, order = chosen + [0]
+  while plan.cost_of(network, order) < least {
+    least = least_cost(network, order, least)
+    order[chosen.size] += 1
+  }
+
+  least
+}
+
+test "trying every cheaper order finds none on five and six trunks" {
+  set_time_limit(120s)
+  seed = each(0..12)
+  network = samples.coarse_network(u64(seed), 5 + seed % 2, 4)
+  found = search.find_plan(network, 10_000, 100)
+  expect found.is_cheapest
+  expect least_cost(network, [], found.plan.cost() + 1) == found.plan.cost()
+
+  // From a poor start, the exhaustive stage has to find that order by itself.
+  poor = found.plan.order.map(modules => Size(modules + 1))
+  outcome = improve(network, bounds.least_order(network), poor, 10_000, 100)
+  expect outcome.is_cheapest and plan.cost_of(network, outcome.order) == found.plan.cost()
+}
+
+// Parts that share no route are independent, so the cheapest order is the cheapest for each part.
+test "the cheapest order for 27 trunks is that of their nine separate parts" {
+  seed = each(5, 6, 12, 13, 17, 20, 22)  // With these, the stage finishes within its effort.
+  var parts: List<Text> = [triangle + "\n"]
+  for at in 0..8 {
+    file = samples.coarse_file(u64(8 * seed + at), 3, 3)
+    parts.insert(
+      if at < seed % 9 { 0 } else { parts.size },
+      file
+        .replace("trunk t", "trunk {at}t")
+        .replace("=t", "={at}t")
+        .replace(",t", ",{at}t")
+        .replace("route r", "route {at}r"),
+    )
+  }
+
+  var expected: i128 = 0
+  for file in parts {
+    network = input.parse(file)
+    expected += least_cost(network, [], search.find_plan(network, 10_000, 0).plan.cost() + 1)
+  }
+
+  whole = input.parse(parts.join(""))
+  found = search.find_plan(whole, 10_000, 100)
+  expect found.is_cheapest and found.plan.cost() == expected
+  expect search.find_plan(whole, 10_000, 0).plan.cost() > expected
+}
+
+test "on 26 connected trunks, moving modules from one to another never saves money" {
+  seed: u64 = each(0, 1, 3, 8, 14, 16)  // With these, the stage finishes within its effort.
+  network = samples.coarse_network(seed, 26, 20)
+  found = search.find_plan(network, 10_000, 100)
+  expect found.is_cheapest
+  for shrunk, modules in found.plan.order {
+    for removed in 1..=min(modules, 2) {
+      for grown, trunk in network.trunks {
+        var order = copy found.plan.order
+        order[shrunk] -= removed
+        order[grown] += Int((network.trunks[shrunk].cost_of(removed) - 1) / trunk.cost_of(1))
+        expect plan.accept(network, order, 10_000) fails :misses_target
+      }
+    }
+  }
+}

@@ -22,9 +22,12 @@ pub fn random_network(seed: u64, trunks: Size, routes: Size) -> Network {
 }
 
 // Its modules are large and alike in price, so that there are few enough orders to try them all.
+pub fn coarse_file(seed: u64, trunks: Size, routes: Size) -> Text {
+  generate(seed, trunks, routes, Mix { module_sizes: ["6", "10", "30"], lowest_price: 20 })
+}
+
 pub fn coarse_network(seed: u64, trunks: Size, routes: Size) -> Network {
-  mix = Mix { module_sizes: ["6", "10", "30"], lowest_price: 20 }
-  input.parse(generate(seed, trunks, routes, mix))
+  input.parse(coarse_file(seed, trunks, routes))
 }
 
 // Its traffic is heavy enough for the search to move several modules at a time.
