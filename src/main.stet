@@ -4,10 +4,12 @@
 import cli
 import io
 import system
-import ./fixed_point
+import ./exhaustive
+import ./fixed_point { Solution }
 import ./input
+import ./plan
 import ./report
-import ./search
+import ./search { Found }
 
 type Iterations = u32 where it >= 1
 
@@ -35,7 +37,33 @@ fn stop(failure: Failure, message: Str) -> u8 {
   io.report(failure.exit_code, "trunks: {system.unquoted_line(message)}")
 }
 
+fn print_report(found: Found, today: Solution) fails io.Error {
+  proved require report.is_for_today(found.plan, today)
+
+  claim if succeeds {
+    io.printed() == report.text(found.plan, found.is_cheapest, today).bytes
+  }
+
+  io.with_stdout(print => print(report.text(found.plan, found.is_cheapest, today)))
+}
+
 fn main() -> u8 {
+  // The report is for the network that was read, and its last line is true.
+  claim before print_report(shown, _) {
+    any input.parse(_) returned parsed { identical(shown.plan.network, parsed) }
+  }
+
+  claim before print_report(shown, _) {
+    any search.find_plan(_, allowed, _) returned _ {
+      cost = plan.exact_cost(shown.plan.network, shown.plan.order)
+      search.has_no_spare_module(shown.plan, allowed)
+        and (not shown.is_cheapest or exhaustive.is_least_cost(shown.plan.network, allowed, cost))
+    }
+  }
+
+  // Nothing else is printed, apart from the help.
+  claim never uses Stdout except [print_report, cli.read, cli.report]
+
   options = cli.read<Options>("trunks") catch e { return cli.report(e) }
   bytes = io.reader_or_stdin(options.file.path()).read_all() catch e {
     return stop(:bad_input, "{e}")
@@ -52,9 +80,7 @@ fn main() -> u8 {
   }
 
   today = fixed_point.solve(network, network.installed(), limit)
-  io.with_stdout(print => print(report.text(found.plan, found.is_cheapest, today))) catch e {
-    return stop(:lost_output, "the output is incomplete: {e}")
-  }
+  print_report(found, today) catch e { return stop(:lost_output, "the output is incomplete: {e}") }
 
   0
 }

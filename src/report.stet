@@ -1,11 +1,14 @@
 // Lays out an accepted plan for the engineer.
 import unicode
 import ./fixed_point { Solution }
-import ./network { Percent }
+import ./network { Percent, Route }
 import ./plan { Plan }
+import ./textbook
 
 // `today` is the solution for the installed circuits alone.
 pub fn text(accepted: Plan, is_cheapest: Bool, today: Solution) -> Text {
+  proved require is_for_today(accepted, today)
+
   [
     order_list(accepted),
     trunk_table(accepted),
@@ -14,64 +17,79 @@ pub fn text(accepted: Plan, is_cheapest: Bool, today: Solution) -> Text {
   ].join("\n")
 }
 
+pub spec fn is_for_today(accepted: Plan, today: Solution) -> Bool {
+  installed = accepted.network.trunks.map(trunk => Size(trunk.installed))
+  not today.has_converged or textbook.is_solution(accepted.network, installed, today.blocking)
+}
+
 fn order_list(accepted: Plan) -> Text {
   if accepted.order.all(modules => modules == 0) {
     return "Nothing to order: the installed circuits are enough.\n"
   }
 
   var rows: List<List<Text>> = [["Order for", "Modules", "Circuits", "SEK each", "SEK"]]
-  for at, trunk in accepted.network.trunks {
-    modules = accepted.order[at]
-    if modules == 0 { continue }
-    rows.push([
-      trunk.name,
-      "{modules}",
-      "{modules * trunk.module_size}",
-      kronor(trunk.cost_of(1)),
-      kronor(trunk.cost_of(modules)),
-    ])
+  for at, modules in accepted.order {
+    if modules > 0 { rows.push(order_row(accepted, at)) }
   }
 
   rows.push(["Total", "", "", "", kronor(accepted.cost())])
   unicode.format_table(rows, [:left, :right, :right, :right, :right])
 }
 
+fn order_row(accepted: Plan, at: Size) -> List<Text> {
+  require at < accepted.order.size
+
+  // What is ordered is what the plan has beyond the installed circuits.
+  spec ordered = accepted.network.trunks[at]
+  claim result.size == 5 and result[0] == ordered.name and result[1] == "{accepted.order[at]}"
+  claim result[2].bytes == signed_decimal(accepted.circuits[at] - ordered.installed)
+  claim result[4] == kronor(accepted.order[at] * ordered.price.units)
+
+  trunk = accepted.network.trunks[at]
+  modules = accepted.order[at]
+  [
+    trunk.name,
+    "{modules}",
+    "{modules * trunk.module_size}",
+    kronor(trunk.cost_of(1)),
+    kronor(trunk.cost_of(modules)),
+  ]
+}
+
 fn trunk_table(accepted: Plan) -> Text {
   var rows: List<List<Text>> = [
     ["Trunk", "Installed", "Planned", "Reserved", "Erlangs", "Ordinary", "Priority"],
   ]
-  for at, trunk in accepted.network.trunks {
-    load = fixed_point.offered_load(accepted.network, accepted.blocking, at)
-    rows.push([
-      trunk.name,
-      "{trunk.installed}",
-      "{accepted.circuits[at]}",
-      "{trunk.reserved}",
-      load.total().to_fixed(2),
-      percent(accepted.blocking[at].ordinary),
-      percent(accepted.blocking[at].priority),
-    ])
-  }
-
+  for at in 0..accepted.circuits.size { rows.push(trunk_row(accepted, at)) }
   unicode.format_table(rows, [:left, :right, :right, :right, :right, :right, :right])
+}
+
+fn trunk_row(accepted: Plan, at: Size) -> List<Text> {
+  require at < accepted.circuits.size
+
+  // It shows the trunk whose equation the plan solves, with the textbook's thinned traffic.
+  spec chain = accepted.chain(at)
+  claim result.size == 7 and result[0] == accepted.network.trunks[at].name
+  claim result[2] == "{chain.circuits}" and result[3] == "{chain.reserved}"
+  claim result[4] == erlangs(chain.ordinary + chain.priority)
+  claim result[5] == percent(textbook.refusal(accepted.blocking, at, :ordinary))
+  claim result[6] == percent(textbook.refusal(accepted.blocking, at, :priority))
+
+  trunk = accepted.network.trunks[at]
+  [
+    trunk.name,
+    "{trunk.installed}",
+    "{accepted.circuits[at]}",
+    "{trunk.reserved}",
+    erlangs(fixed_point.offered_load(accepted.network, accepted.blocking, at).total()),
+    percent(accepted.blocking[at].ordinary),
+    percent(accepted.blocking[at].priority),
+  ]
 }
 
 fn route_table(accepted: Plan, today: Solution) -> Text {
   var rows: List<List<Text>> = [["Route", "Class", "Erlangs", "Today", "Planned", "Target"]]
-  for route in accepted.network.routes {
-    rows.push([
-      route.name,
-      route.class.name,
-      route.traffic.to_fixed(2),
-      if today.has_converged {
-        percent(fixed_point.route_blocking(route, today.blocking))
-      } else {
-        "?"
-      },
-      percent(fixed_point.route_blocking(route, accepted.blocking)),
-      "{route.target.text().without_trailing_zeros()}%",
-    ])
-  }
+  for route in accepted.network.routes { rows.push(route_row(route, accepted, today)) }
 
   var lines = unicode.format_table(rows, [:left, :left, :right, :right, :right, :right])
   if not today.has_converged {
@@ -79,6 +97,31 @@ fn route_table(accepted: Plan, today: Solution) -> Text {
   }
 
   lines
+}
+
+fn route_row(route: Route, accepted: Plan, today: Solution) -> List<Text> {
+  claim result.size == 6 and result[0] == route.name
+  claim result[4] == percent(fixed_point.route_blocking(route, accepted.blocking))
+
+  // No figure is shown from a calculation that didn't converge.
+  claim if today.has_converged {
+    result[3] == percent(fixed_point.route_blocking(route, today.blocking))
+  } else {
+    result[3] == "?"
+  }
+
+  [
+    route.name,
+    route.class.name,
+    erlangs(route.traffic),
+    if today.has_converged {
+      percent(fixed_point.route_blocking(route, today.blocking))
+    } else {
+      "?"
+    },
+    percent(fixed_point.route_blocking(route, accepted.blocking)),
+    "{route.target.text().without_trailing_zeros()}%",
+  ]
 }
 
 fn verdict(is_cheapest: Bool) -> Text {
@@ -90,6 +133,8 @@ fn verdict(is_cheapest: Bool) -> Text {
 
   "Plan accepted: the calculation converged, and every route meets its target.\n{price}\n"
 }
+
+fn erlangs(traffic: F64) -> Text { traffic.to_fixed(2) }
 
 // With as many decimals as a target can have, so that rounding never shows a route above its
 // target.
