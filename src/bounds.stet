@@ -39,6 +39,7 @@ fn least_load(network: Network, trunk: Size) -> ByClass {
 
   var load = ByClass {}
   for done, at in network.routes_over[trunk] {
+    // The routes so far bring at least this much under any acceptable order.
     invariant is_least_so_far(network, trunk, done, load)
 
     proof adding_least(network, trunk, done, load)
@@ -91,13 +92,7 @@ pub fn blocks_nothing(network: Network, trunk: Size, modules: Size) -> Bool {
     }
   } by {
     group = network.trunks[trunk]
-    prove textbook.meets_targets(network, rival.blocking)
     prove group.circuits_with(modules) <= rival.circuits[trunk] - group.module_size
-    is_idle_by(
-      rival,
-      trunk,
-      textbook.chain_of(group.circuits_with(modules), group.reserved, full_load(network, trunk)),
-    )
   }
 
   network.trunks[trunk].blocking_with(modules, full_load(network, trunk)).ordinary == 0.0
@@ -207,8 +202,6 @@ fn smallest_where(is_enough: fn(Size) -> Bool) -> Size {
 
   var low: Size = 0, high: Size = 0
   while not is_enough(high) {
-    invariant low <= high and (low == 0 or not is_enough(low - 1))
-
     low = high + 1
     high = 2 * high + 1
   }

@@ -78,6 +78,7 @@ pub fn Network.new(take trunks: List<Trunk>, take routes: List<Route>) -> Networ
 
   var routes_over = List.filled(trunks.size, List<Size>())
   for at, route in routes {
+    // The lists are complete for the routes before this one.
     invariant every trunk, listed in routes_over { listed == routes_using(routes[..at], trunk) }
 
     for hop, used in route.via {

@@ -5,6 +5,8 @@ import ./fixed_point
 import ./network { Network, Route }
 import ./textbook
 
+part proofs/plan
+
 // How many modules to add to each trunk.
 pub type Order = List<Size>
 
@@ -68,20 +70,12 @@ pub proof fn reserve_is_not_counted(accepted: Plan, at: Size) {
   prove 0.0 <= without_reserve.ordinary_blocking() <= 1.0
   prove chain.ordinary_blocking()
     >= without_reserve.ordinary_blocking() - F64(Int(reserved) + 1) * 1e-15
-  prove 0.0 <= accepted.blocking[at].ordinary <= 1.0
   prove (accepted.blocking[at].ordinary - chain.ordinary_blocking()).abs() <= 1e-12
   close_to_larger(
     accepted.blocking[at].ordinary,
     chain.ordinary_blocking(),
     without_reserve.ordinary_blocking() - F64(Int(reserved) + 1) * 1e-15,
   )
-}
-
-proof fn close_to_larger(shown: F64, due: F64, least: F64) {
-  require 0.0 <= shown <= 1.0, (shown - due).abs() <= 1e-12, -1.0 <= least <= 1.0, due >= least
-  claim shown >= least - 2e-12
-
-  cases due <= 2.0
 }
 
 pub type Rejection = misses_target | not_converged

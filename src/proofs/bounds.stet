@@ -88,10 +88,7 @@ proof fn thinned_is_between(route: Route, blocking: [ByClass], trunk: Size) {
   claim 0.0 <= least_traffic(route) <= thinned(route, blocking, trunk) <= route.traffic
 
   skipping_keeps_more(route.traffic, route.via, route.class, blocking, trunk)
-  if route.via.size == 1 {
-    prove route.via.filter(other => other != trunk).is_empty()
-    return
-  }
+  if route.via.size == 1 { return }
 
   thinning_scales(route.traffic, route.via, route.class, blocking)
   kept_is_less(
@@ -110,9 +107,6 @@ spec fn is_lighter(light: ByClass, heavy: ByClass) -> Bool {
 proof fn adding_keeps_order(light: F64, heavy: F64, less: F64, more: F64) {
   require 0.0 <= light <= heavy <= 1e30, 0.0 <= less <= more <= 5e9
   claim 0.0 <= light + less <= heavy + more <= 1e30
-
-  prove light + less <= heavy + less <= heavy + more
-  prove heavy + more <= 1e30 + more <= 1e30 + 5e9
 }
 
 // What the first `done` of a trunk's routes offer it.
@@ -234,14 +228,11 @@ proof fn best_case_loses_less(route: Route, least: List<ByClass>, real: List<ByC
 
   best_case_passes_more(route.via, route.class, least, real)
   prove textbook.are_chances(least)
-  if route.via.size == 0 { return }
 }
 
 proof fn close_is_best_case(least: F64, due: F64, real: F64) {
   require textbook.is_no_worse(least, due), 0.0 <= real <= 1.0, (real - due).abs() <= 1e-12
   claim least <= real + 5e-12
-
-  cases -1.0 <= due <= 2.0
 }
 
 proof fn easier_is_best_case(rival: Plan, trunk: Size, modules: Size, load: ByClass) {
@@ -302,15 +293,6 @@ proof fn passes_less_than_trunk(
   )
 }
 
-proof fn within_margin(route: Route, least: F64, real: F64, passing: F64) {
-  require 0.0 <= real <= 1.0,
-    0.0 <= passing <= 1.0 - real,
-    0.0 <= least <= real + 5e-12,
-    route.via.size > 0
-  require 1.0 - passing <= F64(route.target.units) / 1e8 + F64(route.via.size + 2) * 2e-15
-  claim least <= route.allowed_blocking() + margin_for(route)
-}
-
 proof fn best_case_is_enough(rival: Plan, trunk: Size, least: ByClass) {
   require trunk < rival.order.size, is_best_case(least, rival.blocking[trunk])
   claim every at in rival.network.routes_over[trunk] {
@@ -320,23 +302,5 @@ proof fn best_case_is_enough(rival: Plan, trunk: Size, least: ByClass) {
     listed = rival.network.routes[at]
     prove listed.via.has(trunk) and textbook.is_within_target(listed, rival.blocking)
     passes_less_than_trunk(listed.via, listed.class, rival.blocking, trunk)
-    within_margin(
-      listed,
-      least.get(listed.class),
-      textbook.refusal(rival.blocking, trunk, listed.class),
-      textbook.surviving(1.0, listed.via, listed.class, rival.blocking),
-    )
   }
-}
-
-proof fn is_idle_by(rival: Plan, trunk: Size, harder: textbook.Chain) {
-  require trunk < rival.order.size, rival.order[trunk] > 0
-
-  spec chain = rival.chain(trunk)
-
-  require harder.circuits <= chain.circuits - rival.network.trunks[trunk].module_size
-  require harder.reserved == chain.reserved, harder.ordinary_blocking() == 0.0
-  require harder.ordinary >= chain.ordinary, harder.priority >= chain.priority
-
-  claim has_idle_module(rival, trunk)
 }

@@ -30,13 +30,6 @@ proof fn whole_part(erlangs: F64, limit: Size, count: Size) {
 
   spec whole = erlangs.floor().to_int_clamped(0, limit)
   claim if count <= whole { F64(count) <= erlangs } else { erlangs <= F64(count) }
-
-  if count <= whole { return }
-  prove erlangs.floor().to_int() == whole
-  prove F64(whole) == erlangs.floor()
-  prove erlangs <= F64(whole) + 1.0
-  prove F64(whole) + 1.0 == F64(whole + 1)
-  prove F64(whole + 1) <= F64(count)
 }
 
 proof fn weights_rise_to_peak(chain: textbook.Chain, busy: Int) {
@@ -44,8 +37,6 @@ proof fn weights_rise_to_peak(chain: textbook.Chain, busy: Int) {
   claim 0.0 <= chain.arriving(busy) <= 1e16
   claim if busy < chain.peak() { F64(busy + 1) <= chain.arriving(busy) }
   claim if busy >= chain.peak() { chain.arriving(busy) <= F64(busy + 1) }
-
-  prove chain.priority <= chain.ordinary + chain.priority <= 1e16
 
   whole_part(chain.priority, chain.circuits, busy + 1)
   if busy < chain.unreserved() {
@@ -65,15 +56,12 @@ proof fn weight_is_small(chain: textbook.Chain, busy: Int) {
   } else if chain.peak() < busy <= chain.circuits {
     weight_is_small(chain, busy - 1)
     weights_rise_to_peak(chain, busy - 1)
-    scaling_down(chain.weight(busy - 1), chain.arriving(busy - 1), F64(busy))
   }
 }
 
 proof fn scaling_down(weight: F64, above: F64, below: F64) {
   require 0.0 <= weight <= 1.0, 0.0 <= above <= below, 1.0 <= below <= 1e16
   claim 0.0 <= weight * (above / below) <= 1.0
-
-  prove 0.0 <= above / below <= 1.0
 }
 
 // A sum of weights, and the part of it that some of its states make up.
@@ -83,8 +71,6 @@ spec fn is_share(part: F64, whole: F64) -> Bool { 0.0 <= part <= whole and 1.0 <
 proof fn adding_keeps_share(part: F64, whole: F64, weight: F64) {
   require is_share(part, whole), 0.0 <= weight <= 1.0
   claim is_share(part, whole + weight) and is_share(part + weight, whole + weight)
-
-  prove whole + weight <= 1e18 + weight <= 1e18 + 1.0
 }
 
 proof fn downward_keeps_share(chain: textbook.Chain, part: F64, whole: F64, busy: Int, first: Int) {
@@ -113,8 +99,6 @@ proof fn lower_sums_are_share(chain: textbook.Chain, first: Int) {
 
   start = if peak >= first { 0.0 + 1.0 } else { 0.0 }
   prove identical(chain.weight(peak), 1.0)
-  prove identical(chain.add_downward(0.0, peak, first), chain.add_downward(start, peak - 1, first))
-  prove identical(chain.add_downward(0.0, peak, 0), chain.add_downward(0.0 + 1.0, peak - 1, 0))
   downward_keeps_share(chain, start, 0.0 + 1.0, peak - 1, first)
 }
 
@@ -172,8 +156,6 @@ proof fn reaches_itself(part: F64, whole: F64) {
 proof fn reaches_later(part: F64, whole: F64, floor: F64, fewer: Size, more: Size) {
   require is_share(part, whole), reaches(part, whole, floor, fewer), fewer <= more <= 1 << 32
   claim reaches(part, whole, floor, more)
-
-  prove F64(fewer) * 1e-15 <= F64(more) * 1e-15
 }
 
 // Adding one weight to both sums moves their ratio toward 1.
@@ -181,8 +163,6 @@ proof fn adding_raises_share(part: F64, whole: F64, weight: F64, floor: F64, add
   require is_share(part, whole), 0.0 <= weight <= 1.0
   require reaches(part, whole, floor, additions), additions <= 1 << 32
   claim reaches(part + weight, whole + weight, floor, additions + 1)
-
-  prove (part + weight) / (whole + weight) >= part / whole - 7e-16
 }
 
 // Every state in the reserve turns ordinary calls away.
@@ -239,10 +219,7 @@ proof fn longer_upward(
 
   weight = long.weight(busy)
   same_weight(long, short, busy)
-  if weight < 1e-20 {
-    reaches_later(part, whole, part / whole, 1, long.reserved + 1)
-    return
-  }
+  if weight < 1e-20 { return }
 
   weight_is_small(long, busy)
   adding_keeps_share(part, whole, weight)
@@ -263,8 +240,6 @@ proof fn same_peak(long: textbook.Chain, short: textbook.Chain) {
 
   if long.reserved == 0 { return }
   whole_part(long.priority, long.circuits, short.circuits + 1)
-  prove F64(short.circuits) < F64(short.circuits + 1)
-  prove long.priority.floor().to_int_clamped(0, long.circuits) <= short.circuits
 }
 
 proof fn longer_blocks_more(long: textbook.Chain, short: textbook.Chain) {
