@@ -60,7 +60,7 @@ independently. Starting from the fewest modules that each trunk could get by wit
 the best buy until every route is within target, exchanges modules between neighboring trunks, and
 trims what can be spared. It then goes through the orders that might still be cheaper. On a small
 network that finishes, and the last line says that none is. On a large one it stops early, and says
-that a cheaper order may exist. 500 trunks and 5,000 routes take 2 to 10 seconds.
+that a cheaper order may exist. 500 trunks and 5,000 routes take 2 to 20 seconds.
 
 | Option | Default | Meaning |
 |-|-|-|
@@ -72,19 +72,47 @@ The exit code is 0 for an accepted plan, 1 if the calculation didn't converge (n
 
 ## What's proved and what's tested
 
+The claims are stated in the formulas of src/textbook.stet, which call none of the code. The proofs
+start from the network as it was read, and say nothing of a run that panics or never ends.
+
 Proved, for every input:
 - In a plan, each trunk has its installed circuits plus a whole number of modules, and never fewer
   than are installed.
-- The admission rule lets an ordinary call in exactly when that leaves the whole reserve free. On a
-  trunk with only reserved circuits, every state that is counted turns ordinary calls away.
+- A trunk's traffic is that of exactly the routes over it, each thinned by its other trunks. Its
+  blocking is that of Erlang's chain of states, in which ordinary calls are turned away once only the
+  reserve is free. A route's blocking is 1 less the chance of passing every trunk, to within 1e-15
+  for each trunk. All of these are formulas in 64-bit floats.
+- In a plan, a trunk blocks ordinary calls at least as often as its unreserved circuits alone would,
+  to within 2e-12 and about 1e-15 for each reserved circuit. This leaves out a trunk that has more
+  priority erlangs than unreserved circuits, or over 1e15 circuits or erlangs. On a trunk with only
+  reserved circuits, every state that is counted turns ordinary calls away.
+- Apart from the help, only a report is printed, and it's of an accepted plan for the network that
+  was read. An order's row is given the plan's modules, circuits and cost, a trunk's row its planned
+  circuits, thinned traffic and blocking, and a route's row its blocking today and as planned. A
+  figure for today comes from a converged solution for the installed circuits.
 
 Checked on every run, with a proof that no plan can be made without passing the check:
-- The calculation converged: each trunk's blocking is within 1e-12 of what its thinned traffic gives.
-- Each route's calculated blocking is at most its own target.
+- The calculation converged: each trunk's blocking is between 0 and 1, and within 1e-12 of what those
+  formulas give for its thinned traffic.
+- Each route's calculated blocking is at most its own target, and so is the formula's, apart from
+  rounding.
+
+Proved, given that more circuits or less traffic never raise a trunk's blocking by over 3e-12:
+- No single module of a plan can be left out, with the rest still accepted.
+- When the report says that no cheaper order meets every target, no cheaper one would be accepted.
+  This leaves out an order that buys a module for a trunk that would block nothing without it.
 
 Only tested:
-- The blocking figures themselves, including the thinning and the effect of a reserve. They're
-  compared with the Erlang B table, cases worked by hand, and a separate plain model.
-- That a plan is found, that none of its modules can be left out, and that no order is cheaper when
-  the report says so. The last is compared with trying every order on small networks.
-- Reading the file, and printing the plan.
+- That assumption, on small trunks and on random ones of up to 4e9 erlangs. Also, that a module on a
+  trunk that blocks nothing changes no figure, so that such an order is never the cheapest.
+- That the formulas in floats are close to the true figures. They're compared with the Erlang B
+  table, cases worked by hand, and a separate plain model.
+- That a plan is found, and that the exhaustive stage finishes on a small network.
+- Reading the file and the options.
+- Which rows the report has, their other cells, the total, the wording, and how numbers are written.
+  Every printed figure is compared with the model on generated networks, and with a solution in awk
+  on one of 500 trunks.
+
+The two proofs that rest on the assumption have tests that don't. Modules are taken out of plans for
+up to 30 trunks, for heavy traffic, and for a sample of the 500 trunks. The cheapest order is
+compared with trying every order on up to six trunks, and on 27 that fall into nine separate parts.
