@@ -79,9 +79,9 @@ Proved, for every input:
 - In a plan, each trunk has its installed circuits plus a whole number of modules, and never fewer
   than are installed.
 - A trunk's traffic is that of exactly the routes over it, each thinned by its other trunks. Its
-  blocking is that of Erlang's chain of states, in which ordinary calls are turned away once only the
-  reserve is free. A route's blocking is 1 less the chance of passing every trunk, to within 1e-15
-  for each trunk. All of these are formulas in 64-bit floats.
+  blocking is that of Erlang's chain of states, in which ordinary calls are turned away once only
+  the reserve is free. A route's blocking is 1 less the chance of passing every trunk, to within
+  1e-15 for each trunk. All of these are formulas in 64-bit floats.
 - In a plan, a trunk blocks ordinary calls at least as often as its unreserved circuits alone would,
   to within 2e-12 and about 1e-15 for each reserved circuit. This leaves out a trunk that has more
   priority erlangs than unreserved circuits, or over 1e15 circuits or erlangs. On a trunk with only
@@ -92,8 +92,8 @@ Proved, for every input:
   figure for today comes from a converged solution for the installed circuits.
 
 Checked on every run, with a proof that no plan can be made without passing the check:
-- The calculation converged: each trunk's blocking is between 0 and 1, and within 1e-12 of what those
-  formulas give for its thinned traffic.
+- The calculation converged: each trunk's blocking is between 0 and 1, and within 1e-12 of what
+  those formulas give for its thinned traffic.
 - Each route's calculated blocking is at most its own target, and so is the formula's, apart from
   rounding.
 
