@@ -67,3 +67,8 @@ test "a damaged file is read or refused, with no panic" (position: u16, new_byte
   if new_byte is some(byte) { bytes[at] = byte } else { bytes.truncate(at) }
   _ = parse(bytes) catch e { expect not e.message.is_empty() }
 }
+
+test "a route behind a line separator isn't taken for part of a comment" {
+  hidden = "# ahead of its trunks\u{2028}route big via=b traffic=500 target=1%"
+  expect mistake_after("# ahead of its trunks", hidden) == "1: the line has a control character"
+}
