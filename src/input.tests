@@ -1,3 +1,5 @@
+import unicode
+
 const sample = """
   route larm via=b,växjö traffic=2.5 target=0.01% class=priority  # ahead of its trunks
 
@@ -71,4 +73,41 @@ test "a damaged file is read or refused, with no panic" (position: u16, new_byte
 test "a route behind a line separator isn't taken for part of a comment" {
   hidden = "# ahead of its trunks\u{2028}route big via=b traffic=500 target=1%"
   expect mistake_after("# ahead of its trunks", hidden) == "1: the line has a control character"
+}
+
+// The control characters, and the others at which Unicode says that a line ends.
+fn controls() -> List<Char> {
+  var found = List<Char>()
+  for code in 0..=0x10ffff {
+    c = Char.of(u32(code)) else continue
+    if unicode.category(c) is :control | :line_separator | :paragraph_separator { found.push(c) }
+  }
+
+  found
+}
+
+test "any control character inside any line is refused, apart from a tab" {
+  lines = [
+    "trunk a installed=1 module=1 price=1 # note",
+    "# a comment",
+    "route r via=a traffic=1 target=1%",
+  ]
+  for c in controls() {
+    if c is '\t' | '\n' { continue }
+    for row, line in lines {
+      for at in 1..line.size {
+        var damaged = lines.map(each_line => "{each_line}")
+        damaged[row] = "{line[..at]}{c}{line[at..]}"
+        expect parse(damaged.join("\n")) fails Mistake {
+          message: "the line has a control character",
+          ..,
+        }
+      }
+    }
+  }
+}
+
+test "tabs and ordinary text are accepted, in a comment too" {
+  expect mistake_after(" ", "\t") == "accepted"
+  expect mistake_after("ahead", "Växjö–Malmö, ½\u{a0}E1 = 15 # 電話") == "accepted"
 }
