@@ -27,7 +27,9 @@
   six. Circuit counts and traffic in the file are at most 4294967295.
 - Names are case-sensitive, and have no space, comma, `=` or `#`. A route may share a trunk's name.
 - A file is refused for an unknown or repeated field, a repeated name, a route that uses a trunk
-  twice, a control character, or having no routes. One mistake is reported at a time.
+  twice, or having no routes. One mistake is reported at a time.
+- It's also refused for a control character other than a tab, a Unicode line separator or a mark of
+  text direction, even in a comment. A CR or a form feed may begin or end a line.
 - An order whose calculation doesn't converge is passed over, even if it's cheaper.
 - If only today's circuits fail to converge, the plan stands, and the Today column shows `?`.
 - The same file and options always give the same plan.

@@ -58,13 +58,12 @@ fn split_entries(text: Str) -> List<Entry> {
 
 // Returns none if the line is blank or only has a comment.
 fn split_line(line: Int, text: Str) -> Entry? {
-  words = text.cut('#').0.words().list()
-
-  // An editor shows a lone CR as a line break, so a comment could hide a route behind one.
-  if text.trim().has('\r') or words.any(word => word.char_list().any(c => c.is_unsafe_to_print())) {
+  // An editor may show one as a line break, so even a comment could hide a route behind it.
+  if text.trim().char_list().any(c => c != '\t' and c.is_unsafe_to_print()) {
     fail Mistake { line, message: "the line has a control character" }
   }
 
+  words = text.cut('#').0.words().list()
   kind = Kind.from_name(try words.first())
     else fail Mistake { line, message: "expected trunk or route, but found \"{words[0]}\"" }
   if words.size < 2 or words[1].has('=') or words[1].has(',') {
