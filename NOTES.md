@@ -9,6 +9,10 @@
   says whether every cheaper order was ruled out.
 - **Do blocked calls try another path?** We assume not. A route is one fixed path, and a call that
   is blocked on it is lost.
+- **Should modules be bought only to make the calculation converge?** If the first order that seems
+  to meet every target doesn't converge, we give no plan, and name `--max-iterations`. By default
+  that takes heavy traffic with a loose target, such as 20,000 erlangs at 50% over two equal trunks.
+  The alternative is to go on adding modules until it converges, which gives a dearer plan.
 
 ## Rules that must always hold
 1. I'm never given a plan in which one of my routes misses its own blocking target.
@@ -30,6 +34,6 @@
   twice, or having no routes. One mistake is reported at a time.
 - It's also refused for a control character other than a tab, a Unicode line separator or a mark of
   text direction, even in a comment. A CR or a form feed may begin or end a line.
-- An order whose calculation doesn't converge is passed over, even if it's cheaper.
+- Once there is a plan, a cheaper order whose calculation doesn't converge is passed over.
 - If only today's circuits fail to converge, the plan stands, and the Today column shows `?`.
 - The same file and options always give the same plan.

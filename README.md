@@ -90,6 +90,8 @@ Proved, for every input:
   was read. An order's row is given the plan's modules, circuits and cost, a trunk's row its planned
   circuits, thinned traffic and blocking, and a route's row its blocking today and as planned. A
   figure for today comes from a converged solution for the installed circuits.
+- The search gives up on a network only if there's an order whose calculation doesn't converge, and
+  has every route within its target where it stops.
 
 Checked on every run, with a proof that no plan can be made without passing the check:
 - The calculation converged: each trunk's blocking is between 0 and 1, and within 1e-12 of what

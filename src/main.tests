@@ -68,6 +68,17 @@ test "prints no plan if the calculation doesn't converge" with scenarios {
   })
 }
 
+// Two equal trunks in a row that both block heavily are the slowest case to solve.
+test "more iterations give a plan where the default is too few" with scenarios {
+  twins = overloaded
+    .replace("installed=100 module=1000", "installed=0 module=30")
+    .replace("traffic=500 target=1%", "traffic=20000 target=50%")
+  with_tool(() => {
+    expect run_command("- --effort 0", input: twins).exit_code == 1
+    expect run_command("- --effort 0 --max-iterations 20000", input: twins).exit_code == 0
+  })
+}
+
 test "gives no figure for today if only the plan converges" with scenarios {
   with_tool(() => {
     run = run_command("- --max-iterations 3", input: overloaded)

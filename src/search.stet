@@ -51,9 +51,24 @@ pub spec fn has_no_spare_module(found: Plan, max_iterations: Size) -> Bool {
   }
 }
 
+// Whether the order's calculation stops short of converging, with no route over its target there.
+pub spec fn is_stalled(network: Network, order: Order, max_iterations: Size) -> Bool {
+  if not (plan.circuits_with(network, order) returns _) { return false }
+  circuits = plan.circuits_with(network, order)
+  if not (fixed_point.solve(network, circuits, max_iterations) returns _) { return false }
+  solution = fixed_point.solve(network, circuits, max_iterations)
+  not solution.has_converged
+    and every route in network.routes { plan.meets_target(route, solution.blocking) }
+}
+
 // `effort` limits the last stage, which tries every order that might still be cheaper.
 pub fn find_plan(network: Network, max_iterations: Size, effort: u32) -> Found {
   claim if succeeds { identical(result.plan.network, network) }
+
+  // No network is refused for any other reason than the one that the engineer is given.
+  claim if fails {
+    any order: Order { is_stalled(network, order, max_iterations) }
+  }
 
   // The engineer is never told to buy a module that the plan would be accepted without.
   claim if succeeds { has_no_spare_module(result.plan, max_iterations) }
@@ -90,17 +105,27 @@ fn first_steps(network: Network) -> List<Size> {
 fn add(network: Network, steps: [Size], take order: Order, max_iterations: Size) -> Plan? {
   from network
   claim if result is some(found) { identical(found.network, network) }
+  claim if result is none {
+    any last: Order { is_stalled(network, last, max_iterations) }
+  }
 
   loop {
     // Overload converges slowly, but even an unfinished solution shows where to add.
     solution = fixed_point.solve(network, plan.circuits_with(network, order), max_iterations)
     var missing = List<Size>()
     for at, route in network.routes {
+      invariant if missing.is_empty() {
+        every earlier in network.routes[..at] { plan.meets_target(earlier, solution.blocking) }
+      }
+
       if not plan.meets_target(route, solution.blocking) { missing.push(at) }
     }
 
     if missing.is_empty() {
-      return plan.accept(network, order, max_iterations) catch plan.Rejection(_) { return none }
+      if not solution.has_converged { return none }
+      return plan.accept(network, order, max_iterations) catch plan.Rejection(_) {
+        panic("the same order was just solved, and met every target")
+      }
     }
 
     var draft = Sketch(network, steps, order, solution.blocking)
