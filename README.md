@@ -68,7 +68,7 @@ that a cheaper order may exist. 500 trunks and 5,000 routes take 2 to 20 seconds
 | `--max-iterations N` | 10000 | When to give up on solving the fixed point. |
 
 The exit code is 0 for an accepted plan, 1 if the calculation didn't converge (no plan is printed),
-2 for bad input, and 3 if the output couldn't be written.
+2 for bad input, and 3 if the report couldn't be written. A closed pipe ends it quietly, with 141.
 
 ## What's proved and what's tested
 
@@ -92,6 +92,7 @@ Proved, for every input:
   figure for today comes from a converged solution for the installed circuits.
 - The search gives up on a network only if there's an order whose calculation doesn't converge, and
   has every route within its target where it stops.
+- The exit code is 0 only after the whole report or the help, and 1 only if the search gave up.
 
 Checked on every run, with a proof that no plan can be made without passing the check:
 - The calculation converged: each trunk's blocking is between 0 and 1, and within 1e-12 of what

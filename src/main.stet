@@ -1,4 +1,4 @@
-// trunks FILE [--max-iterations N]
+// trunks FILE [--max-iterations N] [--effort N]
 //
 // Reads a network, finds a plan for it, and prints the order list and each route's blocking.
 import cli
@@ -60,6 +60,10 @@ fn main() -> u8 {
         and (not shown.is_cheapest or exhaustive.is_least_cost(shown.plan.network, allowed, cost))
     }
   }
+
+  // It exits with 0 only after the whole report or the help, and with 1 only if there's no plan.
+  claim if result == 0 { print_report returned _ or cli.report returned 0 }
+  claim if result == 1 { search.find_plan failed }
 
   // Nothing else is printed, apart from the help.
   claim never uses Stdout except [print_report, cli.read, cli.report]

@@ -21,6 +21,11 @@ expect_text() {
 expect_exit 0 "$PROGRAM" "$(dirname "$0")/../examples/sverige.txt"
 expect_text out 'Plan accepted'
 
+if [ -c /dev/full ]; then
+  expect_exit 3 sh -c '"$0" "$1" > /dev/full' "$PROGRAM" "$(dirname "$0")/../examples/sverige.txt"
+  expect_text err 'the output is incomplete'
+fi
+
 expect_exit 2 "$PROGRAM" missing
 expect_text err 'no such file or folder'
 
