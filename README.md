@@ -90,6 +90,8 @@ Proved, for every input:
   was read. An order's row is given the plan's modules, circuits and cost, a trunk's row its planned
   circuits, thinned traffic and blocking, and a route's row its blocking today and as planned. A
   figure for today comes from a converged solution for the installed circuits.
+- The rows made for the order list are one for each trunk that gets modules, and their total. The
+  report ends by saying that no order is cheaper only if the search ruled them all out.
 - The search gives up on a network only if there's an order whose calculation doesn't converge, and
   has every route within its target where it stops.
 - The exit code is 0 only after the whole report or the help, and 1 only if the search gave up.
@@ -112,9 +114,9 @@ Only tested:
   table, cases worked by hand, and a separate plain model.
 - That a plan is found, and that the exhaustive stage finishes on a small network.
 - Reading the file and the options.
-- Which rows the report has, their other cells, the total, the wording, and how numbers are written.
-  Every printed figure is compared with the model on generated networks, and with a solution in awk
-  on one of 500 trunks.
+- Which rows the other two tables have, the rows' other cells, the layout, and how numbers are
+  written. Every printed figure is compared with the model on generated networks, and with a
+  solution in awk on one of 500 trunks.
 
 The two proofs that rest on the assumption have tests that don't. Modules are taken out of plans for
 up to 30 trunks, for heavy traffic, and for a sample of the 500 trunks. The cheapest order is

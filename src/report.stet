@@ -9,6 +9,13 @@ import ./textbook
 pub fn text(accepted: Plan, is_cheapest: Bool, today: Solution) -> Text {
   proved require is_for_today(accepted, today)
 
+  // The last line calls the order the cheapest only if the search did.
+  claim if is_cheapest {
+    result.ends_with("No cheaper order meets every target.\n")
+  } else {
+    result.ends_with("may find a cheaper order.\n")
+  }
+
   [
     order_list(accepted),
     trunk_table(accepted),
@@ -27,13 +34,25 @@ fn order_list(accepted: Plan) -> Text {
     return "Nothing to order: the installed circuits are enough.\n"
   }
 
+  unicode.format_table(order_rows(accepted), [:left, :right, :right, :right, :right])
+}
+
+fn order_rows(accepted: Plan) -> List<List<Text>> {
+  // Every module of the plan is on the list, and the total is what they cost.
+  claim every at, modules in accepted.order {
+    if modules > 0 { result.has(order_row(accepted, at)) }
+  }
+
+  claim result.size == accepted.order.count(modules => modules > 0) + 2
+  claim result[result.size - 1][4] == kronor(plan.exact_cost(accepted.network, accepted.order))
+
   var rows: List<List<Text>> = [["Order for", "Modules", "Circuits", "SEK each", "SEK"]]
   for at, modules in accepted.order {
     if modules > 0 { rows.push(order_row(accepted, at)) }
   }
 
   rows.push(["Total", "", "", "", kronor(accepted.cost())])
-  unicode.format_table(rows, [:left, :right, :right, :right, :right])
+  rows
 }
 
 fn order_row(accepted: Plan, at: Size) -> List<Text> {
