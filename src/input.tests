@@ -111,3 +111,9 @@ test "tabs and ordinary text are accepted, in a comment too" {
   expect mistake_after(" ", "\t") == "accepted"
   expect mistake_after("ahead", "Växjö–Malmö, ½\u{a0}E1 = 15 # 電話") == "accepted"
 }
+
+test "a name is the same whether ä and ö are one character or two" {
+  decomposed = "va\u{308}xjo\u{308}"
+  expect parse(sample.replace("b,växjö", "b,{decomposed}")).routes == parse(sample).routes
+  expect mistake_after("trunk b", "trunk {decomposed}") == "4: trunk växjö: it's listed twice"
+}
