@@ -29,7 +29,8 @@
 - There's no ceiling on how far a trunk may grow.
 - A price is above 0, with at most two decimals. A target is above 0% and at most 100%, with at most
   six. Circuit counts and traffic in the file are at most 4294967295.
-- Names are case-sensitive, and have no space, comma, `=` or `#`. A route may share a trunk's name.
+- Names are case-sensitive, and have no ASCII space, comma, `=` or `#`. An accented letter is the
+  same whether it's one character or two. A route may share a trunk's name.
 - A file is refused for an unknown or repeated field, a repeated name, a route that uses a trunk
   twice, or having no routes. One mistake is reported at a time.
 - It's also refused for a control character other than a tab, a Unicode line separator or a mark of

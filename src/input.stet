@@ -2,6 +2,7 @@
 //
 //   trunk NAME installed=N [reserved=N] module=N price=KRONOR
 //   route NAME via=TRUNK,TRUNK traffic=ERLANGS target=PERCENT% [class=priority]
+import unicode
 import ./erlang { Class }
 import ./network { Kronor, ModuleSize, Network, Percent, Price, Route, Target, Traffic, Trunk }
 
@@ -25,7 +26,9 @@ table Field | expected: Str {
 // Fails with the first mistake that it finds. A route may come before the trunks that it uses.
 pub fn parse(bytes: [u8]) -> Network {
   text = bytes.utf8() else fail Mistake { line: none, message: "the file isn't UTF-8 text" }
-  entries = split_entries(text)
+
+  // An ö can be one character or two, and a name is the same either way.
+  entries = split_entries(unicode.nfc(text))
 
   var trunks = List<Trunk>(), positions = Map<Text, Size>(), routes = List<Route>()
   for entry in entries {
