@@ -110,6 +110,7 @@ Proved, given that more circuits or less traffic never raise a trunk's blocking 
 Only tested:
 - That assumption, on small trunks and on random ones of up to 4e9 erlangs. Also, that a module on a
   trunk that blocks nothing changes no figure, so that such an order is never the cheapest.
+- That the reserve doesn't help ordinary calls where priority calls alone would fill the rest.
 - That the formulas in floats are close to the true figures. They're compared with the Erlang B
   table, cases worked by hand, and a separate plain model.
 - That a plan is found, and that the exhaustive stage finishes on a small network.

@@ -51,6 +51,19 @@ test "reserved circuits never help ordinary calls" (
   expect blocking(min(unreserved, reserved), reserved, load).ordinary == 1.0
 }
 
+// The proof about the reserve leaves this case out.
+test "nor do they on a trunk of any size that priority calls alone would fill" (seed: u64) {
+  var rng = random.new(seed)
+  unreserved = 4e9.pow(rng.float()).to_int_clamped(1, 1 << 32)
+  spread = F64(unreserved).sqrt()
+  priority = F64(unreserved) + [1e-6, spread, 10.0 * spread][rng.below(3)] * rng.float()
+  load = ByClass { priority, ordinary: [0.0, spread, priority][rng.below(3)] }
+
+  reserved = (10.0 * spread).pow(rng.float()).to_int_clamped(1, 1 << 32)
+  with_reserve = blocking(unreserved + reserved, reserved, load).ordinary
+  expect with_reserve >= blocking(unreserved, 0, load).ordinary - 1e-13
+}
+
 // The proofs about the search's bounds rest on this, as `Chain.is_monotone` in textbook.stet.
 fn expect_no_worse(easier: ByClass, harder: ByClass) {
   expect 0.0 <= easier.ordinary <= min(harder.ordinary + 3e-12, 1.0)
