@@ -59,8 +59,11 @@ Blocking comes from the Erlang fixed point, the usual approximation that treats 
 independently. Starting from the fewest modules that each trunk could get by with, the command adds
 the best buy until every route is within target, exchanges modules between neighboring trunks, and
 trims what can be spared. It then goes through the orders that might still be cheaper. On a small
-network that finishes, and the last line says that none is. On a large one it stops early, and says
-that a cheaper order may exist. 500 trunks and 5,000 routes take 2 to 20 seconds.
+network that usually finishes, and the last line says that none is. Otherwise it stops early, and
+says that a cheaper order may exist.
+
+500 trunks and 5,000 routes take 2 to 20 seconds, and twice the trunks about four times as long.
+Routes of over 100,000 erlangs can take many minutes, even on a few trunks and with `--effort 0`.
 
 | Option | Default | Meaning |
 |-|-|-|
@@ -72,8 +75,10 @@ The exit code is 0 for an accepted plan, 1 if the calculation didn't converge (n
 
 ## What's proved and what's tested
 
-The claims are stated in the formulas of src/textbook.stet, which call none of the code. The proofs
-start from the network as it was read, and say nothing of a run that panics or never ends.
+The claims about blocking are stated in the formulas of src/textbook.stet, which call none of the
+code. Those about which orders would be accepted use the program's own solver, with the same
+`--max-iterations`. The proofs start from the network as it was read, and say nothing of a run that
+panics or never ends.
 
 Proved, for every input:
 - In a plan, each trunk has its installed circuits plus a whole number of modules, and never fewer
@@ -113,7 +118,9 @@ Only tested:
 - That the reserve doesn't help ordinary calls where priority calls alone would fill the rest.
 - That the formulas in floats are close to the true figures. They're compared with the Erlang B
   table, cases worked by hand, and a separate plain model.
-- That a plan is found, and that the exhaustive stage finishes on a small network.
+- That the solver converges and the search ends, and that the exhaustive stage finishes on the
+  tests' small networks.
+- That an order isn't called the cheapest when a cheaper one couldn't be solved.
 - Reading the file and the options.
 - Which rows the other two tables have, the rows' other cells, the layout, and how numbers are
   written. Every printed figure is compared with the model on generated networks, and with a
