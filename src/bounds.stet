@@ -95,7 +95,7 @@ pub fn blocks_nothing(network: Network, trunk: Size, modules: Size) -> Bool {
     prove group.circuits_with(modules) <= rival.circuits[trunk] - group.module_size
   }
 
-  network.trunks[trunk].blocking_with(modules, full_load(network, trunk)).ordinary == 0.0
+  network.blocking_with(trunk, modules, full_load(network, trunk)).ordinary == 0.0
 }
 
 // Whether the plan buys a module for a trunk that would block nothing without it.
@@ -124,7 +124,7 @@ pub fn best_case(network: Network, trunk: Size, modules: Size) -> ByClass {
     easier_is_best_case(rival, trunk, modules, least_load(network, trunk))
   }
 
-  network.trunks[trunk].blocking_with(modules, least_load(network, trunk))
+  network.blocking_with(trunk, modules, least_load(network, trunk))
 }
 
 // The margin covers a best case that is this little above the real figure.

@@ -4,7 +4,7 @@
 import ./bounds
 import ./erlang { ByClass }
 import ./fixed_point
-import ./network { Network }
+import ./network { Network, Trunk }
 import ./plan { Order, Plan }
 
 part proofs/exhaustive
@@ -25,7 +25,7 @@ type Walk {
 }
   claim @at < @order.size and @order.size == @best_case.size == @least.size == @network.trunks.size
   claim bounds.is_lower_bound(@network, @least)
-  claim @cost == plan.exact_cost(@network, @order)
+  claim @cost == plan.exact_cost(@network.trunks, @order)
   claim every trunk in 0..@at {
     is_best_case_for(@network, trunk, @order[trunk], @best_case[trunk])
   }
@@ -39,7 +39,7 @@ type Walk {
 pub spec fn is_least_cost(network: Network, max_iterations: Size, cost: Int) -> Bool {
   every rival: Plan {
     if is_contender(network, max_iterations, rival) {
-      plan.exact_cost(network, rival.order) >= cost
+      plan.exact_cost(network.trunks, rival.order) >= cost
     }
   }
 }
@@ -63,16 +63,17 @@ pub fn improve(
   proved require bounds.is_lower_bound(network, least)
 
   claim if result.is_cheapest {
-    is_least_cost(network, max_iterations, plan.exact_cost(network, result.order))
+    is_least_cost(network, max_iterations, plan.exact_cost(network.trunks, result.order))
   }
 
   claim result.order == known or plan.is_acceptable(network, result.order, max_iterations)
 
-  var outcome = Outcome { order: known, is_cheapest: true }, to_beat = plan.cost_of(network, known)
+  var outcome = Outcome { order: known, is_cheapest: true }
+  var to_beat = plan.cost_of(network.trunks, known)
   var walk = Walk(network, least), work_left = Int(effort) * work_per_effort
   loop {
     invariant identical(walk.network, network)
-      and to_beat == plan.exact_cost(network, outcome.order)
+      and to_beat == plan.exact_cost(network.trunks, outcome.order)
     invariant outcome.order == known or plan.is_acceptable(network, outcome.order, max_iterations)
     invariant if outcome.is_cheapest { walk.has_passed_none_under(max_iterations, to_beat) }
 
@@ -117,7 +118,7 @@ fn Walk.new(network: Network, least: [Size]) -> Walk {
     and result.least == least
 
   best_case = List.filled(least.size, ByClass {})
-  Walk { network, least, order: least, cost: plan.cost_of(network, least), best_case }
+  Walk { network, least, order: least, cost: plan.cost_of(network.trunks, least), best_case }
 }
 
 // Records the current trunk's best case, and returns whether its routes can still meet their
@@ -153,7 +154,7 @@ fn Walk.add_module(edit self) {
   }
 
   @order[@at] += 1
-  proof cost_changes(@network, old @order, @order, @at, @order.size)
+  proof cost_changes(@network.trunks, old @order, @order, @at, @order.size)
   @cost += @network.trunks[@at].cost_of(1)
 }
 
@@ -181,7 +182,7 @@ fn Walk.back_up(edit self) -> Bool {
   if @at == 0 { return false }
   @cost -= @network.trunks[@at].cost_of(@order[@at] - @least[@at])
   @order[@at] = @least[@at]
-  proof cost_changes(@network, old @order, @order, @at, @order.size)
+  proof cost_changes(@network.trunks, old @order, @order, @at, @order.size)
   @best_case[@at] = ByClass {}
   @at -= 1
   @add_module()

@@ -88,7 +88,7 @@ fn least_cost(network: Network, chosen: List<Size>, limit: i128) -> i128 {
   }
 
   var least = limit, order = chosen + [0]
-  while plan.cost_of(network, order) < least {
+  while plan.cost_of(network.trunks, order) < least {
     least = least_cost(network, order, least)
     order[chosen.size] += 1
   }
@@ -107,7 +107,7 @@ test "trying every cheaper order finds none on five and six trunks" {
   // From a poor start, the exhaustive stage has to find that order by itself.
   poor = found.plan.order.map(modules => Size(modules + 1))
   outcome = improve(network, bounds.least_order(network), poor, 10_000, 100)
-  expect outcome.is_cheapest and plan.cost_of(network, outcome.order) == found.plan.cost()
+  expect outcome.is_cheapest and plan.cost_of(network.trunks, outcome.order) == found.plan.cost()
 }
 
 // Parts that share no route are independent, so the cheapest order is the cheapest for each part.

@@ -76,7 +76,7 @@ pub fn response(network: Network, circuits: [Size], blocking: [ByClass], trunk: 
   claim identical(result.priority, chain.priority_blocking())
 
   load = offered_load(network, blocking, trunk)
-  erlang.blocking(circuits[trunk], network.trunks[trunk].reserved, load)
+  erlang.blocking(circuits[trunk], network.reserved[trunk], load)
 }
 
 // Whether `blocking` solves every trunk's equation.

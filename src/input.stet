@@ -30,13 +30,16 @@ pub fn parse(bytes: [u8]) -> Network {
   // An ö can be one character or two, and a name is the same either way.
   entries = split_entries(unicode.nfc(text))
 
-  var trunks = List<Trunk>(), positions = Map<Text, Size>(), routes = List<Route>()
+  var trunks = List<Trunk>(), reserves = List<u32>(), positions = Map<Text, Size>()
   for entry in entries {
     if entry.kind != :trunk { continue }
     positions[entry.name] = trunks.size
-    trunks.push(read_trunk(entry))
+    (trunk, reserved) = read_trunk(entry)
+    trunks.push(trunk)
+    reserves.push(reserved)
   }
 
+  var routes = List<Route>()
   for entry in entries {
     if entry.kind == :route { routes.push(read_route(entry, positions)) }
   }
@@ -45,7 +48,7 @@ pub fn parse(bytes: [u8]) -> Network {
     fail Mistake { line: none, message: "the file lists no routes" }
   }
 
-  Network(trunks, routes)
+  Network(trunks, reserves, routes)
 }
 
 fn split_entries(text: Str) -> List<Entry> {
@@ -84,17 +87,19 @@ fn split_line(line: Int, text: Str) -> Entry? {
   entry
 }
 
-fn read_trunk(take entry: Entry) -> Trunk {
+// Returns the trunk and its reserve.
+fn read_trunk(take entry: Entry) -> (Trunk, u32) {
+  installed = entry.required(:installed, read_circuits)
+  reserved = entry.optional(:reserved, read_circuits) else 0
   trunk = Trunk {
     name: copy entry.name,
-    installed: entry.required(:installed, read_circuits),
-    reserved: entry.optional(:reserved, read_circuits) else 0,
+    installed,
     module_size: entry.required(:module, text => ModuleSize.of(try read_circuits(text))),
     price: entry.required(:price, text => Price.of(try Kronor.read(text))),
   }
 
   entry.refuse_unread_fields()
-  trunk
+  (trunk, reserved)
 }
 
 fn read_route(take entry: Entry, positions: Map<Text, Size>) -> Route {

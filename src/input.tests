@@ -17,9 +17,10 @@ fn mistake_after(was: Str, now: Str) -> Text {
 test "reads every field, with either kind of line ending" {
   network = parse(each(sample, "\u{feff}" + sample.replace("\n", "\r\n")))
   expect network.trunks == [
-    Trunk { name: "växjö", installed: 60, reserved: 3, module_size: 30, price: 42000.50 },
-    Trunk { name: "b", installed: 0, reserved: 0, module_size: 1, price: 7 },
+    Trunk { name: "växjö", installed: 60, module_size: 30, price: 42000.50 },
+    Trunk { name: "b", installed: 0, module_size: 1, price: 7 },
   ]
+  expect network.reserved == [3, 0]
   expect network.routes == [
     Route { name: "larm", via: [1, 0], traffic: 2.5, target: 0.01, class: :priority },
     Route { name: "b", via: [1], traffic: 0.0, target: 100, class: :ordinary },

@@ -55,7 +55,7 @@ fn main() -> u8 {
 
   claim before print_report(shown, _) {
     any search.find_plan(_, allowed, _) returned _ {
-      cost = plan.exact_cost(shown.plan.network, shown.plan.order)
+      cost = plan.exact_cost(shown.plan.network.trunks, shown.plan.order)
       search.has_no_spare_module(shown.plan, allowed)
         and (not shown.is_cheapest or exhaustive.is_least_cost(shown.plan.network, allowed, cost))
     }

@@ -158,7 +158,7 @@ fn expect_true_report(file: Str) {
   expect trunk_rows.size == network.trunks.size
   for at, trunk in network.trunks {
     row = trunk_rows[at]
-    expect row[..4] == [trunk.name, "{trunk.installed}", "{circuits[at]}", "{trunk.reserved}"]
+    expect row[..4] == [trunk.name, "{trunk.installed}", "{circuits[at]}", "{network.reserved[at]}"]
     expect shows_erlangs(row[4], planned.trunk_traffic[at].0 + planned.trunk_traffic[at].1)
     expect shows_chance(row[5], planned.trunk_blocking[at].0)
     expect shows_chance(row[6], planned.trunk_blocking[at].1)

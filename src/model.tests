@@ -56,7 +56,7 @@ pub fn solve(network: Network, circuits: [Size]) -> Solved {
     change = 0.0
     for at, (was_ordinary, was_priority) in before {
       (ordinary, priority) = thinned_traffic(network, before, at)
-      next = trunk_blocking(circuits[at], network.trunks[at].reserved, ordinary, priority)
+      next = trunk_blocking(circuits[at], network.reserved[at], ordinary, priority)
       change += (next.0 - was_ordinary).abs() + (next.1 - was_priority).abs()
       blocking[at] = (0.7 * was_ordinary + 0.3 * next.0, 0.7 * was_priority + 0.3 * next.1)
     }

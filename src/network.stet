@@ -16,16 +16,11 @@ pub type Traffic = F64 where 0.0 <= it <= 4_294_967_295.0
 pub data Trunk {
   name: Text,
   installed: u32,
-  reserved: u32,  // Ordinary calls are turned away unless more circuits than this are free.
   module_size: ModuleSize,
   price: Price,  // of one module
 }
 
 pub fn Trunk.circuits_with(self, modules: Size) -> Size { @installed + modules * @module_size }
-
-pub fn Trunk.blocking_with(self, modules: Size, load: ByClass) -> ByClass {
-  erlang.blocking(@circuits_with(modules), @reserved, load)
-}
 
 // In öre.
 pub fn Trunk.cost_of(self, modules: Int) -> i128 { i128(@price.units) * modules }
@@ -49,10 +44,11 @@ pub fn Route.allowed_blocking(self) -> F64 {
 
 pub type Network {
   pub readonly trunks: List<Trunk>,
+  pub readonly reserved: List<u32>,  // An ordinary call needs more free circuits than this.
   pub readonly routes: List<Route>,
   pub readonly routes_over: List<List<Size>>,  // for each trunk, the routes that use it
 }
-  claim @routes_over.size == @trunks.size
+  claim @routes_over.size == @reserved.size == @trunks.size
   claim every route in @routes {
     every trunk in route.via { trunk < @trunks.size }
   }
@@ -69,12 +65,18 @@ pub spec fn routes_using(routes: [Route], trunk: Size) -> List<Int> {
   if last.via.has(trunk) { before + [routes.size - 1] } else { before }
 }
 
-pub fn Network.new(take trunks: List<Trunk>, take routes: List<Route>) -> Network {
+pub fn Network.new(
+  take trunks: List<Trunk>,
+  take reserved: List<u32>,
+  take routes: List<Route>,
+) -> Network {
+  require reserved.size == trunks.size
   require every route in routes {
     every hop, trunk in route.via { trunk < trunks.size and not route.via[..hop].has(trunk) }
   }
 
   claim identical(result.trunks, old trunks) and identical(result.routes, old routes)
+  claim result.reserved == old reserved
 
   var routes_over = List.filled(trunks.size, List<Size>())
   for at, route in routes {
@@ -91,7 +93,11 @@ pub fn Network.new(take trunks: List<Trunk>, take routes: List<Route>) -> Networ
     }
   }
 
-  Network { trunks, routes, routes_over }
+  Network { trunks, reserved, routes, routes_over }
+}
+
+pub fn Network.blocking_with(self, trunk: Size, modules: Size, load: ByClass) -> ByClass {
+  erlang.blocking(@trunks[trunk].circuits_with(modules), @reserved[trunk], load)
 }
 
 // The circuits that each trunk has today.

@@ -2,7 +2,7 @@
 // can make a Plan of it, and only a Plan is ever printed.
 import ./erlang { ByClass }
 import ./fixed_point
-import ./network { Network, Route }
+import ./network { Network, Route, Trunk }
 import ./textbook
 
 part proofs/plan
@@ -53,7 +53,7 @@ pub spec fn Plan.is_solved_in(self, max_iterations: Size) -> Bool {
 pub proof fn reserve_is_not_counted(accepted: Plan, at: Size) {
   require at < accepted.circuits.size
 
-  spec reserved = accepted.network.trunks[at].reserved
+  spec reserved = accepted.network.reserved[at]
 
   require reserved <= accepted.circuits[at]
 
@@ -133,18 +133,18 @@ pub fn circuits_with(network: Network, order: [Size]) -> List<Size> {
   List.filled_by(network.trunks.size, at => network.trunks[at].circuits_with(order[at]))
 }
 
-pub spec fn exact_cost(network: Network, order: [Size]) -> Int {
-  range_list(0, order.size).sum(at => order[at] * (network.trunks.get(at)?.price.units else 0))
+pub spec fn exact_cost(trunks: [Trunk], order: [Size]) -> Int {
+  range_list(0, order.size).sum(at => order[at] * (trunks.get(at)?.price.units else 0))
 }
 
 // The price of a whole order, in öre.
-pub fn cost_of(network: Network, order: [Size]) -> i128 {
-  claim result == range_list(0, order.size).sum(at => order[at] * network.trunks[at].price.units)
-  claim result == exact_cost(network, order)
+pub fn cost_of(trunks: [Trunk], order: [Size]) -> i128 {
+  claim result == range_list(0, order.size).sum(at => order[at] * trunks[at].price.units)
+  claim result == exact_cost(trunks, order)
 
   var total: i128 = 0
-  for at, modules in order { total += network.trunks[at].cost_of(modules) }
+  for at, modules in order { total += trunks[at].cost_of(modules) }
   total
 }
 
-pub fn Plan.cost(self) -> i128 { cost_of(@network, @order) }
+pub fn Plan.cost(self) -> i128 { cost_of(@network.trunks, @order) }

@@ -44,7 +44,8 @@ fn order_rows(accepted: Plan) -> List<List<Text>> {
   }
 
   claim result.size == accepted.order.count(modules => modules > 0) + 2
-  claim result[result.size - 1][4] == kronor(plan.exact_cost(accepted.network, accepted.order))
+  claim result[result.size - 1][4]
+    == kronor(plan.exact_cost(accepted.network.trunks, accepted.order))
 
   var rows: List<List<Text>> = [["Order for", "Modules", "Circuits", "SEK each", "SEK"]]
   for at, modules in accepted.order {
@@ -99,7 +100,7 @@ fn trunk_row(accepted: Plan, at: Size) -> List<Text> {
     trunk.name,
     "{trunk.installed}",
     "{accepted.circuits[at]}",
-    "{trunk.reserved}",
+    "{accepted.network.reserved[at]}",
     erlangs(fixed_point.offered_load(accepted.network, accepted.blocking, at).total()),
     percent(accepted.blocking[at].ordinary),
     percent(accepted.blocking[at].priority),

@@ -25,7 +25,8 @@ type Search {
     identical(@network, old @network) and @max_iterations == old @max_iterations
   }
   claim every method {
-    plan.exact_cost(@network, @best.order) <= plan.exact_cost(@network, old @best.order)
+    plan.exact_cost(@network.trunks, @best.order)
+      <= plan.exact_cost(@network.trunks, old @best.order)
   }
 
 // Whether the order would be rejected with this many modules fewer on one trunk.
@@ -73,7 +74,11 @@ pub fn find_plan(network: Network, max_iterations: Size, effort: u32) -> Found {
   // The engineer is never told to buy a module that the plan would be accepted without.
   claim if succeeds { has_no_spare_module(result.plan, max_iterations) }
   claim if succeeds and result.is_cheapest {
-    exhaustive.is_least_cost(network, max_iterations, plan.exact_cost(network, result.plan.order))
+    exhaustive.is_least_cost(
+      network,
+      max_iterations,
+      plan.exact_cost(network.trunks, result.plan.order),
+    )
   }
 
   least = bounds.least_order(network)
@@ -191,7 +196,7 @@ fn Search.trim(edit self) -> Bool {
   spare = @network.trunk_positions().filter(trunk => can_spare[trunk])
 
   // Two trunks may each be able to spare a step when they can't both, so solve them again.
-  for trunk in sketch.dearest_first(@network, @steps, spare) {
+  for trunk in sketch.dearest_first(@network.trunks, @steps, spare) {
     if @trimmed(trunk) is some(order) { _ = @adopt(order) }
   }
 
@@ -220,10 +225,10 @@ fn Search.trimmed(self, trunk: Size) -> Order? {
 fn Search.adopt(edit self, take order: Order) -> Bool {
   claim if not result { identical(self, old self) }
   claim if plan.is_acceptable(@network, old order, @max_iterations) {
-    plan.exact_cost(@network, @best.order) <= plan.exact_cost(@network, old order)
+    plan.exact_cost(@network.trunks, @best.order) <= plan.exact_cost(@network.trunks, old order)
   }
 
-  if plan.cost_of(@network, order) >= @best.cost() { return false }
+  if plan.cost_of(@network.trunks, order) >= @best.cost() { return false }
   @best = plan.accept(@network, order, @max_iterations) catch plan.Rejection(_) { return false }
   true
 }

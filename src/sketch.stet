@@ -2,7 +2,7 @@
 // at the last solution, so a change to one trunk needs no iteration.
 import ./erlang { ByClass }
 import ./fixed_point
-import ./network { Network, Route }
+import ./network { Network, Route, Trunk }
 import ./plan { Order }
 
 // The most steps that are taken in a row. A larger change is left to another round or to coarser
@@ -36,7 +36,7 @@ fn Sketch.resize(edit self, trunk: Size, modules: Size) {
 }
 
 fn Sketch.blocking_with(self, trunk: Size, modules: Size) -> ByClass {
-  @network.trunks[trunk].blocking_with(modules, @loads[trunk])
+  @network.blocking_with(trunk, modules, @loads[trunk])
 }
 
 fn Sketch.step_cost(self, trunk: Size) -> i128 { @network.trunks[trunk].cost_of(@steps[trunk]) }
@@ -91,7 +91,7 @@ pub fn Sketch.exchange_around(edit self, trunk: Size) {
   if other.cost() < @cost() { self = other }
 }
 
-fn Sketch.cost(self) -> i128 { plan.cost_of(@network, @order) }
+fn Sketch.cost(self) -> i128 { plan.cost_of(@network.trunks, @order) }
 
 // Returns none if the trunk would block too much for its neighbors to make up for.
 fn Sketch.with_step_less(take self, trunk: Size) -> Sketch? {
@@ -122,7 +122,7 @@ fn Sketch.with_step_more(take self, trunk: Size) -> Sketch {
 
 // Takes what can be spared off the other trunks that share a route with one that has grown.
 fn Sketch.trim_around(edit self, grown: [Size]) {
-  for trunk in dearest_first(@network, @steps, @network.neighbors(grown)) {
+  for trunk in dearest_first(@network.trunks, @steps, @network.neighbors(grown)) {
     for _ in 0..max_moves {
       if not @can_spare_step(trunk) { break }
       @resize(trunk, @order[trunk] - @steps[trunk])
@@ -139,7 +139,7 @@ fn Sketch.can_spare_step(edit self, trunk: Size) -> Bool {
   is_enough
 }
 
-// The trunks, by the price of a step.
-pub fn dearest_first(network: Network, steps: [Size], trunks: [Size]) -> List<Size> {
-  trunks.sorted_by(at => -network.trunks[at].cost_of(steps[at]))
+// The trunks at these positions, by the price of a step.
+pub fn dearest_first(trunks: [Trunk], steps: [Size], positions: [Size]) -> List<Size> {
+  positions.sorted_by(at => -trunks[at].cost_of(steps[at]))
 }

@@ -121,7 +121,7 @@ pub spec fn chain_of(circuits: Size, reserved: Size, load: ByClass) -> Chain {
 pub spec fn chain_in(network: Network, blocking: [ByClass], trunk: Size, circuits: Size) -> Chain {
   Chain {
     circuits,
-    reserved: network.trunks.get(trunk)?.reserved else 0,
+    reserved: network.reserved.get(trunk) else 0,
     ordinary: offered(network.routes, blocking, trunk, :ordinary),
     priority: offered(network.routes, blocking, trunk, :priority),
   }

@@ -245,7 +245,7 @@ proof fn easier_is_best_case(rival: Plan, trunk: Size, modules: Size, load: ByCl
   require chain.is_monotone(), circuits <= 1 << 56
   require 0.0 <= load.ordinary <= chain.ordinary, 0.0 <= load.priority <= chain.priority
 
-  spec easier = textbook.chain_of(circuits, group.reserved, load)
+  spec easier = textbook.chain_of(circuits, rival.network.reserved[trunk], load)
   claim is_best_case(
     ByClass { ordinary: easier.ordinary_blocking(), priority: easier.priority_blocking() },
     rival.blocking[trunk],

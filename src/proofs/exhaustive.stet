@@ -33,43 +33,42 @@ spec fn Walk.has_ahead(self, order: [Size]) -> Bool {
 spec fn Walk.has_passed_none_under(self, max_iterations: Size, cost: Int) -> Bool {
   every rival: Plan {
     if is_contender(@network, max_iterations, rival) and @has_passed(rival.order) {
-      plan.exact_cost(@network, rival.order) >= cost
+      plan.exact_cost(@network.trunks, rival.order) >= cost
     }
   }
 }
 
-spec fn cost_of_first(network: Network, order: [Size], count: Int) -> Int {
+spec fn cost_of_first(trunks: [Trunk], order: [Size], count: Int) -> Int {
   require count <= order.size
 
-  range_list(0, count).sum(at => order[at] * (network.trunks.get(at)?.price.units else 0))
+  range_list(0, count).sum(at => order[at] * (trunks.get(at)?.price.units else 0))
 }
 
 // `after` differs from `before` only on one trunk.
-proof fn cost_changes(network: Network, before: [Size], after: [Size], trunk: Size, count: Int) {
-  require trunk < before.size == network.trunks.size, 0 <= count <= before.size
+proof fn cost_changes(trunks: [Trunk], before: [Size], after: [Size], trunk: Size, count: Int) {
+  require trunk < before.size == trunks.size, 0 <= count <= before.size
   require after == before.with_item_at(trunk, after.get(trunk) else 0)
   decreases count
 
-  spec change = (after[trunk] - before[trunk]) * network.trunks[trunk].price.units
-  claim cost_of_first(network, after, count)
-    == cost_of_first(network, before, count) + if trunk < count { change } else { 0 }
+  spec change = (after[trunk] - before[trunk]) * trunks[trunk].price.units
+  claim cost_of_first(trunks, after, count)
+    == cost_of_first(trunks, before, count) + if trunk < count { change } else { 0 }
 
-  if count > 0 { cost_changes(network, before, after, trunk, count - 1) }
+  if count > 0 { cost_changes(trunks, before, after, trunk, count - 1) }
 }
 
-proof fn more_costs_more(network: Network, fewer: [Size], more: [Size]) {
-  require fewer.size == more.size == network.trunks.size,
-    every at in 0..more.size { fewer[at] <= more[at] }
-  claim plan.exact_cost(network, fewer) <= plan.exact_cost(network, more)
+proof fn more_costs_more(trunks: [Trunk], fewer: [Size], more: [Size]) {
+  require fewer.size == more.size == trunks.size, every at in 0..more.size { fewer[at] <= more[at] }
+  claim plan.exact_cost(trunks, fewer) <= plan.exact_cost(trunks, more)
 }
 
 proof fn later_choices_cost_more(walk: Walk) {
   claim every rival: Plan {
     if bounds.apply_to(walk.network, rival) and walk.has_ahead(rival.order) {
-      plan.exact_cost(walk.network, rival.order) >= walk.cost
+      plan.exact_cost(walk.network.trunks, rival.order) >= walk.cost
     }
   } by {
-    more_costs_more(walk.network, walk.order, rival.order)
+    more_costs_more(walk.network.trunks, walk.order, rival.order)
   }
 }
 
