@@ -1,7 +1,13 @@
 // Random networks for the tests.
 import random
+import ./busy_hours { BusyHours }
 import ./input
 import ./network { Network }
+
+// The hours h0, h1 and so on, from a separate file for each.
+pub fn hours_of(files: [Text]) -> BusyHours {
+  BusyHours(List.filled_by(files.size, hour => "h{hour}"), files.map(file => input.parse(file)))
+}
 
 fn pick(edit rng: random.Rng, choices: [Text]) -> Text { choices[rng.below(choices.size)] }
 
