@@ -10,32 +10,32 @@ test "finds the smallest count that is enough" (needed: u32) {
 }
 
 test "20 erlangs at 1% need 30 circuits, on top of the reserve" {
-  network = input.parse("""
+  hours = input.parse("""
     trunk t installed=10 reserved=5 module=1 price=1
     trunk unused installed=0 module=1 price=1
     route r via=t traffic=20 target=1%
     """)
-  expect least_order(network) == [25, 0]
+  expect least_order(hours.networks[0]) == [25, 0]
 }
 
 test "no order below the bound is accepted" (seed: u64, trunks: Few, routes: Few, extra: [u8; 5]) {
-  network = samples.random_network(seed, trunks, routes)
-  least = least_order(network)
+  hours = samples.random_hours(seed, trunks, routes)
+  least = least_order(hours.networks[0])
   for trunk, modules in least {
     if modules == 0 { continue }
     var order = List.filled_by(trunks, at => Size(least[at] + extra[at]))
     order[trunk] = modules - 1
-    expect plan.accept(network, order, 10_000) fails :misses_target
+    expect plan.accept(hours.networks[0], order, 10_000) fails :misses_target
   }
 }
 
 type Many = Int where 1 <= it <= 30
 
 test "a plan's trunks block no less than their best case" (seed: u64, trunks: Many, routes: Many) {
-  network = each(samples.random_network(seed, trunks, routes), samples.heavy_network(seed, 3, 3))
-  found = search.find_plan(network, 10_000, 0).plan
+  hours = each(samples.random_hours(seed, trunks, routes), samples.heavy_hours(seed, 3, 3))
+  found = search.find_plan(hours, 10_000, 0).plan
   for trunk, modules in found.order {
-    best = best_case(network, trunk, modules)
+    best = best_case(hours.networks[0], trunk, modules)
     expect best.ordinary <= found.blocking[trunk].ordinary + 5e-12
     expect best.priority <= found.blocking[trunk].priority + 5e-12
   }
@@ -47,12 +47,14 @@ test "a module on a trunk that blocks nothing changes no figure" (
   trunks: Many,
   routes: Many,
 ) {
-  network = samples.random_network(seed, trunks, routes)
-  var order = least_order(network)
+  hours = samples.random_hours(seed, trunks, routes)
+  var order = least_order(hours.networks[0])
   trunk = routes % trunks
-  while not blocks_nothing(network, trunk, order[trunk]) { order[trunk] += 1 }
+  while not blocks_nothing(hours.networks[0], trunk, order[trunk]) { order[trunk] += 1 }
 
-  before = fixed_point.solve(network, plan.circuits_with(network, order), 10_000)
+  before =
+    fixed_point.solve(hours.networks[0], plan.circuits_with(hours.networks[0], order), 10_000)
   order[trunk] += 1
-  expect fixed_point.solve(network, plan.circuits_with(network, order), 10_000) == before
+  expect fixed_point.solve(hours.networks[0], plan.circuits_with(hours.networks[0], order), 10_000)
+    == before
 }

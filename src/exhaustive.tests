@@ -13,18 +13,18 @@ const pair = """
   """
 
 test "finds the cheapest order, and wastes no effort on an idle trunk" {
-  network = input.parse(pair)
-  expect improve(network, [0, 0, 0], [5, 5, 5], 100, 1)
+  hours = input.parse(pair)
+  expect improve(hours.networks[0], [0, 0, 0], [5, 5, 5], 100, 1)
     == Outcome { order: [0, 0, 1], is_cheapest: true }
 }
 
 test "doesn't call an order the cheapest if it ran out of effort, or couldn't solve a cheaper one" {
-  network = input.parse(pair)
-  expect improve(network, [0, 0, 0], [5, 5, 5], 100, 0)
+  hours = input.parse(pair)
+  expect improve(hours.networks[0], [0, 0, 0], [5, 5, 5], 100, 0)
     == Outcome { order: [5, 5, 5], is_cheapest: false }
 
   lenient = input.parse(pair.replace("1%", "2%"))
-  expect not improve(lenient, [0, 0, 0], [0, 1, 0], 1, 1).is_cheapest
+  expect not improve(lenient.networks[0], [0, 0, 0], [0, 1, 0], 1, 1).is_cheapest
 }
 
 // Whether the model accepts an order that begins with `chosen` and adds less than `budget` öre.
@@ -42,10 +42,10 @@ fn model_has_order(network: Network, chosen: List<Size>, budget: i128) -> Bool {
 }
 
 test "trying every cheaper order on the model finds none" (seed: u64, trunks: Few, routes: Few) {
-  network = samples.coarse_network(seed, trunks, routes + 1)
-  found = search.find_plan(network, 10_000, 100)
+  hours = samples.coarse_hours(seed, trunks, routes + 1)
+  found = search.find_plan(hours, 10_000, 100)
   expect found.is_cheapest
-  expect not model_has_order(network, [], found.plan.cost())
+  expect not model_has_order(hours.networks[0], [], found.plan.cost())
 }
 
 // Only the exhaustive stage finds its cheapest order.
@@ -59,16 +59,16 @@ const triangle = """
   """
 
 test "the plan takes up a saving that adding, exchanging and trimming missed" {
-  network = input.parse(triangle)
-  found = search.find_plan(network, 10_000, 100)
-  expect found.is_cheapest and found.plan.cost() < search.find_plan(network, 10_000, 0).plan.cost()
-  expect not model_has_order(network, [], found.plan.cost())
-  expect model_has_order(network, [], found.plan.cost() + 1)
+  hours = input.parse(triangle)
+  found = search.find_plan(hours, 10_000, 100)
+  expect found.is_cheapest and found.plan.cost() < search.find_plan(hours, 10_000, 0).plan.cost()
+  expect not model_has_order(hours.networks[0], [], found.plan.cost())
+  expect model_has_order(hours.networks[0], [], found.plan.cost() + 1)
 }
 
 // Rounding puts `tie` a last digit above its target at its own traffic, and on it with the trickle.
 test "a route that is on its target only by rounding doesn't hide a cheaper order" {
-  network = input.parse(
+  hours = input.parse(
     triangle + "\n" + """
       trunk single installed=1 module=30 price=1000
       trunk roomy installed=30 module=30 price=1000
@@ -76,7 +76,7 @@ test "a route that is on its target only by rounding doesn't hide a cheaper orde
       route trickle via=single,roomy traffic=2.7755575615628914e-17 target=100%
       """
   )
-  found = search.find_plan(network, 10_000, 100)
+  found = search.find_plan(hours, 10_000, 100)
   expect found.is_cheapest and found.plan.cost() == 3800
 }
 
@@ -99,15 +99,15 @@ fn least_cost(network: Network, chosen: List<Size>, limit: i128) -> i128 {
 test "trying every cheaper order finds none on five and six trunks" {
   set_time_limit(120s)
   seed = each(0..12)
-  network = samples.coarse_network(u64(seed), 5 + seed % 2, 4)
-  found = search.find_plan(network, 10_000, 100)
+  hours = samples.coarse_hours(u64(seed), 5 + seed % 2, 4)
+  found = search.find_plan(hours, 10_000, 100)
   expect found.is_cheapest
-  expect least_cost(network, [], found.plan.cost() + 1) == found.plan.cost()
+  expect least_cost(hours.networks[0], [], found.plan.cost() + 1) == found.plan.cost()
 
   // From a poor start, the exhaustive stage has to find that order by itself.
   poor = found.plan.order.map(modules => Size(modules + 1))
-  outcome = improve(network, bounds.least_order(network), poor, 10_000, 100)
-  expect outcome.is_cheapest and plan.cost_of(network.trunks, outcome.order) == found.plan.cost()
+  outcome = improve(hours.networks[0], bounds.least_order(hours.networks[0]), poor, 10_000, 100)
+  expect outcome.is_cheapest and plan.cost_of(hours.trunks, outcome.order) == found.plan.cost()
 }
 
 // Parts that share no route are independent, so the cheapest order is the cheapest for each part.
@@ -128,8 +128,12 @@ test "the cheapest order for 27 trunks is that of their nine separate parts" {
 
   var expected: i128 = 0
   for file in parts {
-    network = input.parse(file)
-    expected += least_cost(network, [], search.find_plan(network, 10_000, 0).plan.cost() + 1)
+    hours = input.parse(file)
+    expected += least_cost(
+      hours.networks[0],
+      [],
+      search.find_plan(hours, 10_000, 0).plan.cost() + 1,
+    )
   }
 
   whole = input.parse(parts.join(""))
@@ -140,16 +144,16 @@ test "the cheapest order for 27 trunks is that of their nine separate parts" {
 
 test "on 26 connected trunks, moving modules from one to another never saves money" {
   seed: u64 = each(0, 1, 3, 8, 14, 16)  // With these, the stage finishes within its effort.
-  network = samples.coarse_network(seed, 26, 20)
-  found = search.find_plan(network, 10_000, 100)
+  hours = samples.coarse_hours(seed, 26, 20)
+  found = search.find_plan(hours, 10_000, 100)
   expect found.is_cheapest
   for shrunk, modules in found.plan.order {
     for removed in 1..=min(modules, 2) {
-      for grown, trunk in network.trunks {
+      for grown, trunk in hours.trunks {
         var order = copy found.plan.order
         order[shrunk] -= removed
-        order[grown] += Int((network.trunks[shrunk].cost_of(removed) - 1) / trunk.cost_of(1))
-        expect plan.accept(network, order, 10_000) fails :misses_target
+        order[grown] += Int((hours.trunks[shrunk].cost_of(removed) - 1) / trunk.cost_of(1))
+        expect plan.accept(hours.networks[0], order, 10_000) fails :misses_target
       }
     }
   }

@@ -1,4 +1,3 @@
-import ./input
 import ./model
 import ./samples
 
@@ -8,7 +7,7 @@ type Few = Int where 1 <= it <= 6
 fn chain(length: Size, circuits: Size, traffic: Int) -> Network {
   names = List.filled_by(length, at => "t{at}")
   trunks = names.map(name => "trunk {name} installed={circuits} module=1 price=1\n").join("")
-  input.parse("{trunks}route r via={names.join(",")} traffic={traffic} target=1%")
+  samples.network_of("{trunks}route r via={names.join(",")} traffic={traffic} target=1%")
 }
 
 test "two single circuits in a row solve b = (1 - b) / (2 - b)" {
@@ -41,7 +40,7 @@ test "a chance below 0 isn't a fixed point, however close it is" {
 }
 
 test "matches the model" (seed: u64, trunks: Few, routes: Few) {
-  network = samples.random_network(seed, trunks, routes)
+  network = samples.random_hours(seed, trunks, routes).networks[0]
   solution = solve(network, network.installed(), 10_000)
   expect solution.has_converged
   for at, expected in model.solve(network, network.installed()).route_blocking {
@@ -51,7 +50,7 @@ test "matches the model" (seed: u64, trunks: Few, routes: Few) {
 
 test "thousands of random networks all converge" {
   for seed in 0..5000 {
-    network = samples.random_network(u64(seed), 2 + seed % 7, 2 + seed % 23)
+    network = samples.random_hours(u64(seed), 2 + seed % 7, 2 + seed % 23).networks[0]
     expect solve(network, network.installed(), 10_000).has_converged
   }
 }

@@ -3,6 +3,7 @@
 //   trunk NAME installed=N [reserved=N] module=N price=KRONOR
 //   route NAME via=TRUNK,TRUNK traffic=ERLANGS target=PERCENT% [class=priority]
 import unicode
+import ./busy_hours { BusyHours }
 import ./erlang { Class }
 import ./network { Kronor, ModuleSize, Network, Percent, Price, Route, Target, Traffic, Trunk }
 
@@ -24,7 +25,7 @@ table Field | expected: Str {
 }
 
 // Fails with the first mistake that it finds. A route may come before the trunks that it uses.
-pub fn parse(bytes: [u8]) -> Network {
+pub fn parse(bytes: [u8]) -> BusyHours {
   text = bytes.utf8() else fail Mistake { line: none, message: "the file isn't UTF-8 text" }
 
   // An ö can be one character or two, and a name is the same either way.
@@ -48,7 +49,7 @@ pub fn parse(bytes: [u8]) -> Network {
     fail Mistake { line: none, message: "the file lists no routes" }
   }
 
-  Network(trunks, reserves, routes)
+  BusyHours([], [Network(trunks, reserves, routes)])
 }
 
 fn split_entries(text: Str) -> List<Entry> {

@@ -15,7 +15,7 @@ fn mistake_after(was: Str, now: Str) -> Text {
 }
 
 test "reads every field, with either kind of line ending" {
-  network = parse(each(sample, "\u{feff}" + sample.replace("\n", "\r\n")))
+  network = parse(each(sample, "\u{feff}" + sample.replace("\n", "\r\n"))).networks[0]
   expect network.trunks == [
     Trunk { name: "växjö", installed: 60, module_size: 30, price: 42000.50 },
     Trunk { name: "b", installed: 0, module_size: 1, price: 7 },
@@ -115,6 +115,7 @@ test "tabs and ordinary text are accepted, in a comment too" {
 
 test "a name is the same whether ä and ö are one character or two" {
   decomposed = "va\u{308}xjo\u{308}"
-  expect parse(sample.replace("b,växjö", "b,{decomposed}")).routes == parse(sample).routes
+  expect parse(sample.replace("b,växjö", "b,{decomposed}")).networks[0].routes
+    == parse(sample).networks[0].routes
   expect mistake_after("trunk b", "trunk {decomposed}") == "4: trunk växjö: it's listed twice"
 }

@@ -50,7 +50,7 @@ fn print_report(found: Found, today: Solution) fails io.Error {
 fn main() -> u8 {
   // The report is for the network that was read, and its last line is true.
   claim before print_report(shown, _) {
-    any input.parse(_) returned parsed { identical(shown.plan.network, parsed) }
+    any input.parse(_) returned parsed { identical(shown.plan.network, parsed.networks[0]) }
   }
 
   claim before print_report(shown, _) {
@@ -73,16 +73,17 @@ fn main() -> u8 {
     return stop(:bad_input, "{e}")
   }
 
-  network = input.parse(bytes) catch e {
+  hours = input.parse(bytes) catch e {
     place = if e.line is some(line) { "line {line}: " } else { "" }
     return stop(:bad_input, "{place}{e.message}")
   }
 
   limit = options.max_iterations
-  found = search.find_plan(network, limit, options.effort) catch search.NotConverged(_) {
+  found = search.find_plan(hours, limit, options.effort) catch search.NotConverged(_) {
     return stop(:no_plan, "no plan: the calculation didn't converge with --max-iterations {limit}")
   }
 
+  network = hours.networks[0]
   today = fixed_point.solve(network, network.installed(), limit)
   print_report(found, today) catch e { return stop(:lost_output, "the output is incomplete: {e}") }
 

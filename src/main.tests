@@ -149,7 +149,7 @@ fn expect_true_report(file: Str) {
   run = run_command("- --effort 1", input: file)
   expect run.exit_code == 0
 
-  network = input.parse(file)
+  network = samples.network_of(file)
   circuits = model.circuits_with(network, printed_order(run.stdout, network))
   planned = model.solve(network, circuits)
   today = model.solve(network, network.trunks.map(trunk => Size(trunk.installed)))

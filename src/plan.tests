@@ -1,8 +1,8 @@
-import ./input
+import ./samples
 
 // One erlang in all, which is blocked 50% of the time on one circuit, and 6.25% on three.
 fn shared_trunk(second_target: Str) -> Network {
-  input.parse("""
+  samples.network_of("""
     trunk t installed=1 module=2 price=10.50
     route first via=t traffic=0.5 target=50%
     route second via=t traffic=0.5 target={second_target}
@@ -24,7 +24,7 @@ test "each route is held to its own target" {
 }
 
 test "an order that meets every target is still rejected until it converges" {
-  network = input.parse("""
+  network = samples.network_of("""
     trunk a installed=1 module=1 price=1
     trunk b installed=1 module=1 price=1
     route r via=a,b traffic=1 target=100%
@@ -35,8 +35,8 @@ test "an order that meets every target is still rejected until it converges" {
 
 test "a trunk that is all reserved carries priority calls and no others" {
   text = "trunk t installed=30 reserved=30 module=30 price=1\nroute r via=t traffic=1 target=99%"
-  ordinary = input.parse(text)
-  priority = input.parse("{text} class=priority")
+  ordinary = samples.network_of(text)
+  priority = samples.network_of("{text} class=priority")
   expect accept(ordinary, [0], 10) fails :misses_target
   expect accept(priority, [0], 10).cost() == 0
 }

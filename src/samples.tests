@@ -4,9 +4,12 @@ import ./busy_hours { BusyHours }
 import ./input
 import ./network { Network }
 
+// The network of a file that declares no hours.
+pub fn network_of(file: Str) -> Network { input.parse(file).networks[0] }
+
 // The hours h0, h1 and so on, from a separate file for each.
 pub fn hours_of(files: [Text]) -> BusyHours {
-  BusyHours(List.filled_by(files.size, hour => "h{hour}"), files.map(file => input.parse(file)))
+  BusyHours(List.filled_by(files.size, hour => "h{hour}"), files.map(file => network_of(file)))
 }
 
 fn pick(edit rng: random.Rng, choices: [Text]) -> Text { choices[rng.below(choices.size)] }
@@ -23,7 +26,7 @@ pub fn random_file(seed: u64, trunks: Size, routes: Size) -> Text {
   generate(seed, trunks, routes, Mix { module_sizes: ["1", "2", "4", "8", "30"] })
 }
 
-pub fn random_network(seed: u64, trunks: Size, routes: Size) -> Network {
+pub fn random_hours(seed: u64, trunks: Size, routes: Size) -> BusyHours {
   input.parse(random_file(seed, trunks, routes))
 }
 
@@ -32,12 +35,12 @@ pub fn coarse_file(seed: u64, trunks: Size, routes: Size) -> Text {
   generate(seed, trunks, routes, Mix { module_sizes: ["6", "10", "30"], lowest_price: 20 })
 }
 
-pub fn coarse_network(seed: u64, trunks: Size, routes: Size) -> Network {
+pub fn coarse_hours(seed: u64, trunks: Size, routes: Size) -> BusyHours {
   input.parse(coarse_file(seed, trunks, routes))
 }
 
 // Its traffic is heavy enough for the search to move several modules at a time.
-pub fn heavy_network(seed: u64, trunks: Size, routes: Size) -> Network {
+pub fn heavy_hours(seed: u64, trunks: Size, routes: Size) -> BusyHours {
   mix = Mix { module_sizes: ["1", "1", "2"], traffic: ["520", "700.5", "1100"] }
   input.parse(generate(seed, trunks, routes, mix))
 }

@@ -1,6 +1,7 @@
 // Looks for the cheapest order that is accepted.
 import parallel
 import ./bounds
+import ./busy_hours { BusyHours }
 import ./exhaustive
 import ./fixed_point
 import ./network { Network }
@@ -63,31 +64,34 @@ pub spec fn is_stalled(network: Network, order: Order, max_iterations: Size) -> 
 }
 
 // `effort` limits the last stage, which tries every order that might still be cheaper.
-pub fn find_plan(network: Network, max_iterations: Size, effort: u32) -> Found {
-  claim if succeeds { identical(result.plan.network, network) }
+pub fn find_plan(hours: BusyHours, max_iterations: Size, effort: u32) -> Found {
+  require hours.networks.size == 1
+
+  claim if succeeds { identical(result.plan.network, hours.networks[0]) }
 
   // No network is refused for any other reason than the one that the engineer is given.
   claim if fails {
-    any order: Order { is_stalled(network, order, max_iterations) }
+    any order: Order { is_stalled(hours.networks[0], order, max_iterations) }
   }
 
   // The engineer is never told to buy a module that the plan would be accepted without.
   claim if succeeds { has_no_spare_module(result.plan, max_iterations) }
   claim if succeeds and result.is_cheapest {
     exhaustive.is_least_cost(
-      network,
+      hours.networks[0],
       max_iterations,
-      plan.exact_cost(network.trunks, result.plan.order),
+      plan.exact_cost(hours.networks[0].trunks, result.plan.order),
     )
   }
 
-  least = bounds.least_order(network)
-  steps = first_steps(network)
-  best = add(network, steps, least, max_iterations) else fail NotConverged {}
+  least = bounds.least_order(hours.networks[0])
+  steps = first_steps(hours.networks[0])
+  best = add(hours.networks[0], steps, least, max_iterations) else fail NotConverged {}
 
-  var search = Search { network, max_iterations, least, steps, best }
+  var search = Search { network: hours.networks[0], max_iterations, least, steps, best }
   search.refine()
-  outcome = exhaustive.improve(network, search.least, search.best.order, max_iterations, effort)
+  outcome =
+    exhaustive.improve(hours.networks[0], search.least, search.best.order, max_iterations, effort)
   if search.adopt(outcome.order) { search.refine() }
   Found { plan: search.best, is_cheapest: outcome.is_cheapest }
 }

@@ -6,8 +6,8 @@ type Few = Int where 1 <= it <= 6
 
 // With no effort, so that the exhaustive stage can't make up for a fault in the others.
 fn order_for(text: Str) -> Order {
-  network = input.parse(text)
-  find_plan(network, 10_000, 0).plan.order
+  hours = input.parse(text)
+  find_plan(hours, 10_000, 0).plan.order
 }
 
 test "a network with room to spare needs no order" {
@@ -26,19 +26,20 @@ test "buys on the cheaper trunk when either would do" {
 }
 
 test "gets past a trunk that is swamped by priority calls" {
-  network = input.parse("""
+  hours = input.parse("""
     trunk cheap installed=3 module=1 price=0.01
     trunk swamped installed=0 reserved=60 module=1 price=1000
     trunk roomy installed=300 module=1 price=1
     route r via=cheap,swamped traffic=1 target=1%
     route flood via=swamped,roomy traffic=200 target=100% class=priority
     """)
-  expect model.worst_excess(network, find_plan(network, 10_000, 0).plan.order) <= 0.0
+  expect model.worst_excess(hours.networks[0], find_plan(hours, 10_000, 0).plan.order) <= 0.0
 }
 
 test "the model agrees that a plan meets every target" (seed: u64, trunks: Few, routes: Few) {
-  network = samples.random_network(seed, trunks, routes)
-  expect model.worst_excess(network, find_plan(network, 10_000, each(0, 1)).plan.order) <= 1e-10
+  hours = samples.random_hours(seed, trunks, routes)
+  expect model.worst_excess(hours.networks[0], find_plan(hours, 10_000, each(0, 1)).plan.order)
+    <= 1e-10
 }
 
 test "trims the cheap modules that a later, larger one made needless" {
@@ -65,49 +66,49 @@ fn expect_no_spare_module(found: Plan) {
 }
 
 test "by the model, no module of a plan can be left out" (seed: u64, trunks: Few, routes: Few) {
-  network = samples.random_network(seed, trunks, routes)
-  expect_no_spare_module(find_plan(network, 10_000, each(0, 1)).plan)
+  hours = samples.random_hours(seed, trunks, routes)
+  expect_no_spare_module(find_plan(hours, 10_000, each(0, 1)).plan)
 }
 
 test "nor can one where the search moves several modules at a time" {
   seed = each(0..12)
-  network = samples.heavy_network(u64(seed), 2 + seed % 3, 3)
-  expect first_steps(network).any(step => step > 1)
+  hours = samples.heavy_hours(u64(seed), 2 + seed % 3, 3)
+  expect first_steps(hours.networks[0]).any(step => step > 1)
 
-  found = find_plan(network, 10_000, 0).plan
-  expect model.worst_excess(network, found.order) <= 1e-10
+  found = find_plan(hours, 10_000, 0).plan
+  expect model.worst_excess(hours.networks[0], found.order) <= 1e-10
   expect_no_spare_module(found)
 }
 
 test "nor can one on a network of thirty trunks" {
-  network = samples.random_network(u64(each(0..4)), 30, 40)
-  found = find_plan(network, 10_000, 1).plan
-  expect model.worst_excess(network, found.order) <= 1e-10
+  hours = samples.random_hours(u64(each(0..4)), 30, 40)
+  found = find_plan(hours, 10_000, 1).plan
+  expect model.worst_excess(hours.networks[0], found.order) <= 1e-10
   expect_no_spare_module(found)
 }
 
 // The model is too slow for so many, so this asks `accept`, which doesn't use the bounds.
 test "nor is any heavy network's plan accepted without one" (seed: u64, trunks: Few, routes: Few) {
-  network = samples.heavy_network(seed, trunks + 2, routes + 2)
-  found = find_plan(network, 10_000, 0).plan
+  hours = samples.heavy_hours(seed, trunks + 2, routes + 2)
+  found = find_plan(hours, 10_000, 0).plan
   for trunk, modules in found.order {
     if modules == 0 { continue }
     var order = copy found.order
     order[trunk] -= 1
-    expect plan.accept(network, order, 10_000) fails :misses_target
+    expect plan.accept(hours.networks[0], order, 10_000) fails :misses_target
   }
 }
 
 test "huge trunks are sized to the single circuit" {
-  network = input.parse("""
+  hours = input.parse("""
     trunk a installed=0 reserved=5 module=1 price=3
     trunk b installed=0 module=1 price=2
     route r via=a,b traffic=100000 target=1%
     route s via=b traffic=50000 target=2%
     """)
-  var order = copy find_plan(network, 10_000, 0).plan.order
+  var order = copy find_plan(hours, 10_000, 0).plan.order
   order[each(0, 1)] -= 1
-  expect plan.accept(network, order, 10_000) fails :misses_target
+  expect plan.accept(hours.networks[0], order, 10_000) fails :misses_target
 }
 
 test "a dear trunk beside a nearly free one gets no more than it needs alone" {

@@ -1,8 +1,8 @@
-import ./input
+import ./samples
 
 // Each trunk blocks 0.85% as installed, so either the hub needs a module or both spokes do.
 fn after_exchange(hub_price: Int, order: [Size], trunk: Size) -> Order {
-  network = input.parse("""
+  network = samples.network_of("""
     trunk hub installed=30 module=30 price={hub_price}
     trunk north installed=30 module=30 price=10
     trunk south installed=30 module=30 price=10
