@@ -1,6 +1,8 @@
 // What holds of every acceptable order, which tells the search where it needn't look.
+import ./busy_hours { BusyHours }
 import ./erlang { ByClass }
 import ./fixed_point
+import ./joint { JointPlan }
 import ./network { Network, Route }
 import ./plan { Order, Plan }
 import ./textbook
@@ -19,9 +21,14 @@ pub spec fn apply_to(network: Network, rival: Plan) -> Bool {
     and every trunk in 0..network.trunks.size { rival.chain(trunk).is_monotone() }
 }
 
+pub spec fn apply_to_all(hours: BusyHours, rival: JointPlan) -> Bool {
+  identical(rival.hours, hours)
+    and every hour, network in hours.networks { apply_to(network, rival.plans[hour]) }
+}
+
 // A plan that `accept` would make of some order.
-pub spec fn is_rival(network: Network, max_iterations: Size, rival: Plan) -> Bool {
-  apply_to(network, rival) and rival.is_solved_in(max_iterations)
+pub spec fn is_rival(hours: BusyHours, max_iterations: Size, rival: JointPlan) -> Bool {
+  apply_to_all(hours, rival) and rival.is_solved_in(max_iterations)
 }
 
 // The least traffic that a trunk is offered under any acceptable order.
@@ -154,19 +161,31 @@ pub fn may_meet_target(route: Route, best_cases: [ByClass]) -> Bool {
   fixed_point.route_blocking(route, best_cases) <= route.allowed_blocking() + margin_for(route)
 }
 
-// With fewer modules than these, a trunk would make one of its routes miss all by itself.
-pub fn least_order(network: Network) -> Order {
-  claim is_lower_bound(network, result)
+// With fewer modules than these, a trunk would make a route miss in some hour, all by itself.
+pub fn least_order(hours: BusyHours) -> Order {
+  claim is_lower_bound(hours, result)
 
-  List.filled_by(network.trunks.size, trunk => least_modules(network, trunk))
+  List.filled_by(hours.trunks.size, trunk => least_for_all(hours, trunk))
 }
 
-pub spec fn is_lower_bound(network: Network, least: [Size]) -> Bool {
-  least.size == network.trunks.size and every rival: Plan {
-    if apply_to(network, rival) {
+pub spec fn is_lower_bound(hours: BusyHours, least: [Size]) -> Bool {
+  least.size == hours.trunks.size and every rival: JointPlan {
+    if apply_to_all(hours, rival) {
       every trunk, modules in least { modules <= rival.order[trunk] }
     }
   }
+}
+
+fn least_for_all(hours: BusyHours, trunk: Size) -> Size {
+  require trunk < hours.trunks.size
+
+  claim every rival: JointPlan {
+    if apply_to_all(hours, rival) { result <= rival.order[trunk] }
+  }
+
+  var least: Size = 0
+  for network in hours.networks { least = max(least, least_modules(network, trunk)) }
+  least
 }
 
 fn least_modules(network: Network, trunk: Size) -> Size {

@@ -15,17 +15,17 @@ test "20 erlangs at 1% need 30 circuits, on top of the reserve" {
     trunk unused installed=0 module=1 price=1
     route r via=t traffic=20 target=1%
     """)
-  expect least_order(hours.networks[0]) == [25, 0]
+  expect least_order(hours) == [25, 0]
 }
 
 test "no order below the bound is accepted" (seed: u64, trunks: Few, routes: Few, extra: [u8; 5]) {
   hours = samples.random_hours(seed, trunks, routes)
-  least = least_order(hours.networks[0])
+  least = least_order(hours)
   for trunk, modules in least {
     if modules == 0 { continue }
     var order = List.filled_by(trunks, at => Size(least[at] + extra[at]))
     order[trunk] = modules - 1
-    expect plan.accept(hours.networks[0], order, 10_000) fails :misses_target
+    expect joint.accept(hours, order, 10_000) fails :misses_target
   }
 }
 
@@ -36,8 +36,8 @@ test "a plan's trunks block no less than their best case" (seed: u64, trunks: Ma
   found = search.find_plan(hours, 10_000, 0).plan
   for trunk, modules in found.order {
     best = best_case(hours.networks[0], trunk, modules)
-    expect best.ordinary <= found.blocking[trunk].ordinary + 5e-12
-    expect best.priority <= found.blocking[trunk].priority + 5e-12
+    expect best.ordinary <= found.plans[0].blocking[trunk].ordinary + 5e-12
+    expect best.priority <= found.plans[0].blocking[trunk].priority + 5e-12
   }
 }
 
@@ -48,7 +48,7 @@ test "a module on a trunk that blocks nothing changes no figure" (
   routes: Many,
 ) {
   hours = samples.random_hours(seed, trunks, routes)
-  var order = least_order(hours.networks[0])
+  var order = least_order(hours)
   trunk = routes % trunks
   while not blocks_nothing(hours.networks[0], trunk, order[trunk]) { order[trunk] += 1 }
 

@@ -2,10 +2,12 @@
 // small network. For a large one it stops after a fixed amount of work, and not of time, so that
 // the same file always gives the same plan.
 import ./bounds
+import ./busy_hours { BusyHours }
 import ./erlang { ByClass }
 import ./fixed_point
+import ./joint { JointPlan }
 import ./network { Network, Trunk }
-import ./plan { Order, Plan }
+import ./plan { Order, Plan, Rejection }
 
 part proofs/exhaustive
 
@@ -16,69 +18,80 @@ pub data Outcome {
 
 // The trunks before `at` have their modules chosen, and those after it are at their least.
 type Walk {
-  network: read Network,
+  hours: read BusyHours,
   least: [Size],
   at: Size = 0,
   order: Order,
   cost: i128,
-  best_case: List<ByClass>,  // the least blocking that each trunk could end up with
+  best_case: List<List<ByClass>>,  // by hour, the least blocking that each trunk could end up with
 }
-  claim @at < @order.size and @order.size == @best_case.size == @least.size == @network.trunks.size
-  claim bounds.is_lower_bound(@network, @least)
-  claim @cost == plan.exact_cost(@network.trunks, @order)
-  claim every trunk in 0..@at {
-    is_best_case_for(@network, trunk, @order[trunk], @best_case[trunk])
+  claim @at < @order.size and @order.size == @least.size == @hours.trunks.size
+  claim @best_case.size == @hours.networks.size
+  claim every blocking in @best_case { blocking.size == @order.size }
+  claim bounds.is_lower_bound(@hours, @least)
+  claim @cost == plan.exact_cost(@hours.trunks, @order)
+  claim every hour, network in @hours.networks {
+    every trunk in 0..@at {
+      is_best_case_for(network, trunk, @order[trunk], @best_case[hour][trunk])
+    }
   }
-  claim every trunk in @at + 1..@order.size {
-    @order[trunk] == @least[trunk] and identical(@best_case[trunk], ByClass {})
+  claim every trunk in @at + 1..@order.size { @order[trunk] == @least[trunk] }
+  claim every blocking in @best_case {
+    every trunk in @at + 1..@order.size { identical(blocking[trunk], ByClass {}) }
   }
-  claim every method { identical(@network, old @network) }
+  claim every method { identical(@hours, old @hours) }
 
 // Whether every order that would be accepted costs at least this much. That leaves out an order
 // with an idle module, which gives the same figures as a cheaper one without it.
-pub spec fn is_least_cost(network: Network, max_iterations: Size, cost: Int) -> Bool {
-  every rival: Plan {
-    if is_contender(network, max_iterations, rival) {
-      plan.exact_cost(network.trunks, rival.order) >= cost
+pub spec fn is_least_cost(hours: BusyHours, max_iterations: Size, cost: Int) -> Bool {
+  every rival: JointPlan {
+    if is_contender(hours, max_iterations, rival) {
+      plan.exact_cost(hours.trunks, rival.order) >= cost
     }
   }
 }
 
-pub spec fn is_contender(network: Network, max_iterations: Size, rival: Plan) -> Bool {
-  bounds.is_rival(network, max_iterations, rival)
-    and every trunk in 0..rival.order.size { not bounds.has_idle_module(rival, trunk) }
+pub spec fn is_contender(hours: BusyHours, max_iterations: Size, rival: JointPlan) -> Bool {
+  bounds.is_rival(hours, max_iterations, rival)
+    and every trunk in 0..rival.order.size { not is_idle_in_every_hour(rival, trunk) }
 }
 
-// About how many states and routes are visited for each unit of effort.
+pub spec fn is_idle_in_every_hour(rival: JointPlan, trunk: Size) -> Bool {
+  require trunk < rival.order.size
+
+  every accepted in rival.plans { bounds.has_idle_module(accepted, trunk) }
+}
+
+// About how many states and routes are visited for each unit of effort, and each hour.
 const work_per_effort = 1_000_000
 
 pub fn improve(
-  network: Network,
+  hours: BusyHours,
   least: [Size],
   known: [Size],
   max_iterations: Size,
   effort: u32,
 ) -> Outcome {
-  require network.trunks.size > 0
-  proved require bounds.is_lower_bound(network, least)
+  require hours.trunks.size > 0
+  proved require bounds.is_lower_bound(hours, least)
 
   claim if result.is_cheapest {
-    is_least_cost(network, max_iterations, plan.exact_cost(network.trunks, result.order))
+    is_least_cost(hours, max_iterations, plan.exact_cost(hours.trunks, result.order))
   }
 
-  claim result.order == known or plan.is_acceptable(network, result.order, max_iterations)
+  claim result.order == known or joint.is_acceptable(hours, result.order, max_iterations)
 
   var outcome = Outcome { order: known, is_cheapest: true }
-  var to_beat = plan.cost_of(network.trunks, known)
-  var walk = Walk(network, least), work_left = Int(effort) * work_per_effort
+  var to_beat = plan.cost_of(hours.trunks, known)
+  var walk = Walk(hours, least), work_left = Int(effort) * work_per_effort
   loop {
-    invariant identical(walk.network, network)
-      and to_beat == plan.exact_cost(network.trunks, outcome.order)
-    invariant outcome.order == known or plan.is_acceptable(network, outcome.order, max_iterations)
+    invariant identical(walk.hours, hours)
+      and to_beat == plan.exact_cost(hours.trunks, outcome.order)
+    invariant outcome.order == known or joint.is_acceptable(hours, outcome.order, max_iterations)
     invariant if outcome.is_cheapest { walk.has_passed_none_under(max_iterations, to_beat) }
 
     while walk.cost >= to_beat or walk.has_idle_module() {
-      invariant identical(walk.network, network)
+      invariant identical(walk.hours, hours)
       invariant if outcome.is_cheapest { walk.has_passed_none_under(max_iterations, to_beat) }
 
       proof later_choices_cost_more(walk)
@@ -91,14 +104,15 @@ pub fn improve(
 
     if not walk.try_choice() {
       walk.add_module()
-    } else if walk.at + 1 < network.trunks.size {
+    } else if walk.at + 1 < hours.trunks.size {
       walk.go_on()
     } else {
-      solution = fixed_point.solve(network, plan.circuits_with(network, walk.order), max_iterations)
-      work_left -= solution.iterations * network.trunk_positions().sum(at => walk.work_on(at))
-      if not solution.has_converged {
+      (rejection, iterations) = judge(hours, walk.order, max_iterations)
+      work = iterations * hours.trunk_positions().sum(at => walk.work_on(at))
+      work_left -= work / hours.networks.size
+      if rejection == :not_converged {
         outcome.is_cheapest = false
-      } else if network.routes.all(route => plan.meets_target(route, solution.blocking)) {
+      } else if rejection is none {
         outcome.order = walk.order
         to_beat = walk.cost
       }
@@ -108,43 +122,88 @@ pub fn improve(
   }
 }
 
-fn Walk.new(network: Network, least: [Size]) -> Walk {
-  require network.trunks.size > 0
-  proved require bounds.is_lower_bound(network, least)
+// Returns any reason to reject the order, and the iterations that were spent. An hour that
+// converges and misses a target rules the order out, even if another hour couldn't be solved.
+fn judge(hours: BusyHours, order: Order, max_iterations: Size) -> (Rejection?, Int) {
+  claim if result.0 is none { joint.is_acceptable(hours, order, max_iterations) }
+  claim every rival: JointPlan {
+    if bounds.is_rival(hours, max_iterations, rival) and rival.order == order { result.0 is none }
+  }
 
-  claim identical(result.network, network)
+  var rejection: Rejection? = none, iterations = 0
+  for network in hours.networks {
+    solution = fixed_point.solve(network, plan.circuits_with(network, order), max_iterations)
+    iterations += solution.iterations
+    if not solution.has_converged {
+      rejection = :not_converged
+    } else if not network.routes.all(route => plan.meets_target(route, solution.blocking)) {
+      return (:misses_target, iterations)
+    }
+  }
+
+  (rejection, iterations)
+}
+
+fn Walk.new(hours: BusyHours, least: [Size]) -> Walk {
+  require hours.trunks.size > 0
+  proved require bounds.is_lower_bound(hours, least)
+
+  claim identical(result.hours, hours)
     and result.at == 0
     and result.order == least
     and result.least == least
 
-  best_case = List.filled(least.size, ByClass {})
-  Walk { network, least, order: least, cost: plan.cost_of(network.trunks, least), best_case }
+  best_case = List.filled(hours.networks.size, List.filled(least.size, ByClass {}))
+  Walk { hours, least, order: least, cost: plan.cost_of(hours.trunks, least), best_case }
 }
 
-// Records the current trunk's best case, and returns whether its routes can still meet their
-// targets.
+// Whether the current trunk's routes can still meet their targets in every hour.
 fn Walk.try_choice(edit self) -> Bool {
   claim @at == old @at and @order == old @order
-  claim is_best_case_for(@network, @at, @order[@at], @best_case[@at])
-  claim every rival: Plan {
-    if bounds.apply_to(@network, rival) and @is_on(rival.order) { result }
-  } by {
-    best_cases_hold(self, rival)
+  claim if result {
+    every hour in 0..@best_case.size { @has_best_case(hour) }
   }
 
-  @best_case[@at] = bounds.best_case(@network, @at, @order[@at])
-  @network.routes_over[@at].all(route => bounds.may_meet_target(@network.routes[route], @best_case))
+  claim every rival: JointPlan {
+    if bounds.apply_to_all(@hours, rival) and @is_on(rival.order) { result }
+  }
+
+  for hour in 0..@best_case.size {
+    if not @try_choice_in(hour) { return false }
+  }
+
+  true
 }
 
-// Whether the current trunk would block nothing without its last module.
+// Records the current trunk's best case in one hour, and returns whether its routes can still meet
+// their targets then.
+fn Walk.try_choice_in(edit self, hour: Size) -> Bool {
+  require hour < @best_case.size
+
+  claim @at == old @at and @order == old @order
+  claim @has_best_case(hour)
+  claim every other in 0..hour { identical(@best_case[other], (old @best_case)[other]) }
+  claim every rival: JointPlan {
+    if bounds.apply_to_all(@hours, rival) and @is_on(rival.order) { result }
+  } by {
+    best_cases_hold(self, hour, rival)
+  }
+
+  network = @hours.networks[hour]
+  @best_case[hour][@at] = bounds.best_case(network, @at, @order[@at])
+  network.routes_over[@at].all(at => bounds.may_meet_target(network.routes[at], @best_case[hour]))
+}
+
+// Whether the current trunk would block nothing in any hour without its last module.
 fn Walk.has_idle_module(self) -> Bool {
-  claim every rival: Plan {
-    if result and bounds.apply_to(@network, rival) and @has_ahead(rival.order) {
-      bounds.has_idle_module(rival, @at)
+  claim every rival: JointPlan {
+    if result and bounds.apply_to_all(@hours, rival) and @has_ahead(rival.order) {
+      is_idle_in_every_hour(rival, @at)
     }
   }
 
-  @order[@at] > @least[@at] and bounds.blocks_nothing(@network, @at, @order[@at] - 1)
+  @order[@at] > @least[@at]
+    and @hours.networks.all(network => bounds.blocks_nothing(network, @at, @order[@at] - 1))
 }
 
 fn Walk.add_module(edit self) {
@@ -154,16 +213,16 @@ fn Walk.add_module(edit self) {
   }
 
   @order[@at] += 1
-  proof cost_changes(@network.trunks, old @order, @order, @at, @order.size)
-  @cost += @network.trunks[@at].cost_of(1)
+  proof cost_changes(@hours.trunks, old @order, @order, @at, @order.size)
+  @cost += @hours.trunks[@at].cost_of(1)
 }
 
 fn Walk.go_on(edit self) {
   require @at + 1 < @order.size
-  proved require is_best_case_for(@network, @at, @order[@at], @best_case[@at])
+  proved require every hour in 0..@best_case.size { @has_best_case(hour) }
 
-  claim every rival: Plan {
-    if bounds.apply_to(@network, rival) and @has_passed(rival.order) {
+  claim every rival: JointPlan {
+    if bounds.apply_to_all(@hours, rival) and @has_passed(rival.order) {
       (old self).has_passed(rival.order)
     }
   }
@@ -180,17 +239,17 @@ fn Walk.back_up(edit self) -> Bool {
   }
 
   if @at == 0 { return false }
-  @cost -= @network.trunks[@at].cost_of(@order[@at] - @least[@at])
+  @cost -= @hours.trunks[@at].cost_of(@order[@at] - @least[@at])
   @order[@at] = @least[@at]
-  proof cost_changes(@network.trunks, old @order, @order, @at, @order.size)
-  @best_case[@at] = ByClass {}
+  proof cost_changes(@hours.trunks, old @order, @order, @at, @order.size)
+  for edit blocking in @best_case { blocking[@at] = ByClass {} }
   @at -= 1
   @add_module()
   true
 }
 
-// About how many states and routes it takes to find one trunk's blocking.
+// About how many states and routes it takes to find one trunk's blocking in one hour.
 fn Walk.work_on(self, trunk: Size) -> Int {
-  circuits = @network.trunks[trunk].circuits_with(@order[trunk])
-  20 * (circuits.isqrt() + 1) + @network.routes_over[trunk].size
+  circuits = @hours.trunks[trunk].circuits_with(@order[trunk])
+  20 * (circuits.isqrt() + 1) + @hours.networks[0].routes_over[trunk].size
 }

@@ -14,28 +14,28 @@ const pair = """
 
 test "finds the cheapest order, and wastes no effort on an idle trunk" {
   hours = input.parse(pair)
-  expect improve(hours.networks[0], [0, 0, 0], [5, 5, 5], 100, 1)
+  expect improve(hours, [0, 0, 0], [5, 5, 5], 100, 1)
     == Outcome { order: [0, 0, 1], is_cheapest: true }
 }
 
 test "doesn't call an order the cheapest if it ran out of effort, or couldn't solve a cheaper one" {
   hours = input.parse(pair)
-  expect improve(hours.networks[0], [0, 0, 0], [5, 5, 5], 100, 0)
+  expect improve(hours, [0, 0, 0], [5, 5, 5], 100, 0)
     == Outcome { order: [5, 5, 5], is_cheapest: false }
 
   lenient = input.parse(pair.replace("1%", "2%"))
-  expect not improve(lenient.networks[0], [0, 0, 0], [0, 1, 0], 1, 1).is_cheapest
+  expect not improve(lenient, [0, 0, 0], [0, 1, 0], 1, 1).is_cheapest
 }
 
 // Whether the model accepts an order that begins with `chosen` and adds less than `budget` öre.
-fn model_has_order(network: Network, chosen: List<Size>, budget: i128) -> Bool {
-  if chosen.size == network.trunks.size { return model.worst_excess(network, chosen) < -1e-10 }
+fn model_has_order(hours: BusyHours, chosen: List<Size>, budget: i128) -> Bool {
+  if chosen.size == hours.trunks.size { return model.worst_excess(hours, chosen) < -1e-10 }
 
   var modules: Size = 0, left = budget
   while left > 0 {
-    if model_has_order(network, chosen + [modules], left) { return true }
+    if model_has_order(hours, chosen + [modules], left) { return true }
     modules += 1
-    left -= network.trunks[chosen.size].price.units
+    left -= hours.trunks[chosen.size].price.units
   }
 
   false
@@ -45,7 +45,7 @@ test "trying every cheaper order on the model finds none" (seed: u64, trunks: Fe
   hours = samples.coarse_hours(seed, trunks, routes + 1)
   found = search.find_plan(hours, 10_000, 100)
   expect found.is_cheapest
-  expect not model_has_order(hours.networks[0], [], found.plan.cost())
+  expect not model_has_order(hours, [], found.plan.cost())
 }
 
 // Only the exhaustive stage finds its cheapest order.
@@ -62,8 +62,8 @@ test "the plan takes up a saving that adding, exchanging and trimming missed" {
   hours = input.parse(triangle)
   found = search.find_plan(hours, 10_000, 100)
   expect found.is_cheapest and found.plan.cost() < search.find_plan(hours, 10_000, 0).plan.cost()
-  expect not model_has_order(hours.networks[0], [], found.plan.cost())
-  expect model_has_order(hours.networks[0], [], found.plan.cost() + 1)
+  expect not model_has_order(hours, [], found.plan.cost())
+  expect model_has_order(hours, [], found.plan.cost() + 1)
 }
 
 // Rounding puts `tie` a last digit above its target at its own traffic, and on it with the trickle.
@@ -82,14 +82,14 @@ test "a route that is on its target only by rounding doesn't hide a cheaper orde
 
 // The least that an acceptable order costs, if it begins with `chosen` and that's below `limit`. It
 // asks `accept` about every order, and so uses none of the bounds.
-fn least_cost(network: Network, chosen: List<Size>, limit: i128) -> i128 {
-  if chosen.size == network.trunks.size {
-    return (plan.accept(network, chosen, 10_000) catch plan.Rejection(_) { return limit }).cost()
+fn least_cost(hours: BusyHours, chosen: List<Size>, limit: i128) -> i128 {
+  if chosen.size == hours.trunks.size {
+    return (joint.accept(hours, chosen, 10_000) catch plan.Rejection(_) { return limit }).cost()
   }
 
   var least = limit, order = chosen + [0]
-  while plan.cost_of(network.trunks, order) < least {
-    least = least_cost(network, order, least)
+  while plan.cost_of(hours.trunks, order) < least {
+    least = least_cost(hours, order, least)
     order[chosen.size] += 1
   }
 
@@ -102,11 +102,11 @@ test "trying every cheaper order finds none on five and six trunks" {
   hours = samples.coarse_hours(u64(seed), 5 + seed % 2, 4)
   found = search.find_plan(hours, 10_000, 100)
   expect found.is_cheapest
-  expect least_cost(hours.networks[0], [], found.plan.cost() + 1) == found.plan.cost()
+  expect least_cost(hours, [], found.plan.cost() + 1) == found.plan.cost()
 
   // From a poor start, the exhaustive stage has to find that order by itself.
   poor = found.plan.order.map(modules => Size(modules + 1))
-  outcome = improve(hours.networks[0], bounds.least_order(hours.networks[0]), poor, 10_000, 100)
+  outcome = improve(hours, bounds.least_order(hours), poor, 10_000, 100)
   expect outcome.is_cheapest and plan.cost_of(hours.trunks, outcome.order) == found.plan.cost()
 }
 
@@ -129,11 +129,7 @@ test "the cheapest order for 27 trunks is that of their nine separate parts" {
   var expected: i128 = 0
   for file in parts {
     hours = input.parse(file)
-    expected += least_cost(
-      hours.networks[0],
-      [],
-      search.find_plan(hours, 10_000, 0).plan.cost() + 1,
-    )
+    expected += least_cost(hours, [], search.find_plan(hours, 10_000, 0).plan.cost() + 1)
   }
 
   whole = input.parse(parts.join(""))
@@ -153,8 +149,34 @@ test "on 26 connected trunks, moving modules from one to another never saves mon
         var order = copy found.plan.order
         order[shrunk] -= removed
         order[grown] += Int((hours.trunks[shrunk].cost_of(removed) - 1) / trunk.cost_of(1))
-        expect plan.accept(hours.networks[0], order, 10_000) fails :misses_target
+        expect joint.accept(hours, order, 10_000) fails :misses_target
       }
     }
+  }
+}
+
+test "no cheaper order serves several hours" (seed: u64, trunks: Few, routes: Few, count: Few) {
+  file = samples.coarse_file(seed, trunks, routes + 1)
+  hours = samples.hours_of(samples.variations(seed, file, count + 1))
+  found = search.find_plan(hours, 10_000, 100)
+  expect found.is_cheapest
+  expect least_cost(hours, [], found.plan.cost() + 1) == found.plan.cost()
+
+  poor = found.plan.order.map(modules => Size(modules + 1))
+  outcome = improve(hours, bounds.least_order(hours), poor, 10_000, 100)
+  expect outcome.is_cheapest and plan.cost_of(hours.trunks, outcome.order) == found.plan.cost()
+}
+
+test "a cheaper order that can't be solved in one hour is ruled out only if another misses" {
+  // As installed, this takes over ten iterations.
+  slow = pair.replace("traffic=20 target=1%", "traffic=40 target=100%")
+
+  // This takes fewer. It's over its target by too little for the bounds to tell.
+  missing = pair.replace("traffic=20 target=1%", "traffic=20 target=1.55%")
+  for (other, is_cheapest) in [(missing, true), (pair.replace("traffic=20", "traffic=0"), false)] {
+    var files: List<Text> = [slow]
+    files.insert(each(0, 1), other)
+    hours = samples.hours_of(files)
+    expect improve(hours, [0, 0, 0], [0, 0, 1], 10, 1).is_cheapest == is_cheapest
   }
 }

@@ -38,26 +38,26 @@ fn stop(failure: Failure, message: Str) -> u8 {
 }
 
 fn print_report(found: Found, today: Solution) fails io.Error {
-  proved require report.is_for_today(found.plan, today)
+  proved require report.is_for_today(found.plan.plans[0], today)
 
   claim if succeeds {
-    io.printed() == report.text(found.plan, found.is_cheapest, today).bytes
+    io.printed() == report.text(found.plan.plans[0], found.is_cheapest, today).bytes
   }
 
-  io.with_stdout(print => print(report.text(found.plan, found.is_cheapest, today)))
+  io.with_stdout(print => print(report.text(found.plan.plans[0], found.is_cheapest, today)))
 }
 
 fn main() -> u8 {
   // The report is for the network that was read, and its last line is true.
   claim before print_report(shown, _) {
-    any input.parse(_) returned parsed { identical(shown.plan.network, parsed.networks[0]) }
+    any input.parse(_) returned parsed { identical(shown.plan.hours, parsed) }
   }
 
   claim before print_report(shown, _) {
     any search.find_plan(_, allowed, _) returned _ {
-      cost = plan.exact_cost(shown.plan.network.trunks, shown.plan.order)
+      cost = plan.exact_cost(shown.plan.hours.trunks, shown.plan.order)
       search.has_no_spare_module(shown.plan, allowed)
-        and (not shown.is_cheapest or exhaustive.is_least_cost(shown.plan.network, allowed, cost))
+        and (not shown.is_cheapest or exhaustive.is_least_cost(shown.plan.hours, allowed, cost))
     }
   }
 

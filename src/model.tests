@@ -1,4 +1,5 @@
 // Slow and plain versions of the calculations, from the textbook. They call none of the code's.
+import ./busy_hours { BusyHours }
 import ./network { Network, Route }
 
 // The ordinary and the priority blocking of one trunk, from the chance of every state.
@@ -79,11 +80,18 @@ pub fn circuits_with(network: Network, order: [Size]) -> List<Size> {
 }
 
 // The most that any route is above its target, once the order is installed.
-pub fn worst_excess(network: Network, order: [Size]) -> F64 {
+pub fn excess_in(network: Network, order: [Size]) -> F64 {
   var worst = -1.0
   for at, blocking in solve(network, circuits_with(network, order)).route_blocking {
     worst = max(worst, blocking - F64(network.routes[at].target.units) / 1e8)
   }
 
+  worst
+}
+
+// The same, over all the hours. Each is solved by itself, on the same circuits.
+pub fn worst_excess(hours: BusyHours, order: [Size]) -> F64 {
+  var worst = -1.0
+  for network in hours.networks { worst = max(worst, excess_in(network, order)) }
   worst
 }

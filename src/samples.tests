@@ -21,6 +21,9 @@ data Mix {
   traffic: List<Text> = ["0", "0.4", "3", "7.5", "12", "25"],
 }
 
+const reserves: List<Text> = ["0", "0", "1", "2", "12"]
+const targets: List<Text> = ["0.001", "0.5", "1", "1", "2", "5", "40", "100"]
+
 // The trunks range from empty to roomy, and some reserve more circuits than they have.
 pub fn random_file(seed: u64, trunks: Size, routes: Size) -> Text {
   generate(seed, trunks, routes, Mix { module_sizes: ["1", "2", "4", "8", "30"] })
@@ -49,7 +52,7 @@ fn generate(seed: u64, trunks: Size, routes: Size, mix: Mix) -> Text {
   var rng = random.new(seed), text = ""
   for at in 0..trunks {
     installed = pick(edit rng, ["0", "3", "10", "30", "60"])
-    reserved = pick(edit rng, ["0", "0", "1", "2", "12"])
+    reserved = pick(edit rng, reserves)
     size = pick(edit rng, mix.module_sizes)
     price = mix.lowest_price + rng.below(20)
     text += "trunk t{at} installed={installed} reserved={reserved} module={size} price={price}\n"
@@ -60,10 +63,31 @@ fn generate(seed: u64, trunks: Size, routes: Size, mix: Mix) -> Text {
     rng.shuffle(edit names)
     via = names.first_items(1 + rng.below(4)).join(",")
     traffic = pick(edit rng, mix.traffic)
-    target = pick(edit rng, ["0.001", "0.5", "1", "1", "2", "5", "40", "100"])
+    target = pick(edit rng, targets)
     class = pick(edit rng, ["ordinary", "ordinary", "priority"])
     text += "route r{at} via={via} traffic={traffic} target={target}% class={class}\n"
   }
 
   text
+}
+
+// Separate files for `count` hours on the trunks and routes of `file`. Each has its own reserves
+// and targets, and from none to twice the traffic.
+pub fn variations(seed: u64, file: Str, count: Size) -> List<Text> {
+  var rng = random.new(~seed)
+  List.filled_by(count, _ => {
+    file.lines().map(line => line.words().map(word => vary(edit rng, word)).join(" ")).join("\n")
+  })
+}
+
+fn vary(edit rng: random.Rng, word: Str) -> Text {
+  match word.cut('=') {
+    ("reserved", _) => "reserved={pick(edit rng, reserves)}"
+    ("target", _) => "target={pick(edit rng, targets)}%"
+    ("traffic", some(value)) => {
+      erlangs = value.to_float() else panic("{value} isn't a number")
+      "traffic={erlangs * F64(rng.below(5)) / 2.0}"
+    }
+    else => word
+  }
 }

@@ -3,36 +3,36 @@ import parallel
 import ./bounds
 import ./busy_hours { BusyHours }
 import ./exhaustive
-import ./fixed_point
+import ./fixed_point { Solution }
+import ./joint { JointPlan }
 import ./network { Network }
-import ./plan { Order, Plan }
+import ./plan { Order }
 import ./sketch { Sketch }
 
 // `is_cheapest` says that every cheaper order was ruled out.
-pub data Found { plan: Plan, is_cheapest: Bool }
-pub data NotConverged {}
+pub data Found { plan: JointPlan, is_cheapest: Bool }
+pub data NotConverged { hour: Size }
 
 type Search {
-  network: read Network,
+  hours: read BusyHours,
   max_iterations: Size,
   least: Order,
   steps: List<Size>,  // how many modules to move at a time on each trunk
-  best: Plan,
+  best: JointPlan,
 }
-  claim identical(@best.network, @network)
-  claim bounds.is_lower_bound(@network, @least)
-  claim @steps.size == @network.trunks.size and every step in @steps { step >= 1 }
+  claim identical(@best.hours, @hours)
+  claim bounds.is_lower_bound(@hours, @least)
+  claim @steps.size == @hours.trunks.size and every step in @steps { step >= 1 }
   claim every method {
-    identical(@network, old @network) and @max_iterations == old @max_iterations
+    identical(@hours, old @hours) and @max_iterations == old @max_iterations
   }
   claim every method {
-    plan.exact_cost(@network.trunks, @best.order)
-      <= plan.exact_cost(@network.trunks, old @best.order)
+    plan.exact_cost(@hours.trunks, @best.order) <= plan.exact_cost(@hours.trunks, old @best.order)
   }
 
 // Whether the order would be rejected with this many modules fewer on one trunk.
 pub spec fn is_needed(
-  network: Network,
+  hours: BusyHours,
   max_iterations: Size,
   order: [Size],
   trunk: Size,
@@ -40,107 +40,126 @@ pub spec fn is_needed(
 ) -> Bool {
   require trunk < order.size
 
-  order[trunk] < modules or every rival: Plan {
-    if bounds.is_rival(network, max_iterations, rival) {
+  order[trunk] < modules or every rival: JointPlan {
+    if bounds.is_rival(hours, max_iterations, rival) {
       rival.order != order.with_item_at(trunk, order[trunk] - modules)
     }
   }
 }
 
-pub spec fn has_no_spare_module(found: Plan, max_iterations: Size) -> Bool {
+pub spec fn has_no_spare_module(found: JointPlan, max_iterations: Size) -> Bool {
   every trunk in 0..found.order.size {
-    is_needed(found.network, max_iterations, found.order, trunk, 1)
+    is_needed(found.hours, max_iterations, found.order, trunk, 1)
   }
 }
 
-// Whether the order's calculation stops short of converging, with no route over its target there.
-pub spec fn is_stalled(network: Network, order: Order, max_iterations: Size) -> Bool {
+// Whether the order's calculation ends with no route over its target, and converged or not as
+// given.
+pub spec fn ends_within_targets(
+  network: Network,
+  order: Order,
+  max_iterations: Size,
+  has_converged: Bool,
+) -> Bool {
   if not (plan.circuits_with(network, order) returns _) { return false }
   circuits = plan.circuits_with(network, order)
   if not (fixed_point.solve(network, circuits, max_iterations) returns _) { return false }
   solution = fixed_point.solve(network, circuits, max_iterations)
-  not solution.has_converged
+  solution.has_converged == has_converged
     and every route in network.routes { plan.meets_target(route, solution.blocking) }
+}
+
+// Whether no hour ends with a route over its target, and `first` is the first not to converge.
+pub spec fn is_stalled(hours: BusyHours, order: Order, max_iterations: Size, first: Size) -> Bool {
+  first < hours.networks.size and every hour, network in hours.networks {
+    (hour != first and ends_within_targets(network, order, max_iterations, true))
+      or (hour >= first and ends_within_targets(network, order, max_iterations, false))
+  }
 }
 
 // `effort` limits the last stage, which tries every order that might still be cheaper.
 pub fn find_plan(hours: BusyHours, max_iterations: Size, effort: u32) -> Found {
-  require hours.networks.size == 1
-
-  claim if succeeds { identical(result.plan.network, hours.networks[0]) }
+  claim if succeeds { identical(result.plan.hours, hours) }
 
   // No network is refused for any other reason than the one that the engineer is given.
-  claim if fails {
-    any order: Order { is_stalled(hours.networks[0], order, max_iterations) }
+  claim if fails failure {
+    any order: Order { is_stalled(hours, order, max_iterations, failure.hour) }
   }
 
   // The engineer is never told to buy a module that the plan would be accepted without.
   claim if succeeds { has_no_spare_module(result.plan, max_iterations) }
   claim if succeeds and result.is_cheapest {
     exhaustive.is_least_cost(
-      hours.networks[0],
+      hours,
       max_iterations,
-      plan.exact_cost(hours.networks[0].trunks, result.plan.order),
+      plan.exact_cost(hours.trunks, result.plan.order),
     )
   }
 
-  least = bounds.least_order(hours.networks[0])
-  steps = first_steps(hours.networks[0])
-  best = add(hours.networks[0], steps, least, max_iterations) else fail NotConverged {}
+  least = bounds.least_order(hours)
+  steps = first_steps(hours)
+  best = add(hours, steps, least, max_iterations)
 
-  var search = Search { network: hours.networks[0], max_iterations, least, steps, best }
+  var search = Search { hours, max_iterations, least, steps, best }
   search.refine()
-  outcome =
-    exhaustive.improve(hours.networks[0], search.least, search.best.order, max_iterations, effort)
+  outcome = exhaustive.improve(hours, search.least, search.best.order, max_iterations, effort)
   if search.adopt(outcome.order) { search.refine() }
   Found { plan: search.best, is_cheapest: outcome.is_cheapest }
 }
 
-// A step is one module, or about a 256th of the traffic if that's more, so that a huge trunk with
-// small modules takes few steps too.
-fn first_steps(network: Network) -> List<Size> {
-  claim result.size == network.trunks.size and every step in result { step >= 1 }
+// A step is one module, or about a 256th of the busiest hour's traffic if that's more, so that a
+// huge trunk with small modules takes few steps too.
+fn first_steps(hours: BusyHours) -> List<Size> {
+  claim result.size == hours.trunks.size and every step in result { step >= 1 }
 
-  List.filled_by(network.trunks.size, trunk => {
-    load = bounds.full_load(network, trunk)
-    erlangs = load.total().floor().to_int() else panic("each route's traffic fits in 32 bits")
-    Size(1 + Size(erlangs) / 256 / network.trunks[trunk].module_size)
+  List.filled_by(hours.trunks.size, trunk => {
+    var peak = 0.0
+    for network in hours.networks { peak = max(peak, bounds.full_load(network, trunk).total()) }
+    erlangs = peak.floor().to_int() else panic("each route's traffic fits in 32 bits")
+    Size(1 + Size(erlangs) / 256 / hours.trunks[trunk].module_size)
   })
 }
 
-// Adds to the order until every route meets its target. More circuits on one trunk let more traffic
-// through to the others, so this may take several rounds.
-// Returns none if the calculation doesn't converge for the order that it ends with.
-fn add(network: Network, steps: [Size], take order: Order, max_iterations: Size) -> Plan? {
-  from network
-  claim if result is some(found) { identical(found.network, network) }
-  claim if result is none {
-    any last: Order { is_stalled(network, last, max_iterations) }
+// Adds to the order until every route meets its target in every hour. More circuits on one trunk
+// let more traffic through to the others, so this may take several rounds.
+// Fails if some hour's calculation doesn't converge for the order that it ends with.
+fn add(hours: BusyHours, steps: [Size], take order: Order, max_iterations: Size) -> JointPlan {
+  from hours
+  claim if succeeds { identical(result.hours, hours) }
+  claim if fails failure {
+    any last: Order { is_stalled(hours, last, max_iterations, failure.hour) }
   }
 
   loop {
-    // Overload converges slowly, but even an unfinished solution shows where to add.
-    solution = fixed_point.solve(network, plan.circuits_with(network, order), max_iterations)
-    var missing = List<Size>()
-    for at, route in network.routes {
-      invariant if missing.is_empty() {
-        every earlier in network.routes[..at] { plan.meets_target(earlier, solution.blocking) }
+    trials = hours.networks.map(network => Trial(network, order, max_iterations))
+    if trials.all(trial => trial.meets_targets) {
+      if trials.find_where(trial => not trial.solution.has_converged) is some(hour) {
+        fail NotConverged { hour }
       }
 
-      if not plan.meets_target(route, solution.blocking) { missing.push(at) }
-    }
-
-    if missing.is_empty() {
-      if not solution.has_converged { return none }
-      return plan.accept(network, order, max_iterations) catch plan.Rejection(_) {
+      return joint.accept(hours, order, max_iterations) catch plan.Rejection(_) {
         panic("the same order was just solved, and met every target")
       }
     }
 
-    var draft = Sketch(network, steps, order, solution.blocking)
-    draft.add_for(missing)
+    // Overload converges slowly, but even an unfinished solution shows where to add.
+    var draft = Sketch(hours, steps, order, trials.map(trial => trial.solution.blocking))
+    draft.add_for(draft.all_misses())
     order = draft.order
   }
+}
+
+// How an order does in one hour.
+data Trial { solution: Solution, meets_targets: Bool }
+
+fn Trial.new(network: Network, order: Order, max_iterations: Size) -> Trial {
+  claim if result.meets_targets {
+    ends_within_targets(network, order, max_iterations, result.solution.has_converged)
+  }
+
+  solution = fixed_point.solve(network, plan.circuits_with(network, order), max_iterations)
+  meets_targets = network.routes.all(route => plan.meets_target(route, solution.blocking))
+  Trial { solution, meets_targets }
 }
 
 // Exchanges and trims in ever smaller steps, until not even a single module can be trimmed.
@@ -148,7 +167,7 @@ fn Search.refine(edit self) {
   claim has_no_spare_module(@best, @max_iterations)
 
   loop {
-    while @exchange(@network.trunk_positions()) or @trim() {}
+    while @exchange(@hours.trunk_positions()) or @trim() {}
     if not @shrink_steps() { return }
   }
 }
@@ -160,8 +179,8 @@ fn Search.shrink_steps(edit self) -> Bool {
     identical(self, old self) and every step in @steps { step == 1 }
   }
 
-  coarse = @network.trunk_positions().filter(trunk => @steps[trunk] > 1)
-  costs = coarse.map(trunk => @network.trunks[trunk].cost_of(@steps[trunk]))
+  coarse = @hours.trunk_positions().filter(trunk => @steps[trunk] > 1)
+  costs = coarse.map(trunk => @hours.trunks[trunk].cost_of(@steps[trunk]))
   dearest = costs.max() else return false
   for at, trunk in coarse {
     if costs[at] > dearest / 2 { @steps[trunk] = @steps[trunk].ceil_div(2) }
@@ -175,12 +194,10 @@ fn Search.shrink_steps(edit self) -> Bool {
 // Solving the network is the slow part, so all the exchanges are sketched and then solved together.
 // If one that the sketch misjudged spoils them, each half of the trunks gets a try of its own.
 fn Search.exchange(edit self, trunks: [Size]) -> Bool {
-  var draft = Sketch(@network, @steps, @best.order, @best.blocking)
+  var draft = Sketch(@hours, @steps, @best.order, @best.plans.map(hour => hour.blocking))
   for trunk in trunks { draft.exchange_around(trunk) }
   if draft.order == @best.order { return false }
-  if add(@network, @steps, draft.order, @max_iterations) is some(found) and @adopt(found.order) {
-    return true
-  }
+  if @completed(draft.order) is some(order) and @adopt(order) { return true }
 
   if trunks.size == 1 { return false }
   half = trunks.size / 2
@@ -188,19 +205,23 @@ fn Search.exchange(edit self, trunks: [Size]) -> Bool {
   @exchange(trunks[half..]) or has_improved
 }
 
+// The order with what it takes to meet every target, unless that doesn't converge.
+fn Search.completed(self, order: Order) -> Order? {
+  found = add(@hours, @steps, order, @max_iterations) catch NotConverged(_) { return none }
+  found.order
+}
+
 // Takes a step off each trunk that can spare it, the dearest first. Returns whether any could.
 fn Search.trim(edit self) -> Bool {
   claim if not result {
-    every trunk, step in @steps {
-      is_needed(@network, @max_iterations, @best.order, trunk, step)
-    }
+    every trunk, step in @steps { is_needed(@hours, @max_iterations, @best.order, trunk, step) }
   }
 
-  can_spare = parallel.map(@network.trunk_positions(), trunk => @can_spare_step(trunk))
-  spare = @network.trunk_positions().filter(trunk => can_spare[trunk])
+  can_spare = parallel.map(@hours.trunk_positions(), trunk => @can_spare_step(trunk))
+  spare = @hours.trunk_positions().filter(trunk => can_spare[trunk])
 
   // Two trunks may each be able to spare a step when they can't both, so solve them again.
-  for trunk in sketch.dearest_first(@network.trunks, @steps, spare) {
+  for trunk in sketch.dearest_first(@hours.trunks, @steps, spare) {
     if @trimmed(trunk) is some(order) { _ = @adopt(order) }
   }
 
@@ -210,10 +231,10 @@ fn Search.trim(edit self) -> Bool {
 fn Search.can_spare_step(self, trunk: Size) -> Bool {
   require trunk < @steps.size
 
-  claim result or is_needed(@network, @max_iterations, @best.order, trunk, @steps[trunk])
+  claim result or is_needed(@hours, @max_iterations, @best.order, trunk, @steps[trunk])
 
   order = @trimmed(trunk) else return false
-  _ = plan.accept(@network, order, @max_iterations) catch plan.Rejection(_) { return false }
+  _ = joint.accept(@hours, order, @max_iterations) catch plan.Rejection(_) { return false }
   true
 }
 
@@ -228,11 +249,11 @@ fn Search.trimmed(self, trunk: Size) -> Order? {
 // Makes the order the best so far if it's cheaper and is accepted. Returns whether it did.
 fn Search.adopt(edit self, take order: Order) -> Bool {
   claim if not result { identical(self, old self) }
-  claim if plan.is_acceptable(@network, old order, @max_iterations) {
-    plan.exact_cost(@network.trunks, @best.order) <= plan.exact_cost(@network.trunks, old order)
+  claim if joint.is_acceptable(@hours, old order, @max_iterations) {
+    plan.exact_cost(@hours.trunks, @best.order) <= plan.exact_cost(@hours.trunks, old order)
   }
 
-  if plan.cost_of(@network.trunks, order) >= @best.cost() { return false }
-  @best = plan.accept(@network, order, @max_iterations) catch plan.Rejection(_) { return false }
+  if plan.cost_of(@hours.trunks, order) >= @best.cost() { return false }
+  @best = joint.accept(@hours, order, @max_iterations) catch plan.Rejection(_) { return false }
   true
 }

@@ -33,13 +33,12 @@ test "gets past a trunk that is swamped by priority calls" {
     route r via=cheap,swamped traffic=1 target=1%
     route flood via=swamped,roomy traffic=200 target=100% class=priority
     """)
-  expect model.worst_excess(hours.networks[0], find_plan(hours, 10_000, 0).plan.order) <= 0.0
+  expect model.worst_excess(hours, find_plan(hours, 10_000, 0).plan.order) <= 0.0
 }
 
 test "the model agrees that a plan meets every target" (seed: u64, trunks: Few, routes: Few) {
   hours = samples.random_hours(seed, trunks, routes)
-  expect model.worst_excess(hours.networks[0], find_plan(hours, 10_000, each(0, 1)).plan.order)
-    <= 1e-10
+  expect model.worst_excess(hours, find_plan(hours, 10_000, each(0, 1)).plan.order) <= 1e-10
 }
 
 test "trims the cheap modules that a later, larger one made needless" {
@@ -56,12 +55,12 @@ test "trims the cheap modules that a later, larger one made needless" {
     == [0, 1, 1, 0]
 }
 
-fn expect_no_spare_module(found: Plan) {
+fn expect_no_spare_module(found: JointPlan) {
   for trunk, modules in found.order {
     if modules == 0 { continue }
     var order = copy found.order
     order[trunk] -= 1
-    expect model.worst_excess(found.network, order) > 0.0
+    expect model.worst_excess(found.hours, order) > 0.0
   }
 }
 
@@ -73,17 +72,17 @@ test "by the model, no module of a plan can be left out" (seed: u64, trunks: Few
 test "nor can one where the search moves several modules at a time" {
   seed = each(0..12)
   hours = samples.heavy_hours(u64(seed), 2 + seed % 3, 3)
-  expect first_steps(hours.networks[0]).any(step => step > 1)
+  expect first_steps(hours).any(step => step > 1)
 
   found = find_plan(hours, 10_000, 0).plan
-  expect model.worst_excess(hours.networks[0], found.order) <= 1e-10
+  expect model.worst_excess(hours, found.order) <= 1e-10
   expect_no_spare_module(found)
 }
 
 test "nor can one on a network of thirty trunks" {
   hours = samples.random_hours(u64(each(0..4)), 30, 40)
   found = find_plan(hours, 10_000, 1).plan
-  expect model.worst_excess(hours.networks[0], found.order) <= 1e-10
+  expect model.worst_excess(hours, found.order) <= 1e-10
   expect_no_spare_module(found)
 }
 
@@ -95,7 +94,7 @@ test "nor is any heavy network's plan accepted without one" (seed: u64, trunks: 
     if modules == 0 { continue }
     var order = copy found.order
     order[trunk] -= 1
-    expect plan.accept(hours.networks[0], order, 10_000) fails :misses_target
+    expect joint.accept(hours, order, 10_000) fails :misses_target
   }
 }
 
@@ -108,7 +107,7 @@ test "huge trunks are sized to the single circuit" {
     """)
   var order = copy find_plan(hours, 10_000, 0).plan.order
   order[each(0, 1)] -= 1
-  expect plan.accept(hours.networks[0], order, 10_000) fails :misses_target
+  expect joint.accept(hours, order, 10_000) fails :misses_target
 }
 
 test "a dear trunk beside a nearly free one gets no more than it needs alone" {
@@ -118,4 +117,51 @@ test "a dear trunk beside a nearly free one gets no more than it needs alone" {
     route r via=dear traffic=1000000 target=0.01%
     """
   expect order_for(alone.replace("via=dear", "via=dear,cheap"))[0] == order_for(alone)[0]
+}
+
+test "by the model, a plan serves every hour and has nothing spare" (
+  seed: u64,
+  trunks: Few,
+  routes: Few,
+  count: Few,
+) {
+  hours =
+    samples.hours_of(samples.variations(seed, samples.random_file(seed, trunks, routes), count))
+  found = find_plan(hours, 10_000, each(0, 1)).plan
+  expect model.worst_excess(hours, found.order) <= 1e-10
+  expect_no_spare_module(found)
+}
+
+const twins = """
+  trunk a installed=100 module=1000 price=1
+  trunk b installed=100 module=1000 price=1
+  route r via=a,b traffic=500 target=100%
+  """
+
+test "gives up with the first hour that doesn't converge" {
+  quiet = twins.replace("500", "0")
+  hours = samples.hours_of([quiet, twins, quiet, twins])
+  expect find_plan(hours, 3, 0) fails NotConverged { hour: 1 }
+}
+
+test "doesn't give up on one hour while another still misses a target" {
+  hours = samples.hours_of([twins, twins.replace("100%", "1%")])
+  expect find_plan(hours, 3, 0).plan.order == [1, 1]
+}
+
+test "buys one module for both hours, where each alone would buy a cheaper one of its own" {
+  day = """
+    trunk hub installed=30 module=30 price=19
+    trunk north installed=30 module=30 price=10
+    trunk south installed=30 module=30 price=10
+    route to_north via=hub,north traffic=20 target=1%
+    route to_south via=hub,south traffic=0 target=1%
+    """
+  evening = day
+    .replace("north traffic=20", "north traffic=0")
+    .replace("south traffic=0", "south traffic=20")
+  expect order_for(day) == [0, 1, 0] and order_for(evening) == [0, 0, 1]
+
+  hours = samples.hours_of([day, evening])
+  expect find_plan(hours, 10_000, 0).plan.order == [1, 0, 0]
 }

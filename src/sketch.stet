@@ -1,5 +1,6 @@
 // A quick estimate of what changing an order would do. The traffic on each trunk is held as it was
 // at the last solution, so a change to one trunk needs no iteration.
+import ./busy_hours { BusyHours }
 import ./erlang { ByClass }
 import ./fixed_point
 import ./network { Network, Route, Trunk }
@@ -10,71 +11,119 @@ import ./plan { Order }
 const max_moves = 256
 
 pub type Sketch {
-  network: read Network,
+  trunks: [Trunk],
   steps: [Size],  // how many modules to move at a time on each trunk
-  loads: List<ByClass>,
   pub readonly order: Order,
+  hours: List<Hour>,
+}
+
+// The estimate for one hour, with a figure for each trunk.
+type Hour {
+  network: read Network,
+  loads: List<ByClass>,
   blocking: List<ByClass>,
   blocking_if_grown: List<ByClass>,  // with one more step
 }
 
-// `blocking` is the solution for `order`.
-pub fn Sketch.new(network: Network, steps: [Size], order: [Size], blocking: [ByClass]) -> Sketch {
-  loads = List.filled_by(order.size, trunk => fixed_point.offered_load(network, blocking, trunk))
-  var sketch = Sketch { network, steps, loads, order, blocking, blocking_if_grown: blocking }
-  for trunk, modules in order {
-    sketch.blocking_if_grown[trunk] = sketch.blocking_with(trunk, modules + steps[trunk])
-  }
+// A route that is over its target in one hour.
+pub data Miss { hour: Size, route: Size }
 
-  sketch
+// `blocking` has each hour's solution for `order`.
+pub fn Sketch.new(
+  hours: BusyHours,
+  steps: [Size],
+  order: [Size],
+  blocking: [List<ByClass>],
+) -> Sketch {
+  from hours, steps
+
+  estimates =
+    List.filled_by(blocking.size, at => Hour(hours.networks[at], steps, order, blocking[at]))
+  Sketch { trunks: hours.trunks, steps, order, hours: estimates }
+}
+
+fn Hour.new(network: Network, steps: [Size], order: [Size], blocking: [ByClass]) -> Hour {
+  from network
+
+  loads = List.filled_by(order.size, trunk => fixed_point.offered_load(network, blocking, trunk))
+  blocking_if_grown = List.filled_by(order.size, trunk => {
+    network.blocking_with(trunk, order[trunk] + steps[trunk], loads[trunk])
+  })
+
+  Hour { network, loads, blocking, blocking_if_grown }
 }
 
 fn Sketch.resize(edit self, trunk: Size, modules: Size) {
   @order[trunk] = modules
-  @blocking[trunk] = @blocking_with(trunk, modules)
-  @blocking_if_grown[trunk] = @blocking_with(trunk, modules + @steps[trunk])
+  for edit hour in @hours {
+    hour.blocking[trunk] = hour.blocking_with(trunk, modules)
+    hour.blocking_if_grown[trunk] = hour.blocking_with(trunk, modules + @steps[trunk])
+  }
 }
 
-fn Sketch.blocking_with(self, trunk: Size, modules: Size) -> ByClass {
+fn Hour.blocking_with(self, trunk: Size, modules: Size) -> ByClass {
   @network.blocking_with(trunk, modules, @loads[trunk])
 }
 
-fn Sketch.step_cost(self, trunk: Size) -> i128 { @network.trunks[trunk].cost_of(@steps[trunk]) }
+fn Sketch.step_cost(self, trunk: Size) -> i128 { @trunks[trunk].cost_of(@steps[trunk]) }
 
-fn Sketch.misses(self, route: Size) -> Bool {
+fn Hour.misses(self, route: Size) -> Bool {
   not plan.meets_target(@network.routes[route], @blocking)
+}
+
+pub fn Sketch.all_misses(self) -> List<Miss> {
+  var missing = List<Miss>()
+  for at, hour in @hours {
+    for route in 0..hour.network.routes.size {
+      if hour.misses(route) { missing.push(Miss { hour: at, route }) }
+    }
+  }
+
+  missing
+}
+
+fn Sketch.misses_over(self, trunk: Size) -> List<Miss> {
+  var missing = List<Miss>()
+  for at, hour in @hours {
+    for route in hour.network.routes_over[trunk] {
+      if hour.misses(route) { missing.push(Miss { hour: at, route }) }
+    }
+  }
+
+  missing
 }
 
 // Adds modules, the best buy first, until the routes in `missing` meet their targets or it has made
 // `max_moves`. They have to be able to meet them without more on the trunk `except`.
-pub fn Sketch.add_for(edit self, take missing: List<Size>, except: Size? = none) {
+pub fn Sketch.add_for(edit self, take missing: List<Miss>, except: Size? = none) {
   for _ in 0..max_moves {
     if missing.is_empty() { return }
     trunk =
       @best_buy(missing, except) else panic("a route that misses its target is blocked somewhere")
     @resize(trunk, @order[trunk] + @steps[trunk])
-    missing.retain(route => @misses(route))
+    missing.retain(miss => @hours[miss.hour].misses(miss.route))
   }
 }
 
-// The trunk where one more step does most for the missing routes, for each krona.
-fn Sketch.best_buy(edit self, missing: [Size], except: Size?) -> Size? {
+// The trunk where one more step does most for the missing routes of all hours, for each krona.
+fn Sketch.best_buy(edit self, missing: [Miss], except: Size?) -> Size? {
   var gains = Map<Size, F64>()
-  for at in missing {
-    route = @network.routes[at]
-    before = shortfall(route, @blocking)
+  for miss in missing {
+    edit hour = @hours[miss.hour]
+    route = hour.network.routes[miss.route]
+    before = shortfall(route, hour.blocking)
     for trunk in route.via {
-      if except == trunk or @blocking[trunk].get(route.class) == 0.0 { continue }
-      current = replace(edit @blocking[trunk], @blocking_if_grown[trunk])
-      gains.get_or_insert(trunk, 0.0) += before - shortfall(route, @blocking)
-      @blocking[trunk] = current
+      if except == trunk or hour.blocking[trunk].get(route.class) == 0.0 { continue }
+      current = replace(edit hour.blocking[trunk], hour.blocking_if_grown[trunk])
+      gains.get_or_insert(trunk, 0.0) += before - shortfall(route, hour.blocking)
+      hour.blocking[trunk] = current
     }
   }
 
   // One step may gain nothing measurable on a swamped trunk, so a tie goes to the most blocked.
   gains.entry_list()
     .max_by(gain => {
-      (gain.value / F64(@step_cost(gain.key)), @blocking[gain.key].ordinary)
+      (gain.value / F64(@step_cost(gain.key)), @hours.sum(hour => hour.blocking[gain.key].ordinary))
     })?.key
 }
 
@@ -91,23 +140,26 @@ pub fn Sketch.exchange_around(edit self, trunk: Size) {
   if other.cost() < @cost() { self = other }
 }
 
-fn Sketch.cost(self) -> i128 { plan.cost_of(@network.trunks, @order) }
+// A route goes over the same trunks in every hour.
+fn Sketch.layout(self) -> read Network { @hours[0].network }
+
+fn Sketch.cost(self) -> i128 { plan.cost_of(@trunks, @order) }
 
 // Returns none if the trunk would block too much for its neighbors to make up for.
 fn Sketch.with_step_less(take self, trunk: Size) -> Sketch? {
   before = copy @order
   @resize(trunk, try Size.of(@order[trunk] - @steps[trunk]))
-  if not @is_enough_alone(trunk) { return none }
+  if not @hours.all(hour => hour.is_enough_alone(trunk)) { return none }
 
-  @add_for(@network.routes_over[trunk].filter(route => @misses(route)), except: trunk)
-  if @network.routes_over[trunk].any(route => @misses(route)) { return none }
+  @add_for(@misses_over(trunk), except: trunk)
+  if not @misses_over(trunk).is_empty() { return none }
 
-  @trim_around(@network.trunk_positions().filter(at => @order[at] > before[at]))
+  @trim_around(@layout().trunk_positions().filter(at => @order[at] > before[at]))
   self
 }
 
 // Whether the routes over a trunk would meet their targets if no other trunk blocked anything.
-fn Sketch.is_enough_alone(self, trunk: Size) -> Bool {
+fn Hour.is_enough_alone(self, trunk: Size) -> Bool {
   @network.routes_over[trunk].all(at => {
     route = @network.routes[at]
     @blocking[trunk].get(route.class) <= route.allowed_blocking()
@@ -122,7 +174,7 @@ fn Sketch.with_step_more(take self, trunk: Size) -> Sketch {
 
 // Takes what can be spared off the other trunks that share a route with one that has grown.
 fn Sketch.trim_around(edit self, grown: [Size]) {
-  for trunk in dearest_first(@network.trunks, @steps, @network.neighbors(grown)) {
+  for trunk in dearest_first(@trunks, @steps, @layout().neighbors(grown)) {
     for _ in 0..max_moves {
       if not @can_spare_step(trunk) { break }
       @resize(trunk, @order[trunk] - @steps[trunk])
@@ -132,6 +184,14 @@ fn Sketch.trim_around(edit self, grown: [Size]) {
 
 fn Sketch.can_spare_step(edit self, trunk: Size) -> Bool {
   fewer = Size.of(@order[trunk] - @steps[trunk]) else return false
+  for edit hour in @hours {
+    if not hour.can_do_with(trunk, fewer) { return false }
+  }
+
+  true
+}
+
+fn Hour.can_do_with(edit self, trunk: Size, fewer: Size) -> Bool {
   if_shrunk = @blocking_with(trunk, fewer)
   current = replace(edit @blocking[trunk], if_shrunk)
   is_enough = not @network.routes_over[trunk].any(route => @misses(route))

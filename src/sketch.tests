@@ -1,8 +1,9 @@
-import ./samples
+import ./input
+import ./joint
 
 // Each trunk blocks 0.85% as installed, so either the hub needs a module or both spokes do.
 fn after_exchange(hub_price: Int, order: [Size], trunk: Size) -> Order {
-  network = samples.network_of("""
+  hours = input.parse("""
     trunk hub installed=30 module=30 price={hub_price}
     trunk north installed=30 module=30 price=10
     trunk south installed=30 module=30 price=10
@@ -12,8 +13,8 @@ fn after_exchange(hub_price: Int, order: [Size], trunk: Size) -> Order {
     route in_south via=south traffic=10 target=1%
     """)
   steps: List<Size> = [1, 1, 1]
-  accepted = plan.accept(network, order, 100)
-  var sketch = Sketch(network, steps, order, accepted.blocking)
+  accepted = joint.accept(hours, order, 100)
+  var sketch = Sketch(hours, steps, order, accepted.plans.map(hour => hour.blocking))
   sketch.exchange_around(trunk)
   sketch.order
 }

@@ -10,6 +10,13 @@ spec fn is_best_case_for(network: Network, trunk: Size, modules: Size, least: By
   }
 }
 
+// Whether an hour's best case is up to date for the current trunk.
+spec fn Walk.has_best_case(self, hour: Size) -> Bool {
+  require hour < @best_case.size
+
+  is_best_case_for(@hours.networks[hour], @at, @order[@at], @best_case[hour][@at])
+}
+
 // Whether an order has the walk's choices for the first `count` trunks.
 spec fn Walk.agrees(self, order: [Size], count: Int) -> Bool {
   require count <= @order.size
@@ -31,9 +38,9 @@ spec fn Walk.has_ahead(self, order: [Size]) -> Bool {
 }
 
 spec fn Walk.has_passed_none_under(self, max_iterations: Size, cost: Int) -> Bool {
-  every rival: Plan {
-    if is_contender(@network, max_iterations, rival) and @has_passed(rival.order) {
-      plan.exact_cost(@network.trunks, rival.order) >= cost
+  every rival: JointPlan {
+    if is_contender(@hours, max_iterations, rival) and @has_passed(rival.order) {
+      plan.exact_cost(@hours.trunks, rival.order) >= cost
     }
   }
 }
@@ -63,18 +70,18 @@ proof fn more_costs_more(trunks: [Trunk], fewer: [Size], more: [Size]) {
 }
 
 proof fn later_choices_cost_more(walk: Walk) {
-  claim every rival: Plan {
-    if bounds.apply_to(walk.network, rival) and walk.has_ahead(rival.order) {
-      plan.exact_cost(walk.network.trunks, rival.order) >= walk.cost
+  claim every rival: JointPlan {
+    if bounds.apply_to_all(walk.hours, rival) and walk.has_ahead(rival.order) {
+      plan.exact_cost(walk.hours.trunks, rival.order) >= walk.cost
     }
   } by {
-    more_costs_more(walk.network.trunks, walk.order, rival.order)
+    more_costs_more(walk.hours.trunks, walk.order, rival.order)
   }
 }
 
-proof fn best_cases_hold(walk: Walk, rival: Plan) {
-  require is_best_case_for(walk.network, walk.at, walk.order[walk.at], walk.best_case[walk.at])
-  claim if bounds.apply_to(walk.network, rival) and walk.is_on(rival.order) {
-    bounds.are_best_cases(walk.best_case, rival.blocking)
+proof fn best_cases_hold(walk: Walk, hour: Size, rival: JointPlan) {
+  require hour < walk.best_case.size, walk.has_best_case(hour)
+  claim if bounds.apply_to_all(walk.hours, rival) and walk.is_on(rival.order) {
+    bounds.are_best_cases(walk.best_case[hour], rival.plans[hour].blocking)
   }
 }
