@@ -1,0 +1,55 @@
+// Which hours need the last module that a plan orders for a trunk.
+import parallel
+import ./joint { JointPlan }
+import ./network { Network }
+import ./plan { Order }
+
+// For each trunk, the positions of those hours, in the order declared.
+pub fn by_trunk(accepted: JointPlan, max_iterations: Size) -> List<List<Size>> {
+  claim are_exact(accepted, max_iterations, result)
+
+  parallel.filled_by(accepted.order.size, trunk => hours_needing(accepted, trunk, max_iterations))
+}
+
+pub spec fn are_exact(accepted: JointPlan, max_iterations: Size, needed_for: [List<Size>]) -> Bool {
+  needed_for.size == accepted.order.size
+    and every trunk, listed in needed_for { is_exact(accepted, trunk, max_iterations, listed) }
+}
+
+// Whether just the listed hours would miss a target, or not converge, with one module fewer.
+pub spec fn is_exact(
+  accepted: JointPlan,
+  trunk: Size,
+  max_iterations: Size,
+  listed: [Size],
+) -> Bool {
+  require trunk < accepted.order.size
+
+  if accepted.order[trunk] == 0 { return listed.is_empty() }
+  fewer = accepted.order.with_item_at(trunk, accepted.order[trunk] - 1)
+  every hour, network in accepted.hours.networks {
+    listed.has(hour) == not plan.is_acceptable(network, fewer, max_iterations)
+  }
+}
+
+fn hours_needing(accepted: JointPlan, trunk: Size, max_iterations: Size) -> List<Size> {
+  require trunk < accepted.order.size
+
+  claim is_exact(accepted, trunk, max_iterations, result)
+
+  if accepted.order[trunk] == 0 { return [] }
+  var fewer = copy accepted.order, needing = List<Size>()
+  fewer[trunk] -= 1
+  for hour, network in accepted.hours.networks {
+    if not is_enough(network, fewer, max_iterations) { needing.push(hour) }
+  }
+
+  needing
+}
+
+fn is_enough(network: Network, order: Order, max_iterations: Size) -> Bool {
+  claim result == plan.is_acceptable(network, order, max_iterations)
+
+  _ = plan.accept(network, order, max_iterations) catch plan.Rejection(_) { return false }
+  true
+}
