@@ -7,6 +7,7 @@ import system
 import ./exhaustive
 import ./fixed_point { Solution }
 import ./input
+import ./needs
 import ./plan
 import ./report
 import ./search { Found }
@@ -37,27 +38,36 @@ fn stop(failure: Failure, message: Str) -> u8 {
   io.report(failure.exit_code, "trunks: {system.unquoted_line(message)}")
 }
 
-fn print_report(found: Found, today: Solution) fails io.Error {
-  proved require report.is_for_today(found.plan.plans[0], today)
+fn print_report(found: Found, today: [Solution], needed_for: [List<Size>]) fails io.Error {
+  proved require report.are_for_today(found.plan, today)
 
   claim if succeeds {
-    io.printed() == report.text(found.plan.plans[0], found.is_cheapest, today).bytes
+    io.printed() == report.text(found.plan, found.is_cheapest, today, needed_for).bytes
   }
 
-  io.with_stdout(print => print(report.text(found.plan.plans[0], found.is_cheapest, today)))
+  io.with_stdout(print => print(report.text(found.plan, found.is_cheapest, today, needed_for)))
 }
 
 fn main() -> u8 {
   // The report is for the network that was read, and its last line is true.
-  claim before print_report(shown, _) {
+  claim before print_report(shown, _, _) {
     any input.parse(_) returned parsed { identical(shown.plan.hours, parsed) }
   }
 
-  claim before print_report(shown, _) {
+  claim before print_report(shown, _, _) {
     any search.find_plan(_, allowed, _) returned _ {
       cost = plan.exact_cost(shown.plan.hours.trunks, shown.plan.order)
       search.has_no_spare_module(shown.plan, allowed)
         and (not shown.is_cheapest or exhaustive.is_least_cost(shown.plan.hours, allowed, cost))
+    }
+  }
+
+  // `Needed for` has exactly the hours that need a module, and at least one for each that's
+  // ordered.
+  claim before print_report(shown, _, listed) {
+    not shown.plan.hours.are_named() or any search.find_plan(_, allowed, _) returned _ {
+      needs.are_exact(shown.plan, allowed, listed)
+        and every trunk, modules in shown.plan.order { modules == 0 or listed[trunk].size > 0 }
     }
   }
 
@@ -79,13 +89,17 @@ fn main() -> u8 {
   }
 
   limit = options.max_iterations
-  found = search.find_plan(hours, limit, options.effort) catch search.NotConverged(_) {
-    return stop(:no_plan, "no plan: the calculation didn't converge with --max-iterations {limit}")
+  found = search.find_plan(hours, limit, options.effort) catch e {
+    when = if hours.are_named() { " for hour {hours.names[e.hour]}" } else { "" }
+    message = "no plan: the calculation{when} didn't converge with --max-iterations {limit}"
+    return stop(:no_plan, message)
   }
 
-  network = hours.networks[0]
-  today = fixed_point.solve(network, network.installed(), limit)
-  print_report(found, today) catch e { return stop(:lost_output, "the output is incomplete: {e}") }
+  today = hours.networks.map(network => fixed_point.solve(network, network.installed(), limit))
+  needed_for = if hours.are_named() { needs.by_trunk(found.plan, limit) } else { [] }
+  print_report(found, today, needed_for) catch e {
+    return stop(:lost_output, "the output is incomplete: {e}")
+  }
 
   0
 }

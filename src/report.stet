@@ -1,13 +1,21 @@
 // Lays out an accepted plan for the engineer.
 import unicode
+import ./busy_hours { BusyHours }
 import ./fixed_point { Solution }
-import ./network { Percent, Route }
+import ./joint { JointPlan }
+import ./network { Network, Percent, Route }
 import ./plan { Plan }
 import ./textbook
 
-// `today` is the solution for the installed circuits alone.
-pub fn text(accepted: Plan, is_cheapest: Bool, today: Solution) -> Text {
-  proved require is_for_today(accepted, today)
+// `today` has each hour's solution for the installed circuits alone. `needed_for` has the hours
+// that need each trunk, and is only read if the hours are named.
+pub fn text(
+  accepted: JointPlan,
+  is_cheapest: Bool,
+  today: [Solution],
+  needed_for: [List<Size>],
+) -> Text {
+  proved require are_for_today(accepted, today)
 
   // The last line calls the order the cheapest only if the search did.
   claim if is_cheapest {
@@ -16,64 +24,91 @@ pub fn text(accepted: Plan, is_cheapest: Bool, today: Solution) -> Text {
     result.ends_with("may find a cheaper order.\n")
   }
 
-  [
-    order_list(accepted),
-    trunk_table(accepted),
-    route_table(accepted, today),
-    verdict(is_cheapest),
-  ].join("\n")
+  var parts: List<Text> = [order_list(accepted, needed_for)]
+  for hour, planned in accepted.plans {
+    if accepted.hours.are_named() { parts.push("Hour {accepted.hours.names[hour]}\n") }
+    parts.push(trunk_table(planned))
+    parts.push(route_table(planned, today[hour]))
+  }
+
+  parts.join("\n") + "\n" + verdict(is_cheapest)
 }
 
-pub spec fn is_for_today(accepted: Plan, today: Solution) -> Bool {
-  installed = accepted.network.trunks.map(trunk => Size(trunk.installed))
-  not today.has_converged or textbook.is_solution(accepted.network, installed, today.blocking)
+pub spec fn are_for_today(accepted: JointPlan, today: [Solution]) -> Bool {
+  today.size == accepted.plans.size
+    and every hour, planned in accepted.plans { is_for_today(planned.network, today[hour]) }
 }
 
-fn order_list(accepted: Plan) -> Text {
+pub spec fn is_for_today(network: Network, today: Solution) -> Bool {
+  installed = network.trunks.map(trunk => Size(trunk.installed))
+  not today.has_converged or textbook.is_solution(network, installed, today.blocking)
+}
+
+fn order_list(accepted: JointPlan, needed_for: [List<Size>]) -> Text {
   if accepted.order.all(modules => modules == 0) {
     return "Nothing to order: the installed circuits are enough.\n"
   }
 
-  unicode.format_table(order_rows(accepted), [:left, :right, :right, :right, :right])
+  unicode.format_table(order_rows(accepted, needed_for), [
+    :left,
+    :right,
+    :right,
+    :right,
+    :right,
+    :left,
+  ])
 }
 
-fn order_rows(accepted: Plan) -> List<List<Text>> {
+fn order_rows(accepted: JointPlan, needed_for: [List<Size>]) -> List<List<Text>> {
   // Every module of the plan is on the list, and the total is what they cost.
   claim every at, modules in accepted.order {
-    if modules > 0 { result.has(order_row(accepted, at)) }
+    if modules > 0 { result.has(order_row(accepted, needed_for, at)) }
   }
 
   claim result.size == accepted.order.count(modules => modules > 0) + 2
-  claim result[result.size - 1][4]
-    == kronor(plan.exact_cost(accepted.network.trunks, accepted.order))
+  claim result[result.size - 1][4] == kronor(plan.exact_cost(accepted.hours.trunks, accepted.order))
 
-  var rows: List<List<Text>> = [["Order for", "Modules", "Circuits", "SEK each", "SEK"]]
+  var heading: List<Text> = ["Order for", "Modules", "Circuits", "SEK each", "SEK"]
+  if accepted.hours.are_named() { heading.push("Needed for") }
+
+  var rows: List<List<Text>> = [heading]
   for at, modules in accepted.order {
-    if modules > 0 { rows.push(order_row(accepted, at)) }
+    if modules > 0 { rows.push(order_row(accepted, needed_for, at)) }
   }
 
   rows.push(["Total", "", "", "", kronor(accepted.cost())])
   rows
 }
 
-fn order_row(accepted: Plan, at: Size) -> List<Text> {
+fn order_row(accepted: JointPlan, needed_for: [List<Size>], at: Size) -> List<Text> {
   require at < accepted.order.size
 
   // What is ordered is what the plan has beyond the installed circuits.
-  spec ordered = accepted.network.trunks[at]
-  claim result.size == 5 and result[0] == ordered.name and result[1] == "{accepted.order[at]}"
-  claim result[2].bytes == signed_decimal(accepted.circuits[at] - ordered.installed)
-  claim result[4] == kronor(accepted.order[at] * ordered.price.units)
+  spec ordered = accepted.hours.trunks[at]
+  claim result.size == if accepted.hours.are_named() { 6 } else { 5 }
+  claim result[0] == ordered.name and result[1] == "{accepted.order[at]}"
+  claim every planned in accepted.plans {
+    result[2].bytes == signed_decimal(planned.circuits[at] - ordered.installed)
+  }
 
-  trunk = accepted.network.trunks[at]
+  claim result[4] == kronor(accepted.order[at] * ordered.price.units)
+  claim if accepted.hours.are_named() { result[5] == hour_names(accepted.hours, needed_for[at]) }
+
+  trunk = accepted.hours.trunks[at]
   modules = accepted.order[at]
-  [
+  var row: List<Text> = [
     trunk.name,
     "{modules}",
     "{modules * trunk.module_size}",
     kronor(trunk.cost_of(1)),
     kronor(trunk.cost_of(modules)),
   ]
+  if accepted.hours.are_named() { row.push(hour_names(accepted.hours, needed_for[at])) }
+  row
+}
+
+fn hour_names(hours: BusyHours, positions: [Size]) -> Text {
+  positions.map(hour => hours.names[hour]).join(",")
 }
 
 fn trunk_table(accepted: Plan) -> Text {
@@ -108,6 +143,8 @@ fn trunk_row(accepted: Plan, at: Size) -> List<Text> {
 }
 
 fn route_table(accepted: Plan, today: Solution) -> Text {
+  proved require is_for_today(accepted.network, today)
+
   var rows: List<List<Text>> = [["Route", "Class", "Erlangs", "Today", "Planned", "Target"]]
   for route in accepted.network.routes { rows.push(route_row(route, accepted, today)) }
 
