@@ -1,7 +1,10 @@
-// Reads a network file, in which each line is blank, a comment, a trunk or a route:
+// Reads a network file, in which each line is blank, a comment, an hour, a trunk or a route:
 //
+//   hour NAME
 //   trunk NAME installed=N [reserved=N] module=N price=KRONOR
 //   route NAME via=TRUNK,TRUNK traffic=ERLANGS target=PERCENT% [class=priority]
+//
+// `reserved`, `traffic` and `target` may list a value for each hour, as HOUR:VALUE,HOUR:VALUE.
 import unicode
 import ./busy_hours { BusyHours }
 import ./erlang { Class }
@@ -11,7 +14,13 @@ pub data Mistake { line: Int?, message: Text }
 
 // A line that has been split into words. Each field is removed as it's read.
 type Entry { line: Int, kind: Kind, name: Text, fields: Map<Text, Text> }
-type Kind = trunk | route
+type Kind = hour | trunk | route
+
+// The hours that the file declares, in order.
+type Hours { names: Set<Text> }
+
+// A file that declares none describes a single hour.
+fn Hours.count(self) -> Size { max(@names.size, 1) }
 
 table Field | expected: Str {
   installed | "a whole number of circuits, from 0 to 4294967295"
@@ -24,32 +33,38 @@ table Field | expected: Str {
   class     | "ordinary or priority"
 }
 
-// Fails with the first mistake that it finds. A route may come before the trunks that it uses.
+// Fails with the first mistake that it finds. A line may come before the trunks and hours it names.
 pub fn parse(bytes: [u8]) -> BusyHours {
   text = bytes.utf8() else fail Mistake { line: none, message: "the file isn't UTF-8 text" }
 
   // An ö can be one character or two, and a name is the same either way.
   entries = split_entries(unicode.nfc(text))
 
-  var trunks = List<Trunk>(), reserves = List<u32>(), positions = Map<Text, Size>()
+  hours = read_hours(entries)
+
+  var trunks = List<Trunk>(), reserves = List<List<u32>>(), positions = Map<Text, Size>()
   for entry in entries {
     if entry.kind != :trunk { continue }
     positions[entry.name] = trunks.size
-    (trunk, reserved) = read_trunk(entry)
+    (trunk, reserved) = read_trunk(entry, hours)
     trunks.push(trunk)
     reserves.push(reserved)
   }
 
-  var routes = List<Route>()
+  var routes = List<List<Route>>()
   for entry in entries {
-    if entry.kind == :route { routes.push(read_route(entry, positions)) }
+    if entry.kind == :route { routes.push(read_route(entry, positions, hours)) }
   }
 
   if routes.is_empty() {
     fail Mistake { line: none, message: "the file lists no routes" }
   }
 
-  BusyHours([], [Network(trunks, reserves, routes)])
+  networks = List.filled_by(hours.count(), hour => {
+    Network(trunks, reserves.map(by_hour => by_hour[hour]), routes.map(by_hour => by_hour[hour]))
+  })
+
+  BusyHours(hours.names.keys(), networks)
 }
 
 fn split_entries(text: Str) -> List<Entry> {
@@ -72,7 +87,7 @@ fn split_line(line: Int, text: Str) -> Entry? {
 
   words = text.cut('#').0.words().list()
   kind = Kind.from_name(try words.first())
-    else fail Mistake { line, message: "expected trunk or route, but found \"{words[0]}\"" }
+    else fail Mistake { line, message: "expected hour, trunk or route, but found \"{words[0]}\"" }
   if words.size < 2 or words[1].has('=') or words[1].has(',') {
     fail Mistake { line, message: "the {kind.name} needs a name, with no = or comma in it" }
   }
@@ -88,10 +103,22 @@ fn split_line(line: Int, text: Str) -> Entry? {
   entry
 }
 
-// Returns the trunk and its reserve.
-fn read_trunk(take entry: Entry) -> (Trunk, u32) {
+fn read_hours(entries: [Entry]) -> Hours {
+  var names = Set<Text>()
+  for entry in entries {
+    if entry.kind != :hour { continue }
+    if entry.name.has(':') { fail entry.mistake("its name can't have a colon") }
+    if not entry.fields.is_empty() { fail entry.mistake("an hour has no fields") }
+    names.add(entry.name)
+  }
+
+  Hours { names }
+}
+
+// Returns the trunk, and its reserve in each hour.
+fn read_trunk(take entry: Entry, hours: Hours) -> (Trunk, List<u32>) {
   installed = entry.required(:installed, read_circuits)
-  reserved = entry.optional(:reserved, read_circuits) else 0
+  reserved = entry.hourly(:reserved, hours, read_circuits) else List.filled(hours.count(), u32(0))
   trunk = Trunk {
     name: copy entry.name,
     installed,
@@ -103,7 +130,8 @@ fn read_trunk(take entry: Entry) -> (Trunk, u32) {
   (trunk, reserved)
 }
 
-fn read_route(take entry: Entry, positions: Map<Text, Size>) -> Route {
+// Returns the route as it is in each hour.
+fn read_route(take entry: Entry, positions: Map<Text, Size>, hours: Hours) -> List<Route> {
   var via = List<Size>()
   for name in entry.required(:via, read_names) {
     trunk = positions.get(name) else fail entry.mistake("no trunk is named {name}")
@@ -111,17 +139,17 @@ fn read_route(take entry: Entry, positions: Map<Text, Size>) -> Route {
     via.push(trunk)
   }
 
-  route = Route {
-    name: copy entry.name,
-    via,
-    traffic: entry.required(:traffic, text => Traffic.of(try text.to_float())),
-    target: entry.required(:target, read_target),
-    class: entry.optional(:class, text => Class.from_name(text)) else :ordinary,
-  }
-
+  traffic = entry.hourly(:traffic, hours, read_traffic) else fail entry.missing(:traffic)
+  targets = entry.hourly(:target, hours, read_target) else fail entry.missing(:target)
+  class = entry.optional(:class, text => Class.from_name(text)) else :ordinary
   entry.refuse_unread_fields()
-  route
+
+  List.filled_by(hours.count(), hour => {
+    Route { name: entry.name, via, traffic: traffic[hour], target: targets[hour], class }
+  })
 }
+
+fn read_traffic(text: Str) -> Traffic? { Traffic.of(try text.to_float()) }
 
 fn read_circuits(text: Str) -> u32? { u32.of(try text.to_int()) }
 
@@ -135,17 +163,63 @@ fn read_names(text: Str) -> List<Text>? {
 
 fn Entry.optional<T: Owned>(edit self, field: Field, read_value: fn(Str) -> T?) -> T? {
   text = try @fields.swap_remove(field.name)
-  value =
-    read_value(text) else fail @mistake("{field.name} must be {field.expected}, but is \"{text}\"")
+  value = read_value(text) else fail @bad_value(field.name, field, text)
   some(value)
 }
 
 fn Entry.required<T: Owned>(edit self, field: Field, read_value: fn(Str) -> T?) -> T {
-  @optional(field, read_value) else fail @mistake("{field.name} is missing")
+  @optional(field, read_value) else fail @missing(field)
+}
+
+// The field's value in each hour, from a list of them or from one value for all.
+fn Entry.hourly<T: Owned + Copy>(
+  edit self,
+  field: Field,
+  hours: Hours,
+  read_value: fn(Str) -> T?,
+) -> List<T>? {
+  text = try @fields.swap_remove(field.name)
+  if not text.has(':') {
+    value = read_value(text) else fail @bad_value(field.name, field, text)
+    return List.filled(hours.count(), value)
+  }
+
+  listed = @split_list(field, text, hours)
+  hours.names.map(hour => {
+    given = listed.get(hour) else fail @mistake("{field.name} leaves out hour {hour}")
+    read_value(given) else fail @bad_value("{field.name} for hour {hour}", field, given)
+  })
+}
+
+// What a list gives for each hour that it names.
+fn Entry.split_list(self, field: Field, text: Str, hours: Hours) -> Map<Text, Text> {
+  var listed = Map<Text, Text>()
+  for item in text.split(',') {
+    (hour, some(value)) = item.cut(':') else fail @bad_item(field, item)
+    if hour.is_empty() { fail @bad_item(field, item) }
+    if not hours.names.has(hour) {
+      fail @mistake("{field.name} names hour {hour}, which isn't declared")
+    }
+
+    if listed.has(hour) { fail @mistake("{field.name} names hour {hour} twice") }
+    listed[hour] = value
+  }
+
+  listed
 }
 
 fn Entry.refuse_unread_fields(self) {
   if @fields.keys() is [key, ..] { fail @mistake("a {@kind.name} has no field \"{key}\"") }
+}
+
+fn Entry.missing(self, field: Field) -> Mistake { @mistake("{field.name} is missing") }
+
+fn Entry.bad_value(self, subject: Str, field: Field, text: Str) -> Mistake {
+  @mistake("{subject} must be {field.expected}, but is \"{text}\"")
+}
+
+fn Entry.bad_item(self, field: Field, item: Str) -> Mistake {
+  @mistake("expected HOUR:VALUE in {field.name}, but found \"{item}\"")
 }
 
 fn Entry.mistake(self, message: Str) -> Mistake {

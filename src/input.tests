@@ -1,4 +1,5 @@
 import unicode
+import ./samples
 
 const sample = """
   route larm via=b,växjö traffic=2.5 target=0.01% class=priority  # ahead of its trunks
@@ -8,9 +9,16 @@ const sample = """
   route b via=b traffic=0 target=100%
   """
 
-// The mistake that is found in the sample after one replacement.
-fn mistake_after(was: Str, now: Str) -> Text {
-  _ = parse(sample.replace(was, now)) catch e { return "{e.line else 0}: {e.message}" }
+const two_hours = """
+  hour kväll
+  trunk a:1 installed=9 reserved=dag:2,kväll:0 module=1 price=1
+  route dag via=a:1 traffic=kväll:12.5,dag:40 target=dag:1%,kväll:2%
+  hour dag  # after its use
+  """
+
+// The mistake that is found in the file after one replacement.
+fn mistake_after(was: Str, now: Str, file: Str = sample) -> Text {
+  _ = parse(file.replace(was, now)) catch e { return "{e.line else 0}: {e.message}" }
   "accepted"
 }
 
@@ -53,7 +61,7 @@ test "says what is wrong, and on which line" {
   expect mistake_after("route b", "route larm") == "5: route larm: it's listed twice"
   expect mistake_after("b,växjö", "b,c") == "1: route larm: no trunk is named c"
   expect mistake_after("b,växjö", "b,växjö,b") == "1: route larm: it goes over b twice"
-  expect mistake_after("trunk b", "link b") == `4: expected trunk or route, but found "link"`
+  expect mistake_after("trunk b", "link b") == `4: expected hour, trunk or route, but found "link"`
   expect mistake_after("trunk b", "trunk") == "4: the trunk needs a name, with no = or comma in it"
   expect mistake_after("larm", "\u{1b}[2J") == "1: the line has a control character"
   expect mistake_after("\n", "\r") == "1: the line has a control character"
@@ -65,7 +73,7 @@ test "refuses a file that has no routes or isn't UTF-8" {
 }
 
 test "a damaged file is read or refused, with no panic" (position: u16, new_byte: u8?) {
-  var bytes = copy sample.bytes
+  var bytes = copy each(sample, two_hours).bytes
   at = Int(position) % bytes.size
   if new_byte is some(byte) { bytes[at] = byte } else { bytes.truncate(at) }
   _ = parse(bytes) catch e { expect not e.message.is_empty() }
@@ -118,4 +126,61 @@ test "a name is the same whether ä and ö are one character or two" {
   expect parse(sample.replace("b,växjö", "b,{decomposed}")).networks[0].routes
     == parse(sample).networks[0].routes
   expect mistake_after("trunk b", "trunk {decomposed}") == "4: trunk växjö: it's listed twice"
+}
+
+test "reads each hour's values, in the order that the hours are declared" {
+  hours = parse(each(two_hours, two_hours.replace("hour kväll", "hour kva\u{308}ll")))
+  expect hours.names == ["kväll", "dag"]
+  expect hours.networks.map(hour => hour.reserved[0]) == [0, 2]
+  expect hours.networks.map(hour => hour.routes[0]) == [
+    Route { name: "dag", via: [0], traffic: 12.5, target: 2, class: :ordinary },
+    Route { name: "dag", via: [0], traffic: 40.0, target: 1, class: :ordinary },
+  ]
+}
+
+type Few = Int where 1 <= it <= 6
+
+test "each hour is read as its own file would be" (
+  seed: u64,
+  trunks: Few,
+  routes: Few,
+  count: Few,
+) {
+  files = samples.variations(seed, samples.random_file(seed, trunks, routes), count)
+  expect parse(samples.merged(seed, files)) == samples.hours_of(files)
+}
+
+test "a mistake about an hour gives the line and the hour" {
+  (was, now, message) = each(
+    ("hour dag", "hour kväll", "4: hour kväll: it's listed twice"),
+    ("hour dag", "hour 9:30", "4: hour 9:30: its name can't have a colon"),
+    ("hour dag", "hour dag traffic=1", "4: hour dag: an hour has no fields"),
+    ("hour dag", each("hour", "hour a,b"), "4: the hour needs a name, with no = or comma in it"),
+    ("dag:2,", "", "2: trunk a:1: reserved leaves out hour dag"),
+    (",kväll:2%", "", "3: route dag: target leaves out hour kväll"),
+    ("dag:40", "dag:40,dag:40", "3: route dag: traffic names hour dag twice"),
+    ("dag:40", "Dag:40", "3: route dag: traffic names hour Dag, which isn't declared"),
+    ("hour", "# hour", "2: trunk a:1: reserved names hour dag, which isn't declared"),
+    ("12.5", "12,5", `3: route dag: expected HOUR:VALUE in traffic, but found "5"`),
+    ("dag:40", "dag:40,", `3: route dag: expected HOUR:VALUE in traffic, but found ""`),
+    ("dag:40", ":40", `3: route dag: expected HOUR:VALUE in traffic, but found ":40"`),
+  )
+  expect mistake_after(was, now, two_hours) == message
+}
+
+test "a value in a list has the same limits as one by itself" {
+  (field, good, bad) = each(
+    ("reserved", "2", each("-1", "4294967296", "")),
+    ("traffic", "40", each("-1", "nan", "1e10", "4:0")),
+    ("target", "1%", each("1", "0%", "100.1%", "0.0000001%")),
+  )
+  message = mistake_after("dag:{good}", "dag:{bad}", two_hours)
+  expect message.contains(": {field} for hour dag must be ") and message.ends_with("is \"{bad}\"")
+}
+
+test "no other field varies by hour" {
+  (field, value) = each(("installed", "9"), ("module", "1"), ("price", "1"), ("class", "priority"))
+  file = two_hours.replace("via=", "class=priority via=")
+  expect mistake_after("{field}={value}", "{field}=dag:{value},kväll:{value}", file)
+    .contains(": {field} must be ")
 }

@@ -20,6 +20,13 @@ type Iterations = u32 where it >= 1
 //
 //   trunk NAME installed=N [reserved=N] module=N price=KRONOR
 //   route NAME via=TRUNK,TRUNK traffic=ERLANGS target=PERCENT% [class=priority]
+//
+// For one order that serves several busy hours, declare each with a line `hour NAME`. Then traffic,
+// target and reserved each take one value for all hours, or a list that names every hour once:
+//
+//   hour day
+//   hour evening
+//   route offices via=north traffic=day:40,evening:12.5 target=1%
 data Options {
   file: cli.FileOrDash,
   max_iterations: Iterations = 10_000,  // give up on a calculation after N iterations

@@ -1,5 +1,6 @@
 // These tests run the real main on a simulated machine.
 import server/scenarios { CommandResult, run_command }
+import ./busy_hours { BusyHours }
 import ./model
 import ./network { Network }
 import ./samples
@@ -118,11 +119,11 @@ fn percent_in(cell: Str) -> F64 {
 fn shows_erlangs(cell: Str, erlangs: F64) -> Bool { (number_in(cell) - erlangs).abs() < 0.005001 }
 fn shows_chance(cell: Str, chance: F64) -> Bool { (percent_in(cell) - 100.0 * chance).abs() < 6e-7 }
 
-// The modules that the order list tells the engineer to buy, once its sums have been checked.
-fn printed_order(printed: Str, network: Network) -> List<Size> {
+// The modules that the order list tells the engineer to buy, once its cells have been checked.
+fn printed_order(printed: Str, hours: BusyHours) -> List<Size> {
   rows = rows_of(printed, "Order for")
   var order = List<Size>(), expected = List<List<Text>>(), total: network.Kronor = 0
-  for trunk in network.trunks {
+  for trunk in hours.trunks {
     row = rows.first_where(cells => cells[0] == trunk.name)
     modules = if row is some(cells) { cells[1].to_int() else panic("not a count") } else { 0 }
     order.push(Size(modules))
@@ -138,6 +139,14 @@ fn printed_order(printed: Str, network: Network) -> List<Size> {
     ])
   }
 
+  if hours.are_named() {
+    for row, trunk in hours.trunk_positions().filter(at => order[at] > 0) {
+      expected[row].push(
+        model.needed_for(hours, order, trunk).map(hour => hours.names[hour]).join(",")
+      )
+    }
+  }
+
   if total > 0 { expected.push(["Total", "{total}"]) }
   expect rows == expected
   expect printed.starts_with("Nothing to order") == rows.is_empty()
@@ -148,13 +157,23 @@ fn printed_order(printed: Str, network: Network) -> List<Size> {
 fn expect_true_report(file: Str) {
   run = run_command("- --effort 1", input: file)
   expect run.exit_code == 0
+  expect not run.stdout.contains(" \n")
 
-  network = samples.network_of(file)
-  circuits = model.circuits_with(network, printed_order(run.stdout, network))
+  hours = input.parse(file)
+  order = printed_order(run.stdout, hours)
+  sections = run.stdout.split_text("\nHour ").map(section => "{section}")
+  expect sections[1..].map(section => "{section.lines()[0]}") == hours.names
+  for hour, section in sections.last_items(hours.networks.size) {
+    expect_true_tables(section, hours.networks[hour], order)
+  }
+}
+
+fn expect_true_tables(printed: Str, network: Network, order: [Size]) {
+  circuits = model.circuits_with(network, order)
   planned = model.solve(network, circuits)
   today = model.solve(network, network.trunks.map(trunk => Size(trunk.installed)))
 
-  trunk_rows = rows_of(run.stdout, "Trunk")
+  trunk_rows = rows_of(printed, "Trunk")
   expect trunk_rows.size == network.trunks.size
   for at, trunk in network.trunks {
     row = trunk_rows[at]
@@ -164,7 +183,7 @@ fn expect_true_report(file: Str) {
     expect shows_chance(row[6], planned.trunk_blocking[at].1)
   }
 
-  route_rows = rows_of(run.stdout, "Route")
+  route_rows = rows_of(printed, "Route")
   expect route_rows.size == network.routes.size
   for at, route in network.routes {
     row = route_rows[at]
@@ -190,4 +209,246 @@ test "so are the figures where thinning and a reserve both show clearly" with sc
     route alarm via=b,a traffic=4 target=7.5% class=priority
     route local via=c traffic=9 target=12.345678%
     """))
+}
+
+test "so are those of several hours" (seed: u64, trunks: Few, routes: Few, count: Few)
+    with scenarios {
+  files = samples.variations(seed, samples.random_file(seed, trunks, routes), count)
+  with_tool(() => expect_true_report(samples.merged(seed, files)))
+}
+
+test "one order serves the day and the evening" with scenarios {
+  file = """
+    hour day
+    hour evening
+    trunk north installed=30 module=30 price=39000
+    trunk south installed=30 module=30 price=31000
+    route through via=north,south traffic=day:11,evening:14 target=5%
+    route up via=north traffic=day:8,evening:19 target=2%
+    route down via=south traffic=day:36,evening:22 target=1%
+    """
+  stdout = """
+    Order for  Modules  Circuits  SEK each        SEK  Needed for
+    north            1        30  39000.00   39000.00  evening
+    south            2        60  31000.00   62000.00  day
+    Total                                   101000.00
+
+    Hour day
+
+    Trunk  Installed  Planned  Reserved  Erlangs   Ordinary   Priority
+    north         30       60         0    19.00  0.000000%  0.000000%
+    south         30       90         0    47.00  0.000001%  0.000001%
+
+    Route    Class     Erlangs       Today    Planned  Target
+    through  ordinary    11.00  39.160381%  0.000001%      5%
+    up       ordinary     8.00   0.016174%  0.000000%      2%
+    down     ordinary    36.00  39.150539%  0.000001%      1%
+
+    Hour evening
+
+    Trunk  Installed  Planned  Reserved  Erlangs   Ordinary   Priority
+    north         30       60         0    33.00  0.000723%  0.000723%
+    south         30       90         0    36.00  0.000000%  0.000000%
+
+    Route    Class     Erlangs       Today    Planned  Target
+    through  ordinary    14.00  31.192414%  0.000723%      5%
+    up       ordinary    19.00  13.481472%  0.000723%      2%
+    down     ordinary    22.00  20.470692%  0.000000%      1%
+
+    Plan accepted: the calculation converged, and every route meets its target.
+    No cheaper order meets every target.
+
+    """
+  with_tool(() => {
+    expect run_command("-", input: file) == CommandResult { stdout }
+  })
+}
+
+test "a trunk can be needed in both hours" with scenarios {
+  file = """
+    hour day
+    hour evening
+    trunk north installed=30 module=30 price=39000
+    trunk south installed=30 module=30 price=31000
+    route through via=north,south traffic=day:7,evening:6 target=1%
+    route up via=north traffic=40 target=1%
+    route down via=south traffic=day:15,evening:40 target=1%
+    """
+  stdout = """
+    Order for  Modules  Circuits  SEK each        SEK  Needed for
+    north            2        60  39000.00   78000.00  day,evening
+    south            1        30  31000.00   31000.00  day,evening
+    Total                                   109000.00
+
+    Hour day
+
+    Trunk  Installed  Planned  Reserved  Erlangs   Ordinary   Priority
+    north         30       90         0    47.00  0.000001%  0.000001%
+    south         30       60         0    22.00  0.000000%  0.000000%
+
+    Route    Class     Erlangs       Today    Planned  Target
+    through  ordinary     7.00  39.453029%  0.000001%      1%
+    up       ordinary    40.00  39.106003%  0.000001%      1%
+    down     ordinary    15.00   0.569886%  0.000000%      1%
+
+    Hour evening
+
+    Trunk  Installed  Planned  Reserved  Erlangs   Ordinary   Priority
+    north         30       90         0    45.95  0.000000%  0.000000%
+    south         30       60         0    46.00  0.752236%  0.752236%
+
+    Route    Class     Erlangs       Today    Planned  Target
+    through  ordinary     6.00  58.152981%  0.752236%      1%
+    up       ordinary    40.00  35.310728%  0.000000%      1%
+    down     ordinary    40.00  35.310728%  0.752236%      1%
+
+    Plan accepted: the calculation converged, and every route meets its target.
+    No cheaper order meets every target.
+
+    """
+  with_tool(() => {
+    expect run_command("-", input: file) == CommandResult { stdout }
+  })
+}
+
+test "each hour has its own targets and reserves, in the order declared" with scenarios {
+  file = """
+    hour nyår
+    trunk sto-göt installed=60 reserved=dag:1,kväll:1,nyår:6 module=30 price=48000
+    trunk göt-mal installed=30 reserved=2 module=30 price=31000.50
+    route kontor via=sto-göt traffic=kväll:9,nyår:0,dag:52 target=1%
+    route hem via=sto-göt,göt-mal traffic=dag:11,kväll:41,nyår:70 target=nyår:25%,dag:1%,kväll:1%
+    route larm via=göt-mal,sto-göt traffic=dag:0.5,kväll:0.8,nyår:3 target=dag:0.01%,kväll:0.01%,nyår:0.1% class=priority
+    hour dag
+    hour kväll  # 19 to 20
+    """
+  stdout = """
+    Order for  Modules  Circuits  SEK each        SEK  Needed for
+    sto-göt          2        60  48000.00   96000.00  nyår
+    göt-mal          2        60  31000.50   62001.00  nyår
+    Total                                   158001.00
+
+    Hour nyår
+
+    Trunk    Installed  Planned  Reserved  Erlangs   Ordinary   Priority
+    sto-göt         60      120         6    72.25  0.000136%  0.000000%
+    göt-mal         30       90         2    73.00  1.076853%  0.001169%
+
+    Route   Class     Erlangs       Today    Planned  Target
+    kontor  ordinary     0.00   0.000284%  0.000136%      1%
+    hem     ordinary    70.00  64.933402%  1.076988%     25%
+    larm    priority     3.00   0.603096%  0.001169%    0.1%
+
+    Hour dag
+
+    Trunk    Installed  Planned  Reserved  Erlangs   Ordinary   Priority
+    sto-göt         60      120         1    63.50  0.000000%  0.000000%
+    göt-mal         30       90         2    11.50  0.000000%  0.000000%
+
+    Route   Class     Erlangs       Today    Planned  Target
+    kontor  ordinary    52.00  14.154767%  0.000000%      1%
+    hem     ordinary    11.00  14.154884%  0.000000%      1%
+    larm    priority     0.50   0.116982%  0.000000%   0.01%
+
+    Hour kväll
+
+    Trunk    Installed  Planned  Reserved  Erlangs   Ordinary   Priority
+    sto-göt         60      120         1    50.80  0.000000%  0.000000%
+    göt-mal         30       90         2    41.80  0.000000%  0.000000%
+
+    Route   Class     Erlangs       Today    Planned  Target
+    kontor  ordinary     9.00   0.008140%  0.000000%      1%
+    hem     ordinary    41.00  37.314459%  0.000000%      1%
+    larm    priority     0.80   0.026797%  0.000000%   0.01%
+
+    Plan accepted: the calculation converged, and every route meets its target.
+    No cheaper order meets every target.
+
+    """
+  with_tool(() => {
+    expect run_command("-", input: file) == CommandResult { stdout }
+  })
+}
+
+test "one declared hour gets the layout for hours" with scenarios {
+  file = """
+    hour day
+    trunk a:1 installed=30 module=30 price=1000
+    route day via=a:1 traffic=day:20 target=1%
+    """
+  stdout = """
+    Nothing to order: the installed circuits are enough.
+
+    Hour day
+
+    Trunk  Installed  Planned  Reserved  Erlangs   Ordinary   Priority
+    a:1           30       30         0    20.00  0.845750%  0.845750%
+
+    Route  Class     Erlangs      Today    Planned  Target
+    day    ordinary    20.00  0.845750%  0.845750%      1%
+
+    Plan accepted: the calculation converged, and every route meets its target.
+    No cheaper order meets every target.
+
+    """
+  with_tool(() => {
+    expect run_command("-", input: file) == CommandResult { stdout }
+  })
+}
+
+test "a list that leaves out an hour is refused" with scenarios {
+  file = """
+    hour day
+    hour evening
+    trunk north installed=30 module=30 price=39000
+    trunk south installed=30 module=30 price=31000
+    route through via=north,south traffic=day:11 target=1%
+    """
+  stderr = "trunks: line 5: route through: traffic leaves out hour evening\n"
+  with_tool(() => {
+    expect run_command("-", input: file) == CommandResult { exit_code: 2, stderr }
+  })
+}
+
+test "a list that names an undeclared hour is refused" with scenarios {
+  file = """
+    hour day
+    hour evening
+    trunk north installed=30 module=30 price=39000
+    trunk south installed=30 module=30 price=31000
+    route through via=north,south traffic=11 target=day:1%,evening:2%,night:5%
+    """
+  stderr = "trunks: line 5: route through: target names hour night, which isn't declared\n"
+  with_tool(() => {
+    expect run_command("-", input: file) == CommandResult { exit_code: 2, stderr }
+  })
+}
+
+test "an hour that is declared twice is refused" with scenarios {
+  file = """
+    hour day
+    hour day
+    trunk north installed=30 module=30 price=39000
+    route up via=north traffic=8 target=1%
+    """
+  stderr = "trunks: line 2: hour day: it's listed twice\n"
+  with_tool(() => {
+    expect run_command("-", input: file) == CommandResult { exit_code: 2, stderr }
+  })
+}
+
+test "no plan names the hour that didn't converge" with scenarios {
+  file = """
+    hour day
+    hour evening
+    trunk north installed=30 module=30 price=39000
+    trunk south installed=30 module=30 price=31000
+    route through via=north,south traffic=day:0,evening:40 target=100%
+    """
+  stderr =
+    "trunks: no plan: the calculation for hour evening didn't converge with --max-iterations 1\n"
+  with_tool(() => {
+    expect run_command("- --max-iterations 1", input: file)
+      == CommandResult { exit_code: 1, stderr }
+  })
 }

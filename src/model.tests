@@ -80,7 +80,7 @@ pub fn circuits_with(network: Network, order: [Size]) -> List<Size> {
 }
 
 // The most that any route is above its target, once the order is installed.
-pub fn excess_in(network: Network, order: [Size]) -> F64 {
+fn excess_in(network: Network, order: [Size]) -> F64 {
   var worst = -1.0
   for at, blocking in solve(network, circuits_with(network, order)).route_blocking {
     worst = max(worst, blocking - F64(network.routes[at].target.units) / 1e8)
@@ -94,4 +94,15 @@ pub fn worst_excess(hours: BusyHours, order: [Size]) -> F64 {
   var worst = -1.0
   for network in hours.networks { worst = max(worst, excess_in(network, order)) }
   worst
+}
+
+// The hours that would miss a target with one module fewer on a trunk.
+pub fn needed_for(hours: BusyHours, order: [Size], trunk: Size) -> List<Size> {
+  var fewer = copy order, missing = List<Size>()
+  fewer[trunk] -= 1
+  for hour, network in hours.networks {
+    if excess_in(network, fewer) > 0.0 { missing.push(hour) }
+  }
+
+  missing
 }

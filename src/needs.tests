@@ -15,15 +15,7 @@ test "lists the hours that the model says would miss" (
   found = search.find_plan(hours, 10_000, 0).plan
   for trunk, listed in by_trunk(found, 10_000) {
     expect listed.is_empty() == (found.order[trunk] == 0)
-    if listed.is_empty() { continue }
-
-    var fewer = copy found.order, expected = List<Size>()
-    fewer[trunk] -= 1
-    for hour, network in hours.networks {
-      if model.excess_in(network, fewer) > 0.0 { expected.push(hour) }
-    }
-
-    expect listed == expected
+    if not listed.is_empty() { expect listed == model.needed_for(hours, found.order, trunk) }
   }
 }
 

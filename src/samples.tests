@@ -91,3 +91,27 @@ fn vary(edit rng: random.Rng, word: Str) -> Text {
     else => word
   }
 }
+
+// One file for all of these hours, with a shuffled list wherever they differ.
+pub fn merged(seed: u64, files: [Text]) -> Text {
+  var rng = random.new(seed), lines = List.filled_by(files.size, hour => "hour h{hour}")
+  for row, line in files[0].lines() {
+    by_hour = files.map(file => file.lines()[row].words().map(word => "{word}"))
+    var words = List<Text>()
+    for at in 0..line.words().count() {
+      words.push(merged_word(edit rng, by_hour.map(hour => hour[at])))
+    }
+
+    lines.push(words.join(" "))
+  }
+
+  lines.join("\n")
+}
+
+fn merged_word(edit rng: random.Rng, by_hour: [Text]) -> Text {
+  if by_hour.all(word => word == by_hour[0]) { return by_hour[0] }
+  key = by_hour[0].cut('=').0
+  var items = List.filled_by(by_hour.size, hour => by_hour[hour].replace("{key}=", "h{hour}:"))
+  rng.shuffle(edit items)
+  "{key}={items.join(",")}"
+}
