@@ -99,7 +99,7 @@ pub fn is_fixed_point(network: Network, circuits: [Size], blocking: [ByClass]) -
   true
 }
 
-fn is_close(a: ByClass, b: ByClass) -> Bool {
+pub fn is_close(a: ByClass, b: ByClass) -> Bool {
   (a.ordinary - b.ordinary).abs() <= tolerance and (a.priority - b.priority).abs() <= tolerance
 }
 

@@ -1,6 +1,7 @@
 // Which hours need the last module that a plan orders for a trunk.
 import parallel
 import ./joint { JointPlan }
+import ./memo { Memo }
 import ./network { Network }
 import ./plan { Order }
 
@@ -8,7 +9,11 @@ import ./plan { Order }
 pub fn by_trunk(accepted: JointPlan, max_iterations: Size) -> List<List<Size>> {
   claim are_exact(accepted, max_iterations, result)
 
-  parallel.filled_by(accepted.order.size, trunk => hours_needing(accepted, trunk, max_iterations))
+  memos = parallel.map(accepted.plans, planned => Memo(planned.network, planned.circuits))
+  parallel.filled_by(
+    accepted.order.size,
+    trunk => hours_needing(accepted, trunk, max_iterations, memos),
+  )
 }
 
 pub spec fn are_exact(accepted: JointPlan, max_iterations: Size, needed_for: [List<Size>]) -> Bool {
@@ -32,7 +37,12 @@ pub spec fn is_exact(
   }
 }
 
-fn hours_needing(accepted: JointPlan, trunk: Size, max_iterations: Size) -> List<Size> {
+fn hours_needing(
+  accepted: JointPlan,
+  trunk: Size,
+  max_iterations: Size,
+  memos: [Memo],
+) -> List<Size> {
   require trunk < accepted.order.size
 
   claim is_exact(accepted, trunk, max_iterations, result)
@@ -41,15 +51,16 @@ fn hours_needing(accepted: JointPlan, trunk: Size, max_iterations: Size) -> List
   var fewer = copy accepted.order, needing = List<Size>()
   fewer[trunk] -= 1
   for hour, network in accepted.hours.networks {
-    if not is_enough(network, fewer, max_iterations) { needing.push(hour) }
+    if not is_enough(network, fewer, max_iterations, memos[hour]) { needing.push(hour) }
   }
 
   needing
 }
 
-fn is_enough(network: Network, order: Order, max_iterations: Size) -> Bool {
+fn is_enough(network: Network, order: Order, max_iterations: Size, known: Memo) -> Bool {
   claim result == plan.is_acceptable(network, order, max_iterations)
 
-  _ = plan.accept(network, order, max_iterations) catch plan.Rejection(_) { return false }
-  true
+  solution = memo.solve(network, plan.circuits_with(network, order), max_iterations, known)
+  solution.has_converged
+    and network.routes.all(route => plan.meets_target(route, solution.blocking))
 }
