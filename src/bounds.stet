@@ -199,7 +199,7 @@ fn least_modules(network: Network, trunk: Size) -> Size {
 }
 
 // Whether the routes over a trunk might meet their targets if no other trunk blocked anything.
-fn may_be_enough(network: Network, trunk: Size, modules: Size) -> Bool {
+pub fn may_be_enough(network: Network, trunk: Size, modules: Size) -> Bool {
   require trunk < network.trunks.size
 
   claim every rival: Plan {

@@ -74,7 +74,6 @@ fn main() -> u8 {
   claim before print_report(shown, _, listed) {
     not shown.plan.hours.are_named() or any search.find_plan(_, allowed, _) returned _ {
       needs.are_exact(shown.plan, allowed, listed)
-        and every trunk, modules in shown.plan.order { modules == 0 or listed[trunk].size > 0 }
     }
   }
 

@@ -1,9 +1,10 @@
 // Which hours need the last module that a plan orders for a trunk.
 import parallel
+import ./bounds
 import ./joint { JointPlan }
 import ./memo { Memo }
 import ./network { Network }
-import ./plan { Order }
+import ./plan { Order, Plan }
 
 // For each trunk, the positions of those hours, in the order declared.
 pub fn by_trunk(accepted: JointPlan, max_iterations: Size) -> List<List<Size>> {
@@ -21,7 +22,8 @@ pub spec fn are_exact(accepted: JointPlan, max_iterations: Size, needed_for: [Li
     and every trunk, listed in needed_for { is_exact(accepted, trunk, max_iterations, listed) }
 }
 
-// Whether just the listed hours would miss a target, or not converge, with one module fewer.
+// Whether just the listed hours would miss a target, or not converge, with one module fewer. If
+// the trunk gets any modules, there has to be such an hour.
 pub spec fn is_exact(
   accepted: JointPlan,
   trunk: Size,
@@ -32,8 +34,21 @@ pub spec fn is_exact(
 
   if accepted.order[trunk] == 0 { return listed.is_empty() }
   fewer = accepted.order.with_item_at(trunk, accepted.order[trunk] - 1)
-  every hour, network in accepted.hours.networks {
-    listed.has(hour) == not plan.is_acceptable(network, fewer, max_iterations)
+  not listed.is_empty() and every hour, network in accepted.hours.networks {
+    if listed.has(hour) {
+      is_rejected(network, fewer, max_iterations)
+    } else {
+      plan.is_acceptable(network, fewer, max_iterations)
+    }
+  }
+}
+
+// Whether no plan can be made of the order, given that blocking is monotone.
+pub spec fn is_rejected(network: Network, order: [Size], max_iterations: Size) -> Bool {
+  every rival: Plan {
+    if bounds.apply_to(network, rival) and rival.is_solved_in(max_iterations) {
+      rival.order != order
+    }
   }
 }
 
@@ -51,14 +66,19 @@ fn hours_needing(
   var fewer = copy accepted.order, needing = List<Size>()
   fewer[trunk] -= 1
   for hour, network in accepted.hours.networks {
-    if not is_enough(network, fewer, max_iterations, memos[hour]) { needing.push(hour) }
+    // The bound saves a solution, and usually settles the hour in which the trunk is busiest.
+    can_spare = bounds.may_be_enough(network, trunk, fewer[trunk])
+      and is_enough(network, fewer, max_iterations, memos[hour])
+    if not can_spare { needing.push(hour) }
   }
 
+  if needing.is_empty() { panic("trimming leaves no module that every hour can spare") }
   needing
 }
 
 fn is_enough(network: Network, order: Order, max_iterations: Size, known: Memo) -> Bool {
-  claim result == plan.is_acceptable(network, order, max_iterations)
+  claim if result { plan.is_acceptable(network, order, max_iterations) }
+  claim if not result { is_rejected(network, order, max_iterations) }
 
   solution = memo.solve(network, plan.circuits_with(network, order), max_iterations, known)
   solution.has_converged
