@@ -106,6 +106,10 @@ pub fn is_close(a: ByClass, b: ByClass) -> Bool {
 // Solves the network with the given number of circuits on each trunk. It always starts from no
 // blocking, so the answer doesn't depend on what was solved before.
 pub fn solve(network: Network, circuits: [Size], max_iterations: Size) -> Solution {
+  require circuits.size == network.trunks.size
+
+  claim never panics
+  claim terminates
   claim result.blocking.size == network.trunks.size
   claim if result.has_converged { is_fixed_point(network, circuits, result.blocking) }
   claim if result.has_converged { textbook.is_solution(network, circuits, result.blocking) }
@@ -123,4 +127,22 @@ pub fn solve(network: Network, circuits: [Size], max_iterations: Size) -> Soluti
   }
 
   Solution { blocking, has_converged: false, iterations: max_iterations }
+}
+
+// Whether two networks have the same reserves, and offer the same calls to the same trunks.
+pub spec fn are_loaded_alike(a: Network, b: Network) -> Bool {
+  a.reserved == b.reserved and a.routes.size == b.routes.size and every at, route in a.routes {
+    other = b.routes[at]
+    route.via == other.via
+      and route.class == other.class
+      and identical(route.traffic, other.traffic)
+  }
+}
+
+// An hour's figures depend only on the circuits, and on that hour's own traffic and reserves.
+pub proof fn only_load_matters(a: Network, b: Network, circuits: List<Size>, max_iterations: Size) {
+  require are_loaded_alike(a, b), circuits.size == a.trunks.size
+  claim identical(solve(a, circuits, max_iterations), solve(b, circuits, max_iterations))
+
+  ends_alike(a, b, circuits, max_iterations, 0)
 }

@@ -69,6 +69,15 @@ fn main() -> u8 {
     }
   }
 
+  // An hour's figures, as planned and today, are those of solving that hour by itself.
+  claim before print_report(shown, solutions, _) {
+    any search.find_plan(_, allowed, _) returned _ {
+      shown.plan.is_solved_in(allowed) and every hour, network in shown.plan.hours.networks {
+        identical(solutions[hour], fixed_point.solve(network, network.installed(), allowed))
+      }
+    }
+  }
+
   // `Needed for` has exactly the hours that need a module, and at least one for each that's
   // ordered.
   claim before print_report(shown, _, listed) {

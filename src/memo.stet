@@ -52,6 +52,8 @@ pub fn Memo.new(network: Network, circuits: [Size]) -> Memo {
 
 // It still starts from no blocking, so it converges just when the plain solver does.
 pub fn solve(network: Network, circuits: [Size], max_iterations: Size, known: Memo) -> Solution {
+  require circuits.size == network.trunks.size
+
   claim same as fixed_point.solve
 
   var blocking = List.filled(network.trunks.size, ByClass {})

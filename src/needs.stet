@@ -34,13 +34,17 @@ pub spec fn is_exact(
 
   if accepted.order[trunk] == 0 { return listed.is_empty() }
   fewer = accepted.order.with_item_at(trunk, accepted.order[trunk] - 1)
-  not listed.is_empty() and every hour, network in accepted.hours.networks {
+  not listed.is_empty() and is_rising(listed) and every hour, network in accepted.hours.networks {
     if listed.has(hour) {
       is_rejected(network, fewer, max_iterations)
     } else {
       plan.is_acceptable(network, fewer, max_iterations)
     }
   }
+}
+
+pub spec fn is_rising(hours: [Size]) -> Bool {
+  every at in 1..hours.size { hours[at - 1] < hours[at] }
 }
 
 // Whether no plan can be made of the order, given that blocking is monotone.
@@ -66,6 +70,16 @@ fn hours_needing(
   var fewer = copy accepted.order, needing = List<Size>()
   fewer[trunk] -= 1
   for hour, network in accepted.hours.networks {
+    invariant every earlier in needing { earlier < hour }
+    invariant is_rising(needing)
+    invariant every earlier in 0..hour {
+      if needing.has(earlier) {
+        is_rejected(accepted.hours.networks[earlier], fewer, max_iterations)
+      } else {
+        plan.is_acceptable(accepted.hours.networks[earlier], fewer, max_iterations)
+      }
+    }
+
     // The bound saves a solution, and usually settles the hour in which the trunk is busiest.
     can_spare = bounds.may_be_enough(network, trunk, fewer[trunk])
       and is_enough(network, fewer, max_iterations, memos[hour])

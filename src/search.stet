@@ -20,7 +20,7 @@ type Search {
   steps: List<Size>,  // how many modules to move at a time on each trunk
   best: JointPlan,
 }
-  claim identical(@best.hours, @hours)
+  claim identical(@best.hours, @hours) and @best.is_solved_in(@max_iterations)
   claim bounds.is_lower_bound(@hours, @least)
   claim @steps.size == @hours.trunks.size and every step in @steps { step >= 1 }
   claim every method {
@@ -79,7 +79,9 @@ pub spec fn is_stalled(hours: BusyHours, order: Order, max_iterations: Size, fir
 
 // `effort` limits the last stage, which tries every order that might still be cheaper.
 pub fn find_plan(hours: BusyHours, max_iterations: Size, effort: u32) -> Found {
-  claim if succeeds { identical(result.plan.hours, hours) }
+  claim if succeeds {
+    identical(result.plan.hours, hours) and result.plan.is_solved_in(max_iterations)
+  }
 
   // No network is refused for any other reason than the one that the engineer is given.
   claim if fails failure {
@@ -125,7 +127,10 @@ fn first_steps(hours: BusyHours) -> List<Size> {
 // Fails if some hour's calculation doesn't converge for the order that it ends with.
 fn add(hours: BusyHours, steps: [Size], take order: Order, max_iterations: Size) -> JointPlan {
   from hours
-  claim if succeeds { identical(result.hours, hours) }
+  claim if succeeds {
+    identical(result.hours, hours) and result.is_solved_in(max_iterations)
+  }
+
   claim if fails failure {
     any last: Order { is_stalled(hours, last, max_iterations, failure.hour) }
   }
