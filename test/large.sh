@@ -1,6 +1,6 @@
 #!/bin/sh
-# Plans a national network of 500 trunks and 5,000 routes, and checks every printed figure
-# against a solution that awk works out from the network file.
+# Plans a national network of 500 trunks and 5,000 routes, with no hours and with two, and checks
+# every printed figure against a solution that awk works out from the network file.
 set -eu
 
 awk 'BEGIN {
@@ -15,9 +15,8 @@ awk 'BEGIN {
   }
 }' > network
 
-"$PROGRAM" network > report
-
-LC_ALL=C awk '
+# Checks the order list, and the tables of `hour`, which is empty if the file declares none.
+checker='
   function abs(x) { return x < 0 ? -x : x }
   function check(holds, what) { if (!holds) { print what; failed = 1 } }
 
@@ -63,11 +62,18 @@ LC_ALL=C awk '
     } while (change > 1e-10)
   }
 
+  function value(list,    items, i, item) {
+    for (i = split(list, items, ","); i > 0; i--)
+      if (split(items[i], item, ":") == 2 && item[1] == hour) return item[2]
+    return list
+  }
+
   BEGIN { trunks = routes = 0 }
 
-  FILENAME == "network" {
+  $1 == "hour" { next }
+  FILENAME != "report" {
     split("", field)
-    for (i = 3; i <= NF; i++) { split($i, pair, "="); field[pair[1]] = pair[2] }
+    for (i = 3; i <= NF; i++) { split($i, pair, "="); field[pair[1]] = value(pair[2]) }
     if ($1 == "trunk") {
       position[$2] = trunks
       installed[trunks] = planned[trunks] = field["installed"] + 0
@@ -87,16 +93,18 @@ LC_ALL=C awk '
   }
 
   NF == 0 { table = ""; next }
+  $1 == "Hour" { section = $2; next }
   table == "" { table = $1; next }
   $1 == "Total" { total = $2; next }
   table == "Order" {
     t = position[$1]
     check($2 ~ /^[1-9][0-9]*$/ && $3 == 30 * $2 && $4 == price[t] && $5 == $2 * price[t], $0)
     planned[t] += 30 * $2
+    is_needed[t] = index("," $6 ",", "," hour ",") > 0
     cost += $2 * price[t]
   }
-  table == "Trunk" { trunk_row[trunk_rows++] = $0 }
-  table == "Route" { route_row[route_rows++] = $0 }
+  section == hour && table == "Trunk" { trunk_row[trunk_rows++] = $0 }
+  section == hour && table == "Route" { route_row[route_rows++] = $0 }
 
   END {
     check(trunk_rows == 500 && route_rows == 5000, "rows are missing")
@@ -122,16 +130,30 @@ LC_ALL=C awk '
       check($5 + 0 <= $6 + 0, $1 " misses its target")
     }
 
-    # No module can be left out. Each try needs a new solution, so this samples the trunks.
+    # The hour needs just the modules that are listed for it, and an unnamed hour needs them all.
+    # Each try takes a new solution, so this samples the trunks.
     for (t = 0; t < trunks; t += 25) {
       if (planned[t] == installed[t]) continue
       planned[t] -= 30
       solve(planned)
       misses = 0
       for (r = 0; r < routes; r++) misses += 100 * (1 - passing(r, -1)) > target[r] + 0
-      check(misses > 0, "t" t " has a module to spare")
+      check((misses > 0) == is_needed[t], "with less on t" t ", " misses " routes miss")
       planned[t] += 30
     }
     exit failed
   }
-' network report
+'
+
+"$PROGRAM" network > report
+LC_ALL=C awk -v hour= "$checker" network report
+
+awk 'BEGIN { print "hour day\nhour evening" } {
+  sub(/reserved=/, "&evening:" NR % 3 ",day:")
+  sub(/traffic=/, "&evening:" NR % 41 ",day:")
+  sub(/target=1%/, "target=day:1%,evening:2%")
+  print
+}' network > hours
+
+"$PROGRAM" hours > report
+for hour in day evening; do LC_ALL=C awk -v hour=$hour "$checker" hours report; done

@@ -21,6 +21,9 @@ expect_text() {
 expect_exit 0 "$PROGRAM" "$(dirname "$0")/../examples/sverige.txt"
 expect_text out 'Plan accepted'
 
+expect_exit 0 "$PROGRAM" "$(dirname "$0")/../examples/day-and-evening.txt"
+expect_text out 'Hour evening'
+
 if [ -c /dev/full ]; then
   expect_exit 3 sh -c '"$0" "$1" > /dev/full' "$PROGRAM" "$(dirname "$0")/../examples/sverige.txt"
   expect_text err 'the output is incomplete'
