@@ -64,18 +64,11 @@ proof fn cost_changes(trunks: [Trunk], before: [Size], after: [Size], trunk: Siz
   if count > 0 { cost_changes(trunks, before, after, trunk, count - 1) }
 }
 
-proof fn more_costs_more(trunks: [Trunk], fewer: [Size], more: [Size]) {
-  require fewer.size == more.size == trunks.size, every at in 0..more.size { fewer[at] <= more[at] }
-  claim plan.exact_cost(trunks, fewer) <= plan.exact_cost(trunks, more)
-}
-
 proof fn later_choices_cost_more(walk: Walk) {
   claim every rival: JointPlan {
     if bounds.apply_to_all(walk.hours, rival) and walk.has_ahead(rival.order) {
       plan.exact_cost(walk.hours.trunks, rival.order) >= walk.cost
     }
-  } by {
-    more_costs_more(walk.hours.trunks, walk.order, rival.order)
   }
 }
 
