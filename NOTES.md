@@ -33,5 +33,5 @@ None.
 - A `traffic`, `target` or `reserved` that has a colon in it is read as a list of hours.
 - Once there is a plan, a cheaper order whose calculation doesn't converge is passed over. The plan
   is then not called the cheapest, unless that order is known to miss a target in some hour.
-- If only today's circuits fail to converge, the plan stands, and that hour's Today column shows `?`.
+- If only today's circuits fail to converge, the plan stands, and that hour's Today shows `?`.
 - The same file and options always give the same plan.

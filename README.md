@@ -53,6 +53,63 @@ Give `-` as the file to read standard input.
 | `target` | The highest chance of blocking that the route may have. The `%` is required. |
 | `class` | `priority` calls may take any free circuit. `ordinary` if left out. |
 
+## Several busy hours
+
+For one order that serves several hours, declare each with a line `hour NAME`, anywhere in the file.
+The name can't have a colon. `traffic`, `target` and `reserved` then each take one value for all
+hours, or a list that names every hour exactly once, in any order, such as
+`target=day:1%,evening:2%`. This is examples/day-and-evening.txt:
+
+    hour day
+    hour evening
+
+    trunk north installed=30 module=30 price=39000
+    trunk south installed=30 module=30 price=31000
+
+    route through via=north,south traffic=day:11,evening:14 target=5%
+    route up      via=north       traffic=day:8,evening:19  target=2%
+    route down    via=south       traffic=day:36,evening:22 target=1%
+
+Each hour is solved by itself on the same circuits, and has to converge and meet its own targets.
+The report has one order list, and then the hours in the order declared:
+
+    Order for  Modules  Circuits  SEK each        SEK  Needed for
+    north            1        30  39000.00   39000.00  evening
+    south            2        60  31000.00   62000.00  day
+    Total                                   101000.00
+
+    Hour day
+
+    Trunk  Installed  Planned  Reserved  Erlangs   Ordinary   Priority
+    north         30       60         0    19.00  0.000000%  0.000000%
+    south         30       90         0    47.00  0.000001%  0.000001%
+
+    Route    Class     Erlangs       Today    Planned  Target
+    through  ordinary    11.00  39.160381%  0.000001%      5%
+    up       ordinary     8.00   0.016174%  0.000000%      2%
+    down     ordinary    36.00  39.150539%  0.000001%      1%
+
+    Hour evening
+
+    Trunk  Installed  Planned  Reserved  Erlangs   Ordinary   Priority
+    north         30       60         0    33.00  0.000723%  0.000723%
+    south         30       90         0    36.00  0.000000%  0.000000%
+
+    Route    Class     Erlangs       Today    Planned  Target
+    through  ordinary    14.00  31.192414%  0.000723%      5%
+    up       ordinary    19.00  13.481472%  0.000723%      2%
+    down     ordinary    22.00  20.470692%  0.000000%      1%
+
+    Plan accepted: the calculation converged, and every route meets its target.
+    No cheaper order meets every target.
+
+`Needed for` names the hours that would miss a target, or not converge, with one module fewer on
+that trunk and the rest of the order unchanged.
+
+Several hours take about as long as that many separate runs. On four cores, 500 trunks and 5,000
+routes took 3.8 seconds for three hours, against 3.6 for three runs, and 28 seconds for 24 hours,
+against 30. With 2,000 trunks, four hours took 35 seconds, against 25.
+
 ## How it plans
 
 Blocking comes from the Erlang fixed point, the usual approximation that treats trunks as blocking
@@ -60,25 +117,26 @@ independently. Starting from the fewest modules that each trunk could get by wit
 the best buy until every route is within target, exchanges modules between neighboring trunks, and
 trims what can be spared. It then goes through the orders that might still be cheaper. On a small
 network that usually finishes, and the last line says that none is. Otherwise it stops early, and
-says that a cheaper order may exist.
+says that a cheaper order may exist. Every stage looks at all the hours together.
 
 500 trunks and 5,000 routes take 2 to 20 seconds, and twice the trunks about four times as long.
 Routes of over 100,000 erlangs can take many minutes, even on a few trunks and with `--effort 0`.
 
 | Option | Default | Meaning |
 |-|-|-|
-| `--effort N` | 300 | How long that last stage may go on. 300 is about a second, and 0 skips it. |
-| `--max-iterations N` | 10000 | When to give up on solving the fixed point. |
+| `--effort N` | 300 | How long that last stage may go on. 300 is about a second for each hour, and 0 skips it. |
+| `--max-iterations N` | 10000 | When to give up on solving one hour's fixed point. |
 
-The exit code is 0 for an accepted plan, 1 if the calculation didn't converge (no plan is printed),
-2 for bad input, and 3 if the report couldn't be written. A closed pipe ends it quietly, with 141.
+The exit code is 0 for an accepted plan, 1 if the calculation didn't converge (no plan is printed,
+and the first such hour is named), 2 for bad input, and 3 if the report couldn't be written.
+A closed pipe ends it quietly, with 141.
 
 ## What's proved and what's tested
 
 The claims about blocking are stated in the formulas of src/textbook.stet, which call none of the
 code. Those about which orders would be accepted use the program's own solver, with the same
-`--max-iterations`. The proofs start from the network as it was read, and say nothing of a run that
-panics or never ends.
+`--max-iterations`. The proofs start from each hour's network as it was read, and say nothing of a
+run that panics or never ends. What they say of a plan holds in every hour, with the same order.
 
 Proved, for every input:
 - In a plan, each trunk has its installed circuits plus a whole number of modules, and never fewer
@@ -95,10 +153,16 @@ Proved, for every input:
   was read. An order's row is given the plan's modules, circuits and cost, a trunk's row its planned
   circuits, thinned traffic and blocking, and a route's row its blocking today and as planned. A
   figure for today comes from a converged solution for the installed circuits.
+- An hour's figures, today and as planned, are those of solving that hour by itself. For the same
+  paths, classes and `--max-iterations`, they depend only on the circuits and on that hour's traffic
+  and reserves.
+- An hour that `Needed for` leaves out would converge and meet its targets with one module fewer on
+  that trunk. The hours that it has come once each, in the order declared.
 - The rows made for the order list are one for each trunk that gets modules, and their total. The
   report ends by saying that no order is cheaper only if the search ruled them all out.
-- The search gives up on a network only if there's an order whose calculation doesn't converge, and
-  has every route within its target where it stops.
+- The search gives up on a network only if there's an order whose calculation doesn't converge in
+  some hour, and has every route within its target where it stops, in every hour. It picks the
+  first hour that doesn't converge for that order.
 - The exit code is 0 only after the whole report or the help, and 1 only if the search gave up.
 
 Checked on every run, with a proof that no plan can be made without passing the check:
@@ -106,11 +170,14 @@ Checked on every run, with a proof that no plan can be made without passing the 
   those formulas give for its thinned traffic.
 - Each route's calculated blocking is at most its own target, and so is the formula's, apart from
   rounding.
+- `Needed for` has at least one hour for each trunk that gets modules.
 
 Proved, given that more circuits or less traffic never raise a trunk's blocking by over 3e-12:
-- No single module of a plan can be left out, with the rest still accepted.
+- No single module of a plan can be left out, with the rest still accepted in every hour.
+- An hour that `Needed for` has would miss a target, or not converge, with one module fewer.
 - When the report says that no cheaper order meets every target, no cheaper one would be accepted.
-  This leaves out an order that buys a module for a trunk that would block nothing without it.
+  This leaves out an order that buys a module for a trunk that would block nothing without it, in
+  any hour.
 
 Only tested:
 - That assumption, on small trunks and on random ones of up to 4e9 erlangs. Also, that a module on a
@@ -121,11 +188,14 @@ Only tested:
 - That the solver converges and the search ends, and that the exhaustive stage finishes on the
   tests' small networks.
 - That an order isn't called the cheapest when a cheaper one couldn't be solved.
-- Reading the file and the options.
+- Reading the file and the options, including which hour gets which value of a list.
+- That an hour is given its own name in `Needed for`, over its tables and when there's no plan.
 - Which rows the other two tables have, the rows' other cells, the layout, and how numbers are
   written. Every printed figure is compared with the model on generated networks, and with a
-  solution in awk on one of 500 trunks.
+  solution in awk on one of 500 trunks, both with and without hours.
 
-The two proofs that rest on the assumption have tests that don't. Modules are taken out of plans for
+The proofs that rest on the assumption have tests that don't. Modules are taken out of plans for
 up to 30 trunks, for heavy traffic, and for a sample of the 500 trunks. The cheapest order is
 compared with trying every order on up to six trunks, and on 27 that fall into nine separate parts.
+For several hours, it's compared with trying every order on up to three trunks, and `Needed for` is
+compared with the model, and with awk for a sample of the 500 trunks.

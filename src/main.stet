@@ -78,8 +78,7 @@ fn main() -> u8 {
     }
   }
 
-  // `Needed for` has exactly the hours that need a module, and at least one for each that's
-  // ordered.
+  // `Needed for` has exactly the hours that need a trunk's last module, and is never empty.
   claim before print_report(shown, _, listed) {
     not shown.plan.hours.are_named() or any search.find_plan(_, allowed, _) returned _ {
       needs.are_exact(shown.plan, allowed, listed)

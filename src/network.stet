@@ -1,4 +1,4 @@
-// The trunk groups and the call routes that an engineer lists.
+// The trunk groups and the call routes that an engineer lists, as they are in one busy hour.
 import ./erlang { ByClass, Class }
 
 pub type Kronor = Decimal(2)

@@ -1,5 +1,5 @@
-// What it takes for an order to be accepted. The search may propose any order, but only `accept`
-// can make a Plan of it, and only a Plan is ever printed.
+// What it takes for an order to be accepted in one hour. Only `accept` can make a Plan of it, and
+// the JointPlan that is printed needs one for every hour.
 import ./erlang { ByClass }
 import ./fixed_point
 import ./network { Network, Route, Trunk }

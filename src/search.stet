@@ -53,8 +53,7 @@ pub spec fn has_no_spare_module(found: JointPlan, max_iterations: Size) -> Bool 
   }
 }
 
-// Whether the order's calculation ends with no route over its target, and converged or not as
-// given.
+// Whether the calculation ends with no route over its target, and with this `has_converged`.
 pub spec fn ends_within_targets(
   network: Network,
   order: Order,
