@@ -1,7 +1,10 @@
 # Notes
 
 ## Open questions about the spec
-None.
+- What should happen when no order fits? The ticket on `max` doesn't say. Rules 1 and 9 leave no
+  plan to print, so it exits with 1, and names a route that ran out of room.
+- What does a `max` below `installed` mean? No plan could keep both rules 4 and 9, so the file is
+  refused, with 2 and the line, even if no route uses that trunk.
 
 ## Rules that must always hold
 1. I'm never given a plan in which one of my routes misses its own blocking target, in any hour.
@@ -13,6 +16,8 @@ None.
 7. An hour's figures depend only on the circuits and on that hour's own traffic and reserves.
 8. Every trunk that I order for is needed in at least one hour, and `Needed for` tells me exactly
    which.
+9. No plan gives a trunk more circuits than its `max`.
+10. When I'm told that no order is cheaper, no cheaper order that fits would be accepted.
 
 ## Other rules
 - A route is one fixed path, and a call that is blocked on it is lost.
@@ -21,7 +26,8 @@ None.
 - A route that is exactly on its target meets it. The comparison is made before rounding.
 - A route with no traffic is still held to its target, so it needs a usable circuit on each trunk.
 - A trunk may reserve more circuits than it has. The reserve doesn't grow when modules are added.
-- There's no ceiling on how far a trunk may grow.
+- An order that fits may leave a trunk small so that less traffic reaches a full one. So I'm told
+  that no order fits only if all were ruled out, and otherwise that one may yet be found.
 - A price is above 0, with at most two decimals. A target is above 0% and at most 100%, with at most
   six. Circuit counts and traffic in the file are at most 4294967295.
 - Names are case-sensitive, and have no ASCII space, comma, `=` or `#`. An accented letter is the
