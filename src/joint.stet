@@ -32,7 +32,7 @@ pub fn accept(hours: BusyHours, order: Order, max_iterations: Size) -> JointPlan
 
   claim if succeeds { result.order == order and identical(result.hours, hours) }
 
-  // It's rejected only if some hour doesn't converge or misses a target.
+  // It's rejected only if it doesn't fit, or some hour doesn't converge or misses a target.
   claim if succeeds { result.is_solved_in(max_iterations) }
   claim if is_acceptable(hours, order, max_iterations) { succeeds }
   claim every other: JointPlan {

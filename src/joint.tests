@@ -28,3 +28,10 @@ test "each hour has to converge, and gets all the iterations for itself" {
   expect accept(hours, [0, 0], enough).cost() == 0
   expect accept(hours, [0, 0], enough - 1) fails :not_converged
 }
+
+test "a trunk may be planned exactly up to its ceiling, and no further" {
+  (ceiling, most) = each((1, 0), (2, 0), (3, 1), (4, 1), (5, 2), (4_294_967_295, 2_147_483_647))
+  hours = samples.with_ceilings(samples.hours_of([easy, easy]), [u32(ceiling)])
+  expect accept(hours, [Size(most)], 10).order == [most]
+  expect accept(hours, [Size(most + 1)], 10) fails :over_max
+}

@@ -17,10 +17,26 @@ pub data Trunk {
   name: Text,
   installed: u32,
   module_size: ModuleSize,
-  price: Price,  // of one module
-}
+  price: Price,               // of one module
+  max_circuits: u32? = none,  // its ceiling, which counts the installed and reserved ones
+} where installed <= (max_circuits else installed)
 
 pub fn Trunk.circuits_with(self, modules: Size) -> Size { @installed + modules * @module_size }
+
+// How many modules there's room for, if the trunk has a ceiling.
+pub fn Trunk.most_modules(self) -> Size? {
+  @max_circuits.map(ceiling => Size((ceiling - @installed) / @module_size))
+}
+
+pub fn Trunk.has_room_for(self, modules: Size) -> Bool {
+  claim result == @is_within_max(Int(@installed) + modules * Int(@module_size))
+
+  if @most_modules() is some(most) { modules <= most } else { true }
+}
+
+pub spec fn Trunk.is_within_max(self, circuits: Int) -> Bool {
+  if @max_circuits is some(ceiling) { circuits <= ceiling } else { true }
+}
 
 // In öre.
 pub fn Trunk.cost_of(self, modules: Int) -> i128 { i128(@price.units) * modules }

@@ -26,6 +26,9 @@ pub type Plan {
   // No installed circuit is removed.
   claim every at, trunk in @network.trunks { @circuits[at] >= trunk.installed }
 
+  // No trunk gets more circuits than its `max`.
+  claim every at, trunk in @network.trunks { trunk.is_within_max(@circuits[at]) }
+
   // The calculation converged.
   claim fixed_point.is_fixed_point(@network, @circuits, @blocking)
   claim textbook.is_solution(@network, @circuits, @blocking)
@@ -78,10 +81,17 @@ pub proof fn reserve_is_not_counted(accepted: Plan, at: Size) {
   )
 }
 
-pub type Rejection = misses_target | not_converged
+pub type Rejection = over_max | misses_target | not_converged
 
-// Whether the order's calculation converges, with every route within its target.
+pub spec fn fits(trunks: [Trunk], order: [Size]) -> Bool {
+  order.size == trunks.size and every at, trunk in trunks {
+    trunk.is_within_max(Int(trunk.installed) + order[at] * Int(trunk.module_size))
+  }
+}
+
+// Whether the order fits, and its calculation converges with every route within its target.
 pub spec fn is_acceptable(network: Network, order: Order, max_iterations: Size) -> Bool {
+  if not fits(network.trunks, order) { return false }
   if not (circuits_with(network, order) returns _) { return false }
   circuits = circuits_with(network, order)
   if not (fixed_point.solve(network, circuits, max_iterations) returns _) { return false }
@@ -98,7 +108,7 @@ pub fn accept(network: Network, take order: Order, max_iterations: Size) -> Plan
     result.order == old order and identical(result.network, network)
   }
 
-  // It's rejected only if it doesn't converge or misses a target.
+  // It's rejected only if it doesn't fit, doesn't converge or misses a target.
   claim if succeeds { result.is_solved_in(max_iterations) }
   claim if is_acceptable(network, old order, max_iterations) { succeeds }
   claim every other: Plan {
@@ -107,6 +117,10 @@ pub fn accept(network: Network, take order: Order, max_iterations: Size) -> Plan
         and other.is_solved_in(max_iterations) {
       succeeds
     }
+  }
+
+  for at, trunk in network.trunks {
+    if not trunk.has_room_for(order[at]) { fail Rejection.over_max }
   }
 
   circuits = circuits_with(network, order)

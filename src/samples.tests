@@ -2,7 +2,7 @@
 import random
 import ./busy_hours { BusyHours }
 import ./input
-import ./network { Network }
+import ./network { Network, Trunk }
 
 // The network of a file that declares no hours.
 pub fn network_of(file: Str) -> Network { input.parse(file).networks[0] }
@@ -10,6 +10,13 @@ pub fn network_of(file: Str) -> Network { input.parse(file).networks[0] }
 // The hours h0, h1 and so on, from a separate file for each.
 pub fn hours_of(files: [Text]) -> BusyHours {
   BusyHours(List.filled_by(files.size, hour => "h{hour}"), files.map(file => network_of(file)))
+}
+
+// The same hours, with each trunk's `max` as listed.
+pub fn with_ceilings(hours: BusyHours, ceilings: [u32?]) -> BusyHours {
+  trunks =
+    List.filled_by(ceilings.size, at => Trunk { ..hours.trunks[at], max_circuits: ceilings[at] })
+  BusyHours(hours.names, hours.networks.map(hour => Network(trunks, hour.reserved, hour.routes)))
 }
 
 fn pick(edit rng: random.Rng, choices: [Text]) -> Text { choices[rng.below(choices.size)] }
