@@ -1,6 +1,6 @@
-// Goes through every order that is cheaper than a known one, by branch and bound. That settles a
-// small network. For a large one it stops after a fixed amount of work, and not of time, so that
-// the same file always gives the same plan.
+// Goes through every order that fits and is cheaper than any known one, by branch and bound. That
+// settles a small network. For a large one it stops after a fixed amount of work, and not of time,
+// so that the same file always gives the same plan.
 import ./bounds
 import ./busy_hours { BusyHours }
 import ./erlang { ByClass }
@@ -12,8 +12,8 @@ import ./plan { Order, Plan, Rejection }
 part proofs/exhaustive
 
 pub data Outcome {
-  order: Order,       // the cheapest that was found, or else the known one
-  is_cheapest: Bool,  // whether every cheaper order was ruled out
+  order: Order?,      // the cheapest that was found, or else the known one
+  is_cheapest: Bool,  // whether every cheaper order was ruled out, or every order if there's none
 }
 
 // The trunks before `at` have their modules chosen, and those after it are at their least.
@@ -30,6 +30,7 @@ type Walk {
   claim every blocking in @best_case { blocking.size == @order.size }
   claim bounds.is_lower_bound(@hours, @least)
   claim @cost == plan.exact_cost(@hours.trunks, @order)
+  claim every trunk in 0..@at { @hours.trunks[trunk].has_room_for(@order[trunk]) }
   claim every hour, network in @hours.networks {
     every trunk in 0..@at {
       is_best_case_for(network, trunk, @order[trunk], @best_case[hour][trunk])
@@ -51,6 +52,16 @@ pub spec fn is_least_cost(hours: BusyHours, max_iterations: Size, cost: Int) -> 
   }
 }
 
+// Whether no order would be accepted that is cheaper than `best`, or none at all if that's none.
+pub spec fn is_unbeaten(hours: BusyHours, max_iterations: Size, best: Order?) -> Bool {
+  every rival: JointPlan {
+    if is_contender(hours, max_iterations, rival) {
+      best is some(order)
+        and plan.exact_cost(hours.trunks, rival.order) >= plan.exact_cost(hours.trunks, order)
+    }
+  }
+}
+
 pub spec fn is_contender(hours: BusyHours, max_iterations: Size, rival: JointPlan) -> Bool {
   bounds.is_rival(hours, max_iterations, rival)
     and every trunk in 0..rival.order.size { not is_idle_in_every_hour(rival, trunk) }
@@ -68,29 +79,33 @@ const work_per_effort = 1_000_000
 pub fn improve(
   hours: BusyHours,
   least: [Size],
-  known: [Size],
+  known: Order?,
   max_iterations: Size,
   effort: u32,
 ) -> Outcome {
   require hours.trunks.size > 0
   proved require bounds.is_lower_bound(hours, least)
 
-  claim if result.is_cheapest {
-    is_least_cost(hours, max_iterations, plan.exact_cost(hours.trunks, result.order))
-  }
-
-  claim result.order == known or joint.is_acceptable(hours, result.order, max_iterations)
+  claim if result.is_cheapest { is_unbeaten(hours, max_iterations, result.order) }
+  claim result.order == known
+    or (result.order is some(order) and joint.is_acceptable(hours, order, max_iterations))
 
   var outcome = Outcome { order: known, is_cheapest: true }
-  var to_beat = plan.cost_of(hours.trunks, known)
+  var to_beat = known.map(order => plan.cost_of(hours.trunks, order))
   var walk = Walk(hours, least), work_left = Int(effort) * work_per_effort
   loop {
     invariant identical(walk.hours, hours)
-      and to_beat == plan.exact_cost(hours.trunks, outcome.order)
-    invariant outcome.order == known or joint.is_acceptable(hours, outcome.order, max_iterations)
+    invariant if to_beat is some(cost) {
+      outcome.order is some(order) and cost == plan.exact_cost(hours.trunks, order)
+    }
+
+    invariant outcome.order == known
+      or (outcome.order is some(order) and joint.is_acceptable(hours, order, max_iterations))
     invariant if outcome.is_cheapest { walk.has_passed_none_under(max_iterations, to_beat) }
 
-    while walk.cost >= to_beat or walk.has_idle_module() {
+    while (to_beat is some(cost) and walk.cost >= cost)
+        or not walk.fits()
+        or walk.has_idle_module() {
       invariant identical(walk.hours, hours)
       invariant if outcome.is_cheapest { walk.has_passed_none_under(max_iterations, to_beat) }
 
@@ -125,6 +140,8 @@ pub fn improve(
 // Returns any reason to reject the order, and the iterations that were spent. An hour that
 // converges and misses a target rules the order out, even if another hour couldn't be solved.
 fn judge(hours: BusyHours, order: Order, max_iterations: Size) -> (Rejection?, Int) {
+  proved require plan.fits(hours.trunks, order)
+
   claim if result.0 is none { joint.is_acceptable(hours, order, max_iterations) }
   claim every rival: JointPlan {
     if bounds.is_rival(hours, max_iterations, rival) and rival.order == order { result.0 is none }
@@ -194,6 +211,8 @@ fn Walk.try_choice_in(edit self, hour: Size) -> Bool {
   network.routes_over[@at].all(at => bounds.may_meet_target(network.routes[at], @best_case[hour]))
 }
 
+fn Walk.fits(self) -> Bool { @hours.trunks[@at].has_room_for(@order[@at]) }
+
 // Whether the current trunk would block nothing in any hour without its last module.
 fn Walk.has_idle_module(self) -> Bool {
   claim every rival: JointPlan {
@@ -219,6 +238,7 @@ fn Walk.add_module(edit self) {
 
 fn Walk.go_on(edit self) {
   require @at + 1 < @order.size
+  proved require @fits()
   proved require every hour in 0..@best_case.size { @has_best_case(hour) }
 
   claim every rival: JointPlan {

@@ -27,6 +27,15 @@ test "doesn't call an order the cheapest if it ran out of effort, or couldn't so
   expect not improve(lenient, [0, 0, 0], [0, 1, 0], 1, 1).is_cheapest
 }
 
+test "with no order to start from, finds the cheapest that fits or rules them all out" {
+  roomy = samples.with_ceilings(input.parse(pair), [60, none, 59])
+  expect improve(roomy, [0, 0, 0], none, 100, 1) == Outcome { order: [1, 0, 0], is_cheapest: true }
+
+  full = samples.with_ceilings(input.parse(pair), [59, none, 59])
+  expect improve(full, [0, 0, 0], none, 100, 1) == Outcome { order: none, is_cheapest: true }
+  expect improve(full, [0, 0, 0], none, 100, 0) == Outcome { order: none, is_cheapest: false }
+}
+
 // Whether the model accepts an order that begins with `chosen` and adds less than `budget` öre.
 fn model_has_order(hours: BusyHours, chosen: List<Size>, budget: i128) -> Bool {
   if chosen.size == hours.trunks.size { return model.worst_excess(hours, chosen) < -1e-10 }
@@ -96,6 +105,10 @@ fn least_cost(hours: BusyHours, chosen: List<Size>, limit: i128) -> i128 {
   least
 }
 
+fn cost_in(hours: BusyHours, outcome: Outcome) -> i128? {
+  outcome.order.map(order => plan.cost_of(hours.trunks, order))
+}
+
 test "trying every cheaper order finds none on five and six trunks" {
   set_time_limit(120s)
   seed = each(0..12)
@@ -107,7 +120,7 @@ test "trying every cheaper order finds none on five and six trunks" {
   // From a poor start, the exhaustive stage has to find that order by itself.
   poor = found.plan.order.map(modules => Size(modules + 1))
   outcome = improve(hours, bounds.least_order(hours), poor, 10_000, 100)
-  expect outcome.is_cheapest and plan.cost_of(hours.trunks, outcome.order) == found.plan.cost()
+  expect outcome.is_cheapest and cost_in(hours, outcome) == found.plan.cost()
 }
 
 // Parts that share no route are independent, so the cheapest order is the cheapest for each part.
@@ -164,7 +177,7 @@ test "no cheaper order serves several hours" (seed: u64, trunks: Few, routes: Fe
 
   poor = found.plan.order.map(modules => Size(modules + 1))
   outcome = improve(hours, bounds.least_order(hours), poor, 10_000, 100)
-  expect outcome.is_cheapest and plan.cost_of(hours.trunks, outcome.order) == found.plan.cost()
+  expect outcome.is_cheapest and cost_in(hours, outcome) == found.plan.cost()
 }
 
 test "a cheaper order that can't be solved in one hour is ruled out only if another misses" {

@@ -104,7 +104,7 @@ pub fn find_plan(hours: BusyHours, max_iterations: Size, effort: u32) -> Found {
   var search = Search { hours, max_iterations, least, steps, best }
   search.refine()
   outcome = exhaustive.improve(hours, search.least, search.best.order, max_iterations, effort)
-  if search.adopt(outcome.order) { search.refine() }
+  if outcome.order is some(order) and search.adopt(order) { search.refine() }
   Found { plan: search.best, is_cheapest: outcome.is_cheapest }
 }
 

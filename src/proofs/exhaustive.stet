@@ -37,10 +37,10 @@ spec fn Walk.has_ahead(self, order: [Size]) -> Bool {
   @agrees(order, @at) and order[@at] >= @order[@at]
 }
 
-spec fn Walk.has_passed_none_under(self, max_iterations: Size, cost: Int) -> Bool {
+spec fn Walk.has_passed_none_under(self, max_iterations: Size, to_beat: i128?) -> Bool {
   every rival: JointPlan {
     if is_contender(@hours, max_iterations, rival) and @has_passed(rival.order) {
-      plan.exact_cost(@hours.trunks, rival.order) >= cost
+      to_beat is some(cost) and plan.exact_cost(@hours.trunks, rival.order) >= cost
     }
   }
 }
