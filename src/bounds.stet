@@ -162,6 +162,7 @@ pub fn may_meet_target(route: Route, best_cases: [ByClass]) -> Bool {
 }
 
 // With fewer modules than these, a trunk would make a route miss in some hour, all by itself.
+// They always fit, since a trunk that needs more than it has room for is only filled.
 pub fn least_order(hours: BusyHours) -> Order {
   claim is_lower_bound(hours, result)
 
@@ -195,7 +196,9 @@ fn least_modules(network: Network, trunk: Size) -> Size {
     if apply_to(network, rival) { result <= rival.order[trunk] }
   }
 
-  smallest_where(modules => may_be_enough(network, trunk, modules))
+  smallest_where(modules => {
+    not network.trunks[trunk].has_room_for(modules + 1) or may_be_enough(network, trunk, modules)
+  })
 }
 
 // Whether the routes over a trunk might meet their targets if no other trunk blocked anything.

@@ -4,13 +4,14 @@
 import cli
 import io
 import system
+import ./busy_hours { BusyHours }
 import ./exhaustive
 import ./fixed_point { Solution }
 import ./input
 import ./needs
 import ./plan
 import ./report
-import ./search { Found }
+import ./search { Found, NoRoom, NotConverged }
 
 type Iterations = u32 where it >= 1
 
@@ -43,6 +44,24 @@ table Failure | exit_code: u8 {
 
 fn stop(failure: Failure, message: Str) -> u8 {
   io.report(failure.exit_code, "trunks: {system.unquoted_line(message)}")
+}
+
+fn not_converged_reason(hours: BusyHours, hour: Size, limit: Iterations) -> Text {
+  when = if hours.are_named() { " for hour {hours.names[hour]}" } else { "" }
+  "the calculation{when} didn't converge with --max-iterations {limit}"
+}
+
+fn no_room_reason(hours: BusyHours, no_room: NoRoom) -> Text {
+  miss = no_room.miss
+  when = if hours.are_named() { " in hour {hours.names[miss.hour]}" } else { "" }
+  outlook = if no_room.is_certain {
+    "No order that fits meets every target."
+  } else {
+    "More --effort or --max-iterations may find an order that fits."
+  }
+
+  route = hours.networks[miss.hour].routes[miss.route]
+  "max leaves too little room for route {route.name}{when}. {outlook}"
 }
 
 fn print_report(found: Found, today: [Solution], needed_for: [List<Size>]) fails io.Error {
@@ -104,9 +123,12 @@ fn main() -> u8 {
 
   limit = options.max_iterations
   found = search.find_plan(hours, limit, options.effort) catch e {
-    when = if hours.are_named() { " for hour {hours.names[e.hour]}" } else { "" }
-    message = "no plan: the calculation{when} didn't converge with --max-iterations {limit}"
-    return stop(:no_plan, message)
+    reason = match e {
+      NotConverged(stalled) => not_converged_reason(hours, stalled.hour, limit)
+      NoRoom(no_room) => no_room_reason(hours, no_room)
+    }
+
+    return stop(:no_plan, "no plan: {reason}")
   }
 
   today = hours.networks.map(network => fixed_point.solve(network, network.installed(), limit))

@@ -34,6 +34,11 @@ pub fn Trunk.has_room_for(self, modules: Size) -> Bool {
   if @most_modules() is some(most) { modules <= most } else { true }
 }
 
+// `modules` and a step more, or as much of the step as there's room for.
+pub fn Trunk.step_up(self, modules: Size, step: Size) -> Size {
+  if @most_modules() is some(most) { min(modules + step, most) } else { modules + step }
+}
+
 pub spec fn Trunk.is_within_max(self, circuits: Int) -> Bool {
   if @max_circuits is some(ceiling) { circuits <= ceiling } else { true }
 }

@@ -7,11 +7,18 @@ import ./fixed_point { Solution }
 import ./joint { JointPlan }
 import ./network { Network }
 import ./plan { Order }
-import ./sketch { Sketch }
+import ./sketch { Miss, Sketch }
 
 // `is_cheapest` says that every cheaper order was ruled out.
 pub data Found { plan: JointPlan, is_cheapest: Bool }
 pub data NotConverged { hour: Size }
+
+// No order that fits was found to meet every target. `miss` is a route that ran out of room, and
+// `is_certain` says that every order was ruled out.
+pub data NoRoom { miss: Miss, is_certain: Bool }
+
+// Adding came to an order whose full trunks alone keep these routes over their targets.
+data Stuck { misses: List<Miss> }
 
 type Search {
   hours: read BusyHours,
@@ -83,8 +90,13 @@ pub fn find_plan(hours: BusyHours, max_iterations: Size, effort: u32) -> Found {
   }
 
   // No network is refused for any other reason than the one that the engineer is given.
-  claim if fails failure {
+  claim if fails NotConverged(failure) {
     any order: Order { is_stalled(hours, order, max_iterations, failure.hour) }
+  }
+
+  claim if fails NoRoom(_) { hours.trunks.any(trunk => trunk.max_circuits is not none) }
+  claim if fails NoRoom(failure) {
+    not failure.is_certain or exhaustive.is_unbeaten(hours, max_iterations, none)
   }
 
   // The engineer is never told to buy a module that the plan would be accepted without.
@@ -99,7 +111,14 @@ pub fn find_plan(hours: BusyHours, max_iterations: Size, effort: u32) -> Found {
 
   least = bounds.least_order(hours)
   steps = first_steps(hours)
-  best = add(hours, steps, least, max_iterations)
+  best = add(hours, steps, least, max_iterations) catch Stuck(stuck) {
+    // Another order may yet fit, if it lets less traffic through to the full trunks.
+    walked = exhaustive.improve(hours, least, none, max_iterations, effort)
+    order = walked.order else fail NoRoom { miss: stuck.misses[0], is_certain: walked.is_cheapest }
+    joint.accept(hours, order, max_iterations) catch plan.Rejection(_) {
+      panic("the exhaustive stage only finds orders that are accepted")
+    }
+  }
 
   var search = Search { hours, max_iterations, least, steps, best }
   search.refine()
@@ -123,14 +142,14 @@ fn first_steps(hours: BusyHours) -> List<Size> {
 
 // Adds to the order until every route meets its target in every hour. More circuits on one trunk
 // let more traffic through to the others, so this may take several rounds.
-// Fails if some hour's calculation doesn't converge for the order that it ends with.
+// Fails if it gets Stuck, or if some hour doesn't converge for the order that it ends with.
 fn add(hours: BusyHours, steps: [Size], take order: Order, max_iterations: Size) -> JointPlan {
   from hours
   claim if succeeds {
     identical(result.hours, hours) and result.is_solved_in(max_iterations)
   }
 
-  claim if fails failure {
+  claim if fails NotConverged(failure) {
     any last: Order { is_stalled(hours, last, max_iterations, failure.hour) }
   }
 
@@ -149,6 +168,7 @@ fn add(hours: BusyHours, steps: [Size], take order: Order, max_iterations: Size)
     // Overload converges slowly, but even an unfinished solution shows where to add.
     var draft = Sketch(hours, steps, order, trials.map(trial => trial.solution.blocking))
     draft.add_for(draft.all_misses())
+    if draft.order == order { fail Stuck { misses: draft.all_misses() } }
     order = draft.order
   }
 }
@@ -209,9 +229,12 @@ fn Search.exchange(edit self, trunks: [Size]) -> Bool {
   @exchange(trunks[half..]) or has_improved
 }
 
-// The order with what it takes to meet every target, unless that doesn't converge.
+// The order with what it takes to meet every target, unless that doesn't fit or doesn't converge.
 fn Search.completed(self, order: Order) -> Order? {
-  found = add(@hours, @steps, order, @max_iterations) catch NotConverged(_) { return none }
+  found = add(@hours, @steps, order, @max_iterations) catch NotConverged(_) | Stuck(_) {
+    return none
+  }
+
   found.order
 }
 

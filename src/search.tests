@@ -165,3 +165,43 @@ test "buys one module for both hours, where each alone would buy a cheaper one o
   hours = samples.hours_of([day, evening])
   expect find_plan(hours, 10_000, 0).plan.order == [1, 0, 0]
 }
+
+const pair = """
+  trunk cheap installed=30 module=30 price=1
+  trunk dear installed=30 module=30 price=1000
+  route r via=cheap,dear traffic=20 target=1%
+  """
+
+test "goes on with a dearer trunk when the cheap one is full" {
+  (ceiling, order) = each((30, [0, 1]), (59, [0, 1]), (60, [1, 0]))
+  hours = samples.with_ceilings(input.parse(pair), [u32(ceiling), none])
+  expect find_plan(hours, 10_000, 0).plan.order == order
+}
+
+test "says that no order fits only once they're all ruled out" {
+  hours = samples.with_ceilings(
+    samples.hours_of([pair.replace("1%", "2%"), pair.replace("1%", "1.55%")]),
+    [30, 30],
+  )
+  miss = Miss { hour: 1, route: 0 }
+  expect no_room(hours, 1) == NoRoom { miss, is_certain: true }
+  expect no_room(hours, 0) == NoRoom { miss, is_certain: false }
+}
+
+fn no_room(hours: BusyHours, effort: u32) -> NoRoom? {
+  _ = find_plan(hours, 10_000, effort) catch NoRoom(failure) { return failure }
+  none
+}
+
+test "a trunk that has room for less than a step is filled to its last module" {
+  hours = input.parse("""
+    trunk cheap installed=0 module=1 price=0.01
+    trunk dear installed=0 module=1 price=1000000
+    route r via=cheap,dear traffic=10000 target=0.1%
+    """)
+  ceiling = bounds.least_order(hours)[0] + 25
+  expect first_steps(hours)[0] > 25
+
+  found = find_plan(samples.with_ceilings(hours, [u32(ceiling), none]), 10_000, 0).plan
+  expect found.order[0] == ceiling
+}

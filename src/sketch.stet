@@ -47,7 +47,11 @@ fn Hour.new(network: Network, steps: [Size], order: [Size], blocking: [ByClass])
 
   loads = List.filled_by(order.size, trunk => fixed_point.offered_load(network, blocking, trunk))
   blocking_if_grown = List.filled_by(order.size, trunk => {
-    network.blocking_with(trunk, order[trunk] + steps[trunk], loads[trunk])
+    network.blocking_with(
+      trunk,
+      network.trunks[trunk].step_up(order[trunk], steps[trunk]),
+      loads[trunk],
+    )
   })
 
   Hour { network, loads, blocking, blocking_if_grown }
@@ -55,9 +59,10 @@ fn Hour.new(network: Network, steps: [Size], order: [Size], blocking: [ByClass])
 
 fn Sketch.resize(edit self, trunk: Size, modules: Size) {
   @order[trunk] = modules
+  grown = @grown(trunk)
   for edit hour in @hours {
     hour.blocking[trunk] = hour.blocking_with(trunk, modules)
-    hour.blocking_if_grown[trunk] = hour.blocking_with(trunk, modules + @steps[trunk])
+    hour.blocking_if_grown[trunk] = hour.blocking_with(trunk, grown)
   }
 }
 
@@ -65,7 +70,13 @@ fn Hour.blocking_with(self, trunk: Size, modules: Size) -> ByClass {
   @network.blocking_with(trunk, modules, @loads[trunk])
 }
 
-fn Sketch.step_cost(self, trunk: Size) -> i128 { @trunks[trunk].cost_of(@steps[trunk]) }
+fn Sketch.grown(self, trunk: Size) -> Size { @trunks[trunk].step_up(@order[trunk], @steps[trunk]) }
+
+fn Sketch.is_full(self, trunk: Size) -> Bool { not @trunks[trunk].has_room_for(@order[trunk] + 1) }
+
+fn Sketch.step_cost(self, trunk: Size) -> i128 {
+  @trunks[trunk].cost_of(@grown(trunk) - @order[trunk])
+}
 
 fn Hour.misses(self, route: Size) -> Bool {
   not plan.meets_target(@network.routes[route], @blocking)
@@ -94,15 +105,25 @@ fn Sketch.misses_over(self, trunk: Size) -> List<Miss> {
 }
 
 // Adds modules, the best buy first, until the routes in `missing` meet their targets or it has made
-// `max_moves`. They have to be able to meet them without more on the trunk `except`.
+// `max_moves`. It adds nothing to `except`, and nothing for a route that there's no room for.
 pub fn Sketch.add_for(edit self, take missing: List<Miss>, except: Size? = none) {
+  missing.retain(miss => @has_room_for(miss, except))
   for _ in 0..max_moves {
     if missing.is_empty() { return }
     trunk =
       @best_buy(missing, except) else panic("a route that misses its target is blocked somewhere")
-    @resize(trunk, @order[trunk] + @steps[trunk])
+    @resize(trunk, @grown(trunk))
     missing.retain(miss => @hours[miss.hour].misses(miss.route))
+    if @is_full(trunk) { missing.retain(miss => @has_room_for(miss, except)) }
   }
+}
+
+// Whether the route would meet its target if the trunks that can still grow blocked nothing.
+fn Sketch.has_room_for(self, miss: Miss, except: Size?) -> Bool {
+  hour = @hours[miss.hour]
+  route = hour.network.routes[miss.route]
+  fixed = route.via.filter(trunk => except == trunk or @is_full(trunk))
+  fixed.is_empty() or plan.meets_target(Route { ..route, via: fixed }, hour.blocking)
 }
 
 // The trunk where one more step does most for the missing routes of all hours, for each krona.
@@ -120,6 +141,8 @@ fn Sketch.best_buy(edit self, missing: [Miss], except: Size?) -> Size? {
     }
   }
 
+  gains.retain((trunk, _) => not @is_full(trunk))
+
   // One step may gain nothing measurable on a swamped trunk, so a tie goes to the most blocked.
   gains.entry_list()
     .max_by(gain => {
@@ -136,6 +159,7 @@ fn shortfall(route: Route, blocking: [ByClass]) -> F64 {
 // and keeps whichever saves money.
 pub fn Sketch.exchange_around(edit self, trunk: Size) {
   if @with_step_less(trunk) is some(other) and other.cost() < @cost() { self = other }
+  if @is_full(trunk) { return }
   other = @with_step_more(trunk)
   if other.cost() < @cost() { self = other }
 }
@@ -167,7 +191,7 @@ fn Hour.is_enough_alone(self, trunk: Size) -> Bool {
 }
 
 fn Sketch.with_step_more(take self, trunk: Size) -> Sketch {
-  @resize(trunk, @order[trunk] + @steps[trunk])
+  @resize(trunk, @grown(trunk))
   @trim_around([trunk])
   self
 }
