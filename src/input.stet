@@ -1,7 +1,7 @@
 // Reads a network file, in which each line is blank, a comment, an hour, a trunk or a route:
 //
 //   hour NAME
-//   trunk NAME installed=N [reserved=N] module=N price=KRONOR
+//   trunk NAME installed=N [reserved=N] [max=N] module=N price=KRONOR
 //   route NAME via=TRUNK,TRUNK traffic=ERLANGS target=PERCENT% [class=priority]
 //
 // `reserved`, `traffic` and `target` may list a value for each hour, as HOUR:VALUE,HOUR:VALUE.
@@ -25,6 +25,7 @@ fn Hours.count(self) -> Size { max(@names.size, 1) }
 table Field | expected: Str {
   installed | "a whole number of circuits, from 0 to 4294967295"
   reserved  | "a whole number of circuits, from 0 to 4294967295"
+  max       | "a whole number of circuits, from 0 to 4294967295"
   module    | "a whole number of circuits, from 1 to 4294967295"
   price     | "kronor above 0 with at most two decimals, such as 42000.50"
   via       | "names of trunks with only commas between them"
@@ -119,11 +120,17 @@ fn read_hours(entries: [Entry]) -> Hours {
 fn read_trunk(take entry: Entry, hours: Hours) -> (Trunk, List<u32>) {
   installed = entry.required(:installed, read_circuits)
   reserved = entry.hourly(:reserved, hours, read_circuits) else List.filled(hours.count(), u32(0))
+  max_circuits = entry.optional(:max, read_circuits)
+  if max_circuits is some(ceiling) and ceiling < installed {
+    fail entry.mistake("max={ceiling} is below installed={installed}")
+  }
+
   trunk = Trunk {
     name: copy entry.name,
     installed,
     module_size: entry.required(:module, text => ModuleSize.of(try read_circuits(text))),
     price: entry.required(:price, text => Price.of(try Kronor.read(text))),
+    max_circuits,
   }
 
   entry.refuse_unread_fields()

@@ -4,7 +4,7 @@ import ./samples
 const sample = """
   route larm via=b,växjö traffic=2.5 target=0.01% class=priority  # ahead of its trunks
 
-  trunk växjö installed=60 reserved=3 module=30 price=42000.50
+  trunk växjö installed=60 reserved=3 module=30 price=42000.50 max=120
   trunk b price=7 module=1 installed=0
   route b via=b traffic=0 target=100%
   """
@@ -25,7 +25,7 @@ fn mistake_after(was: Str, now: Str, file: Str = sample) -> Text {
 test "reads every field, with either kind of line ending" {
   network = parse(each(sample, "\u{feff}" + sample.replace("\n", "\r\n"))).networks[0]
   expect network.trunks == [
-    Trunk { name: "växjö", installed: 60, module_size: 30, price: 42000.50 },
+    Trunk { name: "växjö", installed: 60, module_size: 30, price: 42000.50, max_circuits: 120 },
     Trunk { name: "b", installed: 0, module_size: 1, price: 7 },
   ]
   expect network.reserved == [3, 0]
@@ -40,6 +40,7 @@ test "refuses a value that is out of range or ambiguous" {
   (field, good, bad) = each(
     ("installed", "60", each("-1", "1.5", "4294967296", "")),
     ("reserved", "3", "-1"),
+    ("max", "120", each("-1", "90.5", "4294967296", "", "none")),
     ("module", "30", "0"),
     ("price", "42000.50", each("0", "-5", "1.005", "42,000", "1e30")),
     ("via", "b,växjö", each("", "b,")),
@@ -65,6 +66,11 @@ test "says what is wrong, and on which line" {
   expect mistake_after("trunk b", "trunk") == "4: the trunk needs a name, with no = or comma in it"
   expect mistake_after("larm", "\u{1b}[2J") == "1: the line has a control character"
   expect mistake_after("\n", "\r") == "1: the line has a control character"
+}
+
+test "a ceiling can be anything from the installed circuits up" {
+  expect mistake_after("max=120", each("max=60", "max=4294967295")) == "accepted"
+  expect mistake_after("max=120", "max=59") == "3: trunk växjö: max=59 is below installed=60"
 }
 
 test "refuses a file that has no routes or isn't UTF-8" {

@@ -19,8 +19,11 @@ type Iterations = u32 where it >= 1
 //
 // FILE, or - for standard input, has a line for each trunk group and each route:
 //
-//   trunk NAME installed=N [reserved=N] module=N price=KRONOR
+//   trunk NAME installed=N [reserved=N] [max=N] module=N price=KRONOR
 //   route NAME via=TRUNK,TRUNK traffic=ERLANGS target=PERCENT% [class=priority]
+//
+// max is the most circuits that a trunk can have in all, counting the installed and reserved ones.
+// No module is ordered that would take it past that. A trunk without max has no ceiling.
 //
 // For one order that serves several busy hours, declare each with a line `hour NAME`. Then traffic,
 // target and reserved each take one value for all hours, or a list that names every hour once:
