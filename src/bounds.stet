@@ -1,5 +1,5 @@
 // What holds of every acceptable order, which tells the search where it needn't look.
-import ./busy_hours { BusyHours }
+import ./busy_hours { BusyHours, Miss }
 import ./erlang { ByClass }
 import ./fixed_point
 import ./joint { JointPlan }
@@ -159,6 +159,40 @@ pub fn may_meet_target(route: Route, best_cases: [ByClass]) -> Bool {
   }
 
   fixed_point.route_blocking(route, best_cases) <= route.allowed_blocking() + margin_for(route)
+}
+
+// A route whose trunks' ceilings rule out every order, however far the other trunks grow.
+pub fn out_of_reach(hours: BusyHours) -> Miss? {
+  claim if result is not none {
+    every rival: JointPlan { not apply_to_all(hours, rival) }
+  }
+
+  if not hours.has_ceiling() { return none }
+  for hour, network in hours.networks {
+    if out_of_reach_in(network) is some(route) { return Miss { hour, route } }
+  }
+
+  none
+}
+
+fn out_of_reach_in(network: Network) -> Size? {
+  claim if result is not none {
+    every rival: Plan { not apply_to(network, rival) }
+  }
+
+  best_cases = List.filled_by(network.trunks.size, trunk => best_case_when_full(network, trunk))
+  network.routes.find_where(route => not may_meet_target(route, best_cases))
+}
+
+fn best_case_when_full(network: Network, trunk: Size) -> ByClass {
+  require trunk < network.trunks.size
+
+  claim every rival: Plan {
+    if apply_to(network, rival) { is_best_case(result, rival.blocking[trunk]) }
+  }
+
+  most = network.trunks[trunk].most_modules() else return ByClass {}
+  best_case(network, trunk, most)
 }
 
 // With fewer modules than these, a trunk would make a route miss in some hour, all by itself.

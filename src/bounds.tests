@@ -58,3 +58,17 @@ test "a module on a trunk that blocks nothing changes no figure" (
   expect fixed_point.solve(hours.networks[0], plan.circuits_with(hours.networks[0], order), 10_000)
     == before
 }
+
+test "a route is out of reach if its trunks block too much when they're full" {
+  hours = input.parse("""
+    trunk a installed=10 reserved=5 module=1 price=1
+    trunk b installed=0 module=1 price=1
+    route quiet via=a traffic=0 target=100%
+    route r via=a,b traffic=20 target=1%
+    """)
+  miss = Miss { hour: 0, route: 1 }
+  expect out_of_reach(samples.with_ceilings(hours, [35, none])) is none
+  expect out_of_reach(samples.with_ceilings(hours, [34, none])) == miss
+  expect out_of_reach(samples.with_ceilings(hours, [35, 30])) == miss
+  expect out_of_reach(samples.with_ceilings(hours, [none, 0])) == miss
+}

@@ -21,4 +21,9 @@ pub fn BusyHours.new(take names: List<Text>, take networks: List<Network>) -> Bu
 
 pub fn BusyHours.are_named(self) -> Bool { not @names.is_empty() }
 
+pub fn BusyHours.has_ceiling(self) -> Bool { @trunks.any(trunk => trunk.max_circuits is not none) }
+
 pub fn BusyHours.trunk_positions(self) -> List<Size> { @networks[0].trunk_positions() }
+
+// A route that is over its target in one hour.
+pub data Miss { hour: Size, route: Size }

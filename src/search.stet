@@ -1,13 +1,13 @@
 // Looks for the cheapest order that is accepted.
 import parallel
 import ./bounds
-import ./busy_hours { BusyHours }
+import ./busy_hours { BusyHours, Miss }
 import ./exhaustive
 import ./fixed_point { Solution }
 import ./joint { JointPlan }
 import ./network { Network }
 import ./plan { Order }
-import ./sketch { Miss, Sketch }
+import ./sketch { Sketch }
 
 // `is_cheapest` says that every cheaper order was ruled out.
 pub data Found { plan: JointPlan, is_cheapest: Bool }
@@ -108,6 +108,8 @@ pub fn find_plan(hours: BusyHours, max_iterations: Size, effort: u32) -> Found {
       plan.exact_cost(hours.trunks, result.plan.order),
     )
   }
+
+  if bounds.out_of_reach(hours) is some(miss) { fail NoRoom { miss, is_certain: true } }
 
   least = bounds.least_order(hours)
   steps = first_steps(hours)

@@ -1,6 +1,6 @@
 // A quick estimate of what changing an order would do. The traffic on each trunk is held as it was
 // at the last solution, so a change to one trunk needs no iteration.
-import ./busy_hours { BusyHours }
+import ./busy_hours { BusyHours, Miss }
 import ./erlang { ByClass }
 import ./fixed_point
 import ./network { Network, Route, Trunk }
@@ -24,9 +24,6 @@ type Hour {
   blocking: List<ByClass>,
   blocking_if_grown: List<ByClass>,  // with one more step
 }
-
-// A route that is over its target in one hour.
-pub data Miss { hour: Size, route: Size }
 
 // `blocking` has each hour's solution for `order`.
 pub fn Sketch.new(
