@@ -7,6 +7,7 @@ import ./fixed_point { Solution }
 import ./joint { JointPlan }
 import ./network { Network }
 import ./plan { Order }
+import ./relief
 import ./sketch { Sketch }
 
 // `is_cheapest` says that every cheaper order was ruled out.
@@ -18,7 +19,7 @@ pub data NotConverged { hour: Size }
 pub data NoRoom { miss: Miss, is_certain: Bool }
 
 // Adding came to an order whose full trunks alone keep these routes over their targets.
-data Stuck { misses: List<Miss> }
+pub data Stuck { order: Order, misses: List<Miss>, shortfall: F64 }
 
 type Search {
   hours: read BusyHours,
@@ -114,12 +115,7 @@ pub fn find_plan(hours: BusyHours, max_iterations: Size, effort: u32) -> Found {
   least = bounds.least_order(hours)
   steps = first_steps(hours)
   best = add(hours, steps, least, max_iterations) catch Stuck(stuck) {
-    // Another order may yet fit, if it lets less traffic through to the full trunks.
-    walked = exhaustive.improve(hours, least, none, max_iterations, effort)
-    order = walked.order else fail NoRoom { miss: stuck.misses[0], is_certain: walked.is_cheapest }
-    joint.accept(hours, order, max_iterations) catch plan.Rejection(_) {
-      panic("the exhaustive stage only finds orders that are accepted")
-    }
+    relief.find_plan(hours, steps, least, stuck, max_iterations, effort)
   }
 
   var search = Search { hours, max_iterations, least, steps, best }
@@ -143,9 +139,16 @@ fn first_steps(hours: BusyHours) -> List<Size> {
 }
 
 // Adds to the order until every route meets its target in every hour. More circuits on one trunk
-// let more traffic through to the others, so this may take several rounds.
+// let more traffic through to the others, so this may take several rounds. The trunk
+// `last_resort` only grows when no other can help.
 // Fails if it gets Stuck, or if some hour doesn't converge for the order that it ends with.
-fn add(hours: BusyHours, steps: [Size], take order: Order, max_iterations: Size) -> JointPlan {
+pub fn add(
+  hours: BusyHours,
+  steps: [Size],
+  take order: Order,
+  max_iterations: Size,
+  last_resort: Size? = none,
+) -> JointPlan {
   from hours
   claim if succeeds {
     identical(result.hours, hours) and result.is_solved_in(max_iterations)
@@ -169,8 +172,13 @@ fn add(hours: BusyHours, steps: [Size], take order: Order, max_iterations: Size)
 
     // Overload converges slowly, but even an unfinished solution shows where to add.
     var draft = Sketch(hours, steps, order, trials.map(trial => trial.solution.blocking))
-    draft.add_for(draft.all_misses())
-    if draft.order == order { fail Stuck { misses: draft.all_misses() } }
+    misses = draft.all_misses()
+    draft.add_for(misses, except: last_resort)
+    if draft.order == order { draft.add_for(misses) }
+    if draft.order == order {
+      fail Stuck { order, misses, shortfall: draft.total_shortfall() }
+    }
+
     order = draft.order
   }
 }

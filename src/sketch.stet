@@ -90,6 +90,10 @@ pub fn Sketch.all_misses(self) -> List<Miss> {
   missing
 }
 
+pub fn Sketch.total_shortfall(self) -> F64 {
+  @hours.sum(hour => hour.network.routes.sum(route => shortfall(route, hour.blocking)))
+}
+
 fn Sketch.misses_over(self, trunk: Size) -> List<Miss> {
   var missing = List<Miss>()
   for at, hour in @hours {

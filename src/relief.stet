@@ -1,0 +1,83 @@
+// Looks for an order that fits, after adding got stuck on full trunks. There may still be one,
+// since a full trunk blocks less if its neighbors let less traffic through to it.
+import ./bounds
+import ./busy_hours { BusyHours }
+import ./exhaustive
+import ./joint { JointPlan }
+import ./plan { Order }
+import ./search { NoRoom, NotConverged, Stuck }
+
+pub fn find_plan(
+  hours: BusyHours,
+  steps: [Size],
+  least: Order,
+  stuck: Stuck,
+  max_iterations: Size,
+  effort: u32,
+) -> JointPlan {
+  from hours
+  proved require bounds.is_lower_bound(hours, least)
+
+  hold_back(hours, steps, least, stuck, max_iterations) catch Stuck(closest) {
+    walked = exhaustive.improve(hours, least, none, max_iterations, effort)
+    order = walked.order
+      else fail NoRoom { miss: closest.misses[0], is_certain: walked.is_cheapest }
+    joint.accept(hours, order, max_iterations) catch plan.Rejection(_) {
+      panic("the exhaustive stage only finds orders that are accepted")
+    }
+  }
+}
+
+// Takes a step off each trunk that feeds a full one, makes up for that elsewhere, and keeps what
+// comes closer to the targets. Fails with the closest once not even a single module helps.
+fn hold_back(
+  hours: BusyHours,
+  take steps: List<Size>,
+  least: Order,
+  take closest: Stuck,
+  max_iterations: Size,
+) -> JointPlan {
+  from hours
+  claim if succeeds {
+    identical(result.hours, hours) and result.is_solved_in(max_iterations)
+  }
+
+  claim if fails NotConverged(failure) {
+    any last: Order { search.is_stalled(hours, last, max_iterations, failure.hour) }
+  }
+
+  loop {
+    before = closest.shortfall
+    for trunk in hours.trunk_positions() {
+      if closest.order[trunk] == least[trunk] or not feeds_full_trunk(hours, closest, trunk) {
+        continue
+      }
+
+      var order = copy closest.order
+      order[trunk] = max(order[trunk] - steps[trunk], least[trunk])
+      return search.add(
+        hours,
+        steps,
+        order,
+        max_iterations,
+        last_resort: trunk,
+      ) catch Stuck(other) {
+        if other.shortfall < closest.shortfall { closest = other }
+        continue
+      }
+    }
+
+    if closest.shortfall < before { continue }
+    if steps.all(step => step == 1) { fail closest }
+    for edit step in steps { step = step.ceil_div(2) }
+  }
+}
+
+// Whether some route over this trunk goes on to a full one that a missing route uses.
+fn feeds_full_trunk(hours: BusyHours, stuck: Stuck, trunk: Size) -> Bool {
+  layout = hours.networks[0]
+  layout.neighbors([trunk]).any(other => {
+    not hours.trunks[other].has_room_for(stuck.order[other] + 1)
+      and stuck.misses.any(miss => layout.routes[miss.route].via.has(other))
+  })
+}
