@@ -23,6 +23,11 @@ pub fn BusyHours.are_named(self) -> Bool { not @names.is_empty() }
 
 pub fn BusyHours.has_ceiling(self) -> Bool { @trunks.any(trunk => trunk.max_circuits is not none) }
 
+pub fn BusyHours.without_ceilings(self) -> BusyHours {
+  trunks = @trunks.map(trunk => Trunk { ..trunk, max_circuits: none })
+  BusyHours(@names, @networks.map(hour => Network(trunks, hour.reserved, hour.routes)))
+}
+
 pub fn BusyHours.trunk_positions(self) -> List<Size> { @networks[0].trunk_positions() }
 
 // A route that is over its target in one hour.

@@ -20,12 +20,29 @@ pub fn find_plan(
 
   hold_back(hours, steps, least, stuck, max_iterations) catch Stuck(closest) {
     walked = exhaustive.improve(hours, least, none, max_iterations, effort)
-    order = walked.order
-      else fail NoRoom { miss: closest.misses[0], is_certain: walked.is_cheapest }
-    joint.accept(hours, order, max_iterations) catch plan.Rejection(_) {
-      panic("the exhaustive stage only finds orders that are accepted")
+    no_room = NoRoom {
+      miss: closest.misses[0],
+      is_certain: walked.is_cheapest and walked.order is none,
     }
+
+    if no_room.is_certain { fail no_room }
+
+    order =
+      walked.order else order_without_ceilings(hours, max_iterations, effort) else fail no_room
+    joint.accept(hours, order, max_iterations) catch plan.Rejection(_) { fail no_room }
   }
+}
+
+// The last thing to try, so that a plan is never lost to ceilings that it fits.
+fn order_without_ceilings(hours: BusyHours, max_iterations: Size, effort: u32) -> Order? {
+  require hours.has_ceiling()
+
+  unlimited = hours.without_ceilings()
+  found = search.find_plan(unlimited, max_iterations, effort) catch NotConverged(_) | NoRoom(_) {
+    return none
+  }
+
+  found.plan.order
 }
 
 // Takes a step off each trunk that feeds a full one, makes up for that elsewhere, and keeps what

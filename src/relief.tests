@@ -1,5 +1,8 @@
 import ./input
 import ./model
+import ./samples
+
+type Many = Int where 1 <= it <= 30
 
 test "leaves a cheap trunk small, so that a full one isn't swamped" {
   hours = input.parse("""
@@ -25,4 +28,37 @@ test "holds back by less than a step, where only a few sizes will do" {
   found = search.find_plan(hours, 10_000, 0).plan
   expect model.worst_excess(hours, found.order) <= 0.0
   expect model.worst_excess(hours, [0, found.order[1] + 5]) > 0.0
+}
+
+test "falls back on the order that it would give with no ceilings" {
+  hours = input.parse("""
+    trunk a installed=0 reserved=2 module=2 price=6
+    trunk b installed=3 reserved=12 module=1 price=1
+    trunk full installed=3 reserved=2 max=52 module=1 price=15
+    route r0 via=full,a traffic=7.5 target=2% class=priority
+    route r1 via=b traffic=7.5 target=2% class=priority
+    route r2 via=full,b,a traffic=25 target=1% class=priority
+    route r3 via=full,b traffic=12 target=40%
+    """)
+  expect search.find_plan(hours, 10_000, 0).plan.plans[0].circuits == [50, 54, 52]
+}
+
+test "a plan is never lost to ceilings that it fits" (
+  seed: u64,
+  trunks: Many,
+  routes: Many,
+  is_capped: [Bool; 30],
+) {
+  unlimited = samples.random_hours(seed, trunks, routes)
+  effort: u32 = each(0, 1)
+  known = search.find_plan(unlimited, 10_000, effort).plan
+  ceilings = List.filled_by(trunks, at => if is_capped[at] {
+    u32.of(known.plans[0].circuits[at])
+  } else {
+    none
+  })
+
+  hours = samples.with_ceilings(unlimited, ceilings)
+  found = search.find_plan(hours, 10_000, effort)
+  expect not found.is_cheapest or found.plan.cost() <= known.cost()
 }
