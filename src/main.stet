@@ -54,17 +54,17 @@ fn not_converged_reason(hours: BusyHours, hour: Size, limit: Iterations) -> Text
   "the calculation{when} didn't converge with --max-iterations {limit}"
 }
 
-fn no_room_reason(hours: BusyHours, no_room: NoRoom) -> Text {
+fn no_room_reason(hours: BusyHours, no_room: NoRoom, limit: Iterations) -> Text {
   miss = no_room.miss
-  when = if hours.are_named() { " in hour {hours.names[miss.hour]}" } else { "" }
-  outlook = if no_room.is_certain {
-    "No order that fits meets every target."
-  } else {
-    "More --effort or --max-iterations may find an order that fits."
+  outlook = match no_room.outlook {
+    :ruled_out => "No order that fits meets every target."
+    :open => "More --effort or --max-iterations may find an order that fits."
+    :unsolved => return not_converged_reason(hours, miss.hour, limit)
   }
 
   route = hours.networks[miss.hour].routes[miss.route]
-  "max leaves too little room for route {route.name}{when}. {outlook}"
+  when = if hours.are_named() { " in hour {hours.names[miss.hour]}" } else { "" }
+  "the search reached max with route {route.name} still over its target{when}. {outlook}"
 }
 
 fn print_report(found: Found, today: [Solution], needed_for: [List<Size>]) fails io.Error {
@@ -128,7 +128,7 @@ fn main() -> u8 {
   found = search.find_plan(hours, limit, options.effort) catch e {
     reason = match e {
       NotConverged(stalled) => not_converged_reason(hours, stalled.hour, limit)
-      NoRoom(no_room) => no_room_reason(hours, no_room)
+      NoRoom(no_room) => no_room_reason(hours, no_room, limit)
     }
 
     return stop(:no_plan, "no plan: {reason}")

@@ -675,8 +675,18 @@ test "prints no plan if no order fits, and names the route" with scenarios {
       ". More --effort or --max-iterations may find an order that fits.",
     ),
   )
-  stderr = "trunks: no plan: max leaves too little room for route hard{ending}\n"
+  stderr = "trunks: no plan: the search reached max with route hard still over its target{ending}\n"
   with_tool(() => {
     expect run_command(args, input: file) == CommandResult { exit_code: 1, stderr }
+  })
+}
+
+test "doesn't blame max for a miss in a calculation that didn't converge" with scenarios {
+  file = cramped.replace("1.55%", "1.57%")
+  stderr = "trunks: no plan: the calculation didn't converge with --max-iterations 1\n"
+  with_tool(() => {
+    expect run_command("- --max-iterations 1", input: file)
+      == CommandResult { exit_code: 1, stderr }
+    expect run_command("-", input: file).exit_code == 0
   })
 }

@@ -20,13 +20,10 @@ pub fn find_plan(
 
   hold_back(hours, steps, least, stuck, max_iterations) catch Stuck(closest) {
     walked = exhaustive.improve(hours, least, none, max_iterations, effort)
-    no_room = NoRoom {
-      miss: closest.misses[0],
-      is_certain: walked.is_cheapest and walked.order is none,
-    }
+    miss = closest.misses[0]
+    if walked.is_cheapest and walked.order is none { fail NoRoom { miss, outlook: :ruled_out } }
 
-    if no_room.is_certain { fail no_room }
-
+    no_room = NoRoom { miss, outlook: if closest.has_converged { :open } else { :unsolved } }
     order =
       walked.order else order_without_ceilings(hours, max_iterations, effort) else fail no_room
     joint.accept(hours, order, max_iterations) catch plan.Rejection(_) { fail no_room }

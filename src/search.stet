@@ -14,12 +14,17 @@ import ./sketch { Sketch }
 pub data Found { plan: JointPlan, is_cheapest: Bool }
 pub data NotConverged { hour: Size }
 
-// No order that fits was found to meet every target. `miss` is a route that ran out of room, and
-// `is_certain` says that every order was ruled out.
-pub data NoRoom { miss: Miss, is_certain: Bool }
+// No order that fits was found to meet every target. `miss` is a route that ran out of room.
+pub data NoRoom { miss: Miss, outlook: Outlook }
+
+pub type Outlook =
+  | ruled_out  // no order would be accepted
+  | open       // not every order was ruled out
+  | unsolved   // the route only missed in a calculation that didn't converge
 
 // Adding came to an order whose full trunks alone keep these routes over their targets.
-pub data Stuck { order: Order, misses: List<Miss>, shortfall: F64 }
+// `has_converged` is for the hour of the first.
+pub data Stuck { order: Order, misses: List<Miss>, shortfall: F64, has_converged: Bool }
 
 type Search {
   hours: read BusyHours,
@@ -97,7 +102,7 @@ pub fn find_plan(hours: BusyHours, max_iterations: Size, effort: u32) -> Found {
 
   claim if fails NoRoom(_) { hours.trunks.any(trunk => trunk.max_circuits is not none) }
   claim if fails NoRoom(failure) {
-    not failure.is_certain or exhaustive.is_unbeaten(hours, max_iterations, none)
+    failure.outlook != :ruled_out or exhaustive.is_unbeaten(hours, max_iterations, none)
   }
 
   // The engineer is never told to buy a module that the plan would be accepted without.
@@ -110,7 +115,7 @@ pub fn find_plan(hours: BusyHours, max_iterations: Size, effort: u32) -> Found {
     )
   }
 
-  if bounds.out_of_reach(hours) is some(miss) { fail NoRoom { miss, is_certain: true } }
+  if bounds.out_of_reach(hours) is some(miss) { fail NoRoom { miss, outlook: :ruled_out } }
 
   least = bounds.least_order(hours)
   steps = first_steps(hours)
@@ -176,7 +181,8 @@ pub fn add(
     draft.add_for(misses, except: last_resort)
     if draft.order == order { draft.add_for(misses) }
     if draft.order == order {
-      fail Stuck { order, misses, shortfall: draft.total_shortfall() }
+      has_converged = trials[misses[0].hour].solution.has_converged
+      fail Stuck { order, misses, shortfall: draft.total_shortfall(), has_converged }
     }
 
     order = draft.order

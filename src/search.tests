@@ -184,8 +184,8 @@ test "says that no order fits only once they're all ruled out" {
     [30, 30],
   )
   miss = Miss { hour: 1, route: 0 }
-  expect no_room(hours, 1) == NoRoom { miss, is_certain: true }
-  expect no_room(hours, 0) == NoRoom { miss, is_certain: false }
+  expect no_room(hours, 1) == NoRoom { miss, outlook: :ruled_out }
+  expect no_room(hours, 0) == NoRoom { miss, outlook: :open }
 }
 
 fn no_room(hours: BusyHours, effort: u32) -> NoRoom? {
