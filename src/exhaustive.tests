@@ -193,3 +193,53 @@ test "a cheaper order that can't be solved in one hour is ruled out only if anot
     expect improve(hours, [0, 0, 0], [0, 0, 1], 10, 1).is_cheapest == is_cheapest
   }
 }
+
+// What the cheapest order that fits costs by the model, with at most `most` modules on each trunk.
+fn model_least_cost(hours: BusyHours, chosen: List<Size>, most: [Size]) -> i128? {
+  if not model.fits(hours, chosen) { return none }
+  if chosen.size == most.size {
+    if model.worst_excess(hours, chosen) > 0.0 { return none }
+    return plan.cost_of(hours.trunks, chosen)
+  }
+
+  choices = List.filled_by(most[chosen.size] + 1, modules => chosen + [Size(modules)])
+  choices.filter_map(choice => model_least_cost(hours, choice, most)).min()
+}
+
+test "with ceilings, the plan is the model's cheapest, or the model has none either" {
+  set_time_limit(120s)
+  var dearer = 0, refused = 0
+  for count in 0..150 {
+    seed = u64(count)
+    trunks = 2 + count % 2
+    file = samples.merged(
+      seed,
+      samples.variations(seed, samples.tight_file(seed, trunks, 2), 1 + count / 2 % 2),
+    )
+    unlimited = input.parse(file)
+    known = search.find_plan(unlimited, 10_000, 100).plan
+
+    // One trunk loses its last module, though the lower bound doesn't say that it's needed.
+    least = bounds.least_order(unlimited)
+    short = unlimited.trunk_positions().find_where(at => known.order[at] > least[at]) else continue
+    circuits = known.plans[0].circuits
+    capped = input.parse(samples.capped_near(seed, file, circuits))
+    var ceilings = capped.trunks.map(trunk => trunk.max_circuits)
+    ceilings[short] = u32(circuits[short] - 1)
+    hours = samples.with_ceilings(unlimited, ceilings)
+
+    expected = model_least_cost(hours, [], known.order.map(modules => Size(modules + 4)))
+    found = search.find_plan(hours, 10_000, 100) catch search.NoRoom(failure) {
+      expect failure.outlook == :ruled_out and expected is none
+      refused += 1
+      continue
+    }
+
+    expect model.fits(hours, found.plan.order)
+    expect found.is_cheapest and expected == found.plan.cost()
+    if found.plan.cost() > known.cost() { dearer += 1 }
+  }
+
+  // The ceilings have to bite, or this would test little.
+  expect dearer >= 20 and refused >= 20
+}

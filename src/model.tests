@@ -79,6 +79,14 @@ pub fn circuits_with(network: Network, order: [Size]) -> List<Size> {
   })
 }
 
+pub fn fits(hours: BusyHours, order: [Size]) -> Bool {
+  for at, circuits in circuits_with(hours.networks[0], order) {
+    if hours.trunks[at].max_circuits is some(ceiling) and circuits > ceiling { return false }
+  }
+
+  true
+}
+
 // The most that any route is above its target, once the order is installed.
 fn excess_in(network: Network, order: [Size]) -> F64 {
   var worst = -1.0

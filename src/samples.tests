@@ -19,12 +19,26 @@ pub fn with_ceilings(hours: BusyHours, ceilings: [u32?]) -> BusyHours {
   BusyHours(hours.names, hours.networks.map(hour => Network(trunks, hour.reserved, hour.routes)))
 }
 
+// The file with a `max` on most trunks, within a few modules of these circuits.
+pub fn capped_near(seed: u64, file: Str, circuits: [Size]) -> Text {
+  var rng = random.new(seed), capped = "{file}"
+  for at, trunk in input.parse(file).trunks {
+    if rng.below(3) == 0 { continue }
+    size = Int(trunk.module_size)
+    ceiling = max(circuits[at] - size - 1 + rng.below(3 * size + 2), Int(trunk.installed))
+    capped = capped.replace("trunk {trunk.name} ", "trunk {trunk.name} max={ceiling} ")
+  }
+
+  capped
+}
+
 fn pick(edit rng: random.Rng, choices: [Text]) -> Text { choices[rng.below(choices.size)] }
 
 // What a generated network chooses from.
 data Mix {
   module_sizes: List<Text>,
   lowest_price: Int = 1,
+  installed: List<Text> = ["0", "3", "10", "30", "60"],
   traffic: List<Text> = ["0", "0.4", "3", "7.5", "12", "25"],
 }
 
@@ -49,6 +63,13 @@ pub fn coarse_hours(seed: u64, trunks: Size, routes: Size) -> BusyHours {
   input.parse(coarse_file(seed, trunks, routes))
 }
 
+// Its trunks are small enough to try every order, and one can often make up for another.
+pub fn tight_file(seed: u64, trunks: Size, routes: Size) -> Text {
+  mix = Mix { module_sizes: ["1", "1", "2"], installed: ["3", "6"], traffic: ["0.4", "1"] }
+  via = List.filled_by(trunks, at => "t{at}").join(",")
+  generate(seed, trunks, routes, mix) + "route long via={via} traffic=3 target=2%\n"
+}
+
 // Its traffic is heavy enough for the search to move several modules at a time.
 pub fn heavy_hours(seed: u64, trunks: Size, routes: Size) -> BusyHours {
   mix = Mix { module_sizes: ["1", "1", "2"], traffic: ["520", "700.5", "1100"] }
@@ -58,7 +79,7 @@ pub fn heavy_hours(seed: u64, trunks: Size, routes: Size) -> BusyHours {
 fn generate(seed: u64, trunks: Size, routes: Size, mix: Mix) -> Text {
   var rng = random.new(seed), text = ""
   for at in 0..trunks {
-    installed = pick(edit rng, ["0", "3", "10", "30", "60"])
+    installed = pick(edit rng, mix.installed)
     reserved = pick(edit rng, reserves)
     size = pick(edit rng, mix.module_sizes)
     price = mix.lowest_price + rng.below(20)

@@ -205,3 +205,24 @@ test "a trunk that has room for less than a step is filled to its last module" {
   found = find_plan(samples.with_ceilings(hours, [u32(ceiling), none]), 10_000, 0).plan
   expect found.order[0] == ceiling
 }
+
+test "by the model, a plan with ceilings fits, meets its targets and has nothing spare" (
+  seed: u64,
+  trunks: Few,
+  routes: Few,
+) {
+  file = samples.random_file(seed, trunks, routes)
+  unlimited = input.parse(file)
+  circuits = find_plan(unlimited, 10_000, 0).plan.plans[0].circuits
+  hours = input.parse(samples.capped_near(seed, file, circuits))
+  found = find_plan(hours, 10_000, each(0, 1)) catch NoRoom(failure) {
+    expect not model.fits(hours, order_for(file))
+    via = hours.networks[0].routes[failure.miss.route].via
+    expect via.any(trunk => hours.trunks[trunk].max_circuits is not none)
+    return
+  }
+
+  expect model.fits(hours, found.plan.order)
+  expect model.worst_excess(hours, found.plan.order) <= 1e-10
+  expect_no_spare_module(found.plan)
+}
