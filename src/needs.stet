@@ -91,6 +91,8 @@ fn hours_needing(
 }
 
 fn is_enough(network: Network, order: Order, max_iterations: Size, known: Memo) -> Bool {
+  proved require plan.fits(network.trunks, order)
+
   claim if result { plan.is_acceptable(network, order, max_iterations) }
   claim if not result { is_rejected(network, order, max_iterations) }
 

@@ -16,7 +16,20 @@ pub fn find_plan(
   effort: u32,
 ) -> JointPlan {
   from hours
+  require hours.has_ceiling()
   proved require bounds.is_lower_bound(hours, least)
+
+  claim if succeeds {
+    identical(result.hours, hours) and result.is_solved_in(max_iterations)
+  }
+
+  claim if fails NotConverged(failure) {
+    any last: Order { search.is_stalled(hours, last, max_iterations, failure.hour) }
+  }
+
+  claim if fails NoRoom(failure) {
+    failure.outlook != :ruled_out or exhaustive.is_unbeaten(hours, max_iterations, none)
+  }
 
   hold_back(hours, steps, least, stuck, max_iterations) catch Stuck(closest) {
     walked = exhaustive.improve(hours, least, none, max_iterations, effort)
@@ -32,8 +45,6 @@ pub fn find_plan(
 
 // The last thing to try, so that a plan is never lost to ceilings that it fits.
 fn order_without_ceilings(hours: BusyHours, max_iterations: Size, effort: u32) -> Order? {
-  require hours.has_ceiling()
-
   unlimited = hours.without_ceilings()
   found = search.find_plan(unlimited, max_iterations, effort) catch NotConverged(_) | NoRoom(_) {
     return none
