@@ -1,6 +1,6 @@
 #!/bin/sh
-# Plans a national network of 500 trunks and 5,000 routes, with no hours and with two, and checks
-# every printed figure against a solution that awk works out from the network file.
+# Plans a national network of 500 trunks and 5,000 routes, plain, with ceilings and with two hours,
+# and checks every printed figure against a solution that awk works out from the network file.
 set -eu
 
 awk 'BEGIN {
@@ -78,6 +78,7 @@ checker='
       position[$2] = trunks
       installed[trunks] = planned[trunks] = field["installed"] + 0
       reserved[trunks] = field["reserved"] + 0
+      if ("max" in field) ceiling[trunks] = field["max"] + 0
       price[trunks++] = field["price"] + 0
       next
     }
@@ -117,6 +118,7 @@ checker='
     for (t = 0; t < trunks; t++) {
       $0 = trunk_row[t]
       check($1 == "t" t && $2 == installed[t] && $3 == planned[t] && $4 == reserved[t], $0)
+      check(!(t in ceiling) || planned[t] <= ceiling[t], $1 " is over its max")
       check_figure($5, erlangs[t], 0.005001, $1 ": Erlangs")
       check_figure($6, 100 * ordinary[t], 6e-7, $1 ": Ordinary")
       check_figure($7, 100 * priority[t], 6e-7, $1 ": Priority")
@@ -147,6 +149,17 @@ checker='
 
 "$PROGRAM" network > report
 LC_ALL=C awk -v hour= "$checker" network report
+
+# Three trunks are left a circuit short of that plan, and every second one can get one module more.
+awk '
+  FILENAME == "report" { if (NF == 7) planned[$1] = $3; next }
+  $2 ~ /^t(2|20|30)$/ { print $0, "max=" (planned[$2] - 1); next }
+  $1 == "trunk" && FNR % 2 == 0 { print $0, "max=" (planned[$2] + 59); next }
+  { print }
+' report network > capped
+
+"$PROGRAM" capped > report
+LC_ALL=C awk -v hour= "$checker" capped report
 
 awk 'BEGIN { print "hour day\nhour evening" } {
   sub(/reserved=/, "&evening:" NR % 3 ",day:")
