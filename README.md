@@ -39,7 +39,7 @@ It's UTF-8, with a line for each trunk group and each route, in any order. `#` s
 Give `-` as the file to read standard input.
 
     trunk north installed=60 reserved=2 module=30 price=39000
-    trunk south installed=30 module=30 price=31000.50
+    trunk south installed=30 module=30 price=31000.50 max=90
     route through via=north,south traffic=42.5 target=1%
     route alarm   via=north       traffic=1.2  target=0.01% class=priority
 
@@ -47,11 +47,29 @@ Give `-` as the file to read standard input.
 |-|-|
 | `installed` | The circuits that the trunk has today, including the reserved ones. |
 | `reserved` | An ordinary call is let in only while more circuits than this are free. 0 if left out. |
+| `max` | The most circuits that the trunk can have in all, counting the installed and reserved ones. No ceiling if left out. |
 | `module`, `price` | The circuits in one module, and what it costs in kronor. |
 | `via` | The trunks on each of which a call needs a circuit. |
 | `traffic` | The erlangs offered in the busy hour, with a decimal point and not a comma. |
 | `target` | The highest chance of blocking that the route may have. The `%` is required. |
 | `class` | `priority` calls may take any free circuit. `ordinary` if left out. |
+
+## A ceiling on a trunk
+
+`max` is a whole number up to 4294967295, and can't be below `installed`. It's the same in every
+hour. A trunk may be planned exactly up to it, and a module that would go past it is never ordered.
+With `installed=30 module=30`, `max=89` leaves room for one module, `max=90` for two, and `max=30`
+for none. When a trunk is full, the command goes on with the others, even where they cost more. "No
+cheaper order" speaks only of orders that fit.
+
+If it finds no order that fits and meets every target, it prints no plan, and names a route and any
+hour:
+
+    trunks: no plan: the search reached max with route through still over its target. No order that fits meets every target.
+
+Unless every order was ruled out, that last sentence is "More --effort or --max-iterations may find
+an order that fits." If the route only missed in a calculation that didn't converge, the message
+then says just that it didn't converge.
 
 ## Several busy hours
 
@@ -119,7 +137,13 @@ trims what can be spared. It then goes through the orders that might still be ch
 network that usually finishes, and the last line says that none is. Otherwise it stops early, and
 says that a cheaper order may exist. Every stage looks at all the hours together.
 
+Adding can get stuck on full trunks. The command then takes modules off their neighbors, so that
+less traffic reaches them. Failing that, it goes through the orders that fit, and last it tries the
+order that it would give with no ceilings. Each of those two gets the whole `--effort` again. It can
+still miss an order that fits, mostly on a large network whose ceilings leave almost no slack.
+
 500 trunks and 5,000 routes take 2 to 20 seconds, and twice the trunks about four times as long.
+With tight ceilings and modules of one circuit, the 500 have taken over a minute.
 Routes of over 100,000 erlangs can take many minutes, even on a few trunks and with `--effort 0`.
 
 | Option | Default | Meaning |
@@ -128,8 +152,8 @@ Routes of over 100,000 erlangs can take many minutes, even on a few trunks and w
 | `--max-iterations N` | 10000 | When to give up on solving one hour's fixed point. |
 
 The exit code is 0 for an accepted plan, 1 if the calculation didn't converge (no plan is printed,
-and the first such hour is named), 2 for bad input, and 3 if the report couldn't be written.
-A closed pipe ends it quietly, with 141.
+and the hour is named) or no order was found that fits, 2 for bad input, and 3 if the report
+couldn't be written. A closed pipe ends it quietly, with 141.
 
 ## What's proved and what's tested
 
@@ -160,9 +184,9 @@ Proved, for every input:
   that trunk. The hours that it has come once each, in the order declared.
 - The rows made for the order list are one for each trunk that gets modules, and their total. The
   report ends by saying that no order is cheaper only if the search ruled them all out.
-- The search gives up on a network only if there's an order whose calculation doesn't converge in
-  some hour, and has every route within its target where it stops, in every hour. It picks the
-  first hour that doesn't converge for that order.
+- Unless it runs out of room, the search gives up on a network only if there's an order whose
+  calculation doesn't converge in some hour, and has every route within its target where it stops,
+  in every hour. It picks the first hour that doesn't converge for that order.
 - The exit code is 0 only after the whole report or the help, and 1 only if the search gave up.
 
 Checked on every run, with a proof that no plan can be made without passing the check:
@@ -170,14 +194,17 @@ Checked on every run, with a proof that no plan can be made without passing the 
   those formulas give for its thinned traffic.
 - Each route's calculated blocking is at most its own target, and so is the formula's, apart from
   rounding.
+- No trunk has more circuits than its `max`. That check refuses no order that fits.
 - `Needed for` has at least one hour for each trunk that gets modules.
+
+It's also checked on every run that the search only runs out of room if some trunk has a `max`.
 
 Proved, given that more circuits or less traffic never raise a trunk's blocking by over 3e-12:
 - No single module of a plan can be left out, with the rest still accepted in every hour.
 - An hour that `Needed for` has would miss a target, or not converge, with one module fewer.
-- When the report says that no cheaper order meets every target, no cheaper one would be accepted.
-  This leaves out an order that buys a module for a trunk that would block nothing without it, in
-  any hour.
+- When the report says that no cheaper order meets every target, no cheaper one that fits would be
+  accepted. When the search rules out every order that fits, none would be accepted. Both leave out
+  an order that buys a module for a trunk that would block nothing without it, in any hour.
 
 Only tested:
 - That assumption, on small trunks and on random ones of up to 4e9 erlangs. Also, that a module on a
@@ -188,14 +215,18 @@ Only tested:
 - That the solver converges and the search ends, and that the exhaustive stage finishes on the
   tests' small networks.
 - That an order isn't called the cheapest when a cheaper one couldn't be solved.
+- That a plan is found if the order for no ceilings fits, as long as the calculations converge.
+- Which route is named when the search runs out of room, and how that message is worded.
 - Reading the file and the options, including which hour gets which value of a list.
 - That an hour is given its own name in `Needed for`, over its tables and when there's no plan.
 - Which rows the other two tables have, the rows' other cells, the layout, and how numbers are
   written. Every printed figure is compared with the model on generated networks, and with a
-  solution in awk on one of 500 trunks, both with and without hours.
+  solution in awk on one of 500 trunks, plain, with ceilings and with hours.
 
 The proofs that rest on the assumption have tests that don't. Modules are taken out of plans for
 up to 30 trunks, for heavy traffic, and for a sample of the 500 trunks. The cheapest order is
 compared with trying every order on up to six trunks, and on 27 that fall into nine separate parts.
 For several hours, it's compared with trying every order on up to three trunks, and `Needed for` is
 compared with the model, and with awk for a sample of the 500 trunks.
+With ceilings, plans and refusals on up to three trunks are compared with the model's verdict on
+every order of up to four modules more on each trunk than the plan for no ceilings.
