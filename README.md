@@ -140,7 +140,7 @@ says that a cheaper order may exist. Every stage looks at all the hours together
 Adding can get stuck on full trunks. The command then takes modules off their neighbors, so that
 less traffic reaches them. Failing that, it goes through the orders that fit, and last it tries the
 order that it would give with no ceilings. Each of those two gets the whole `--effort` again. It can
-still miss an order that fits, mostly on a large network whose ceilings leave almost no slack.
+still miss an order that fits when the ceilings leave almost no slack, even on three trunks.
 
 500 trunks and 5,000 routes take 2 to 20 seconds, and twice the trunks about four times as long.
 With tight ceilings and modules of one circuit, the 500 have taken over a minute.
@@ -161,6 +161,9 @@ The claims about blocking are stated in the formulas of src/textbook.stet, which
 code. Those about which orders would be accepted use the program's own solver, with the same
 `--max-iterations`. The proofs start from each hour's network as it was read, and say nothing of a
 run that panics or never ends. What they say of a plan holds in every hour, with the same order.
+
+They don't promise that a plan is found whenever there is one. Getting no plan shows that there's
+none only if the message says "No order that fits meets every target".
 
 Proved, for every input:
 - In a plan, each trunk has its installed circuits plus a whole number of modules, and never fewer
@@ -184,9 +187,9 @@ Proved, for every input:
   that trunk. The hours that it has come once each, in the order declared.
 - The rows made for the order list are one for each trunk that gets modules, and their total. The
   report ends by saying that no order is cheaper only if the search ruled them all out.
-- Unless it runs out of room, the search gives up on a network only if there's an order whose
-  calculation doesn't converge in some hour, and has every route within its target where it stops,
-  in every hour. It picks the first hour that doesn't converge for that order.
+- On a file with no `max`, the search gives up only if some order seems to meet every target, but
+  its calculation doesn't converge. It picks the first hour that doesn't converge for that order.
+  This relies on a check, made on every run, that such a file never runs out of room.
 - The exit code is 0 only after the whole report or the help, and 1 only if the search gave up.
 
 Checked on every run, with a proof that no plan can be made without passing the check:
@@ -197,18 +200,17 @@ Checked on every run, with a proof that no plan can be made without passing the 
 - No trunk has more circuits than its `max`. That check refuses no order that fits.
 - `Needed for` has at least one hour for each trunk that gets modules.
 
-It's also checked on every run that the search only runs out of room if some trunk has a `max`.
-
 Proved, given that more circuits or less traffic never raise a trunk's blocking by over 3e-12:
 - No single module of a plan can be left out, with the rest still accepted in every hour.
 - An hour that `Needed for` has would miss a target, or not converge, with one module fewer.
 - When the report says that no cheaper order meets every target, no cheaper one that fits would be
   accepted. When the search rules out every order that fits, none would be accepted. Both leave out
-  an order that buys a module for a trunk that would block nothing without it, in any hour.
+  orders with an idle module: one whose trunk would block no call in any hour without it.
 
 Only tested:
-- That assumption, on small trunks and on random ones of up to 4e9 erlangs. Also, that a module on a
-  trunk that blocks nothing changes no figure, so that such an order is never the cheapest.
+- That more circuits or less traffic never raise blocking, on small trunks and on random ones of up
+  to 4e9 erlangs.
+- That an idle module changes no figure, so that an order with one is never the cheapest.
 - That the reserve doesn't help ordinary calls where priority calls alone would fill the rest.
 - That the formulas in floats are close to the true figures. They're compared with the Erlang B
   table, cases worked by hand, and a separate plain model.
@@ -216,8 +218,9 @@ Only tested:
   tests' small networks.
 - That an order isn't called the cheapest when a cheaper one couldn't be solved.
 - That a plan is found if the order for no ceilings fits, as long as the calculations converge.
-- Which route is named when the search runs out of room, and how that message is worded.
-- Reading the file and the options, including which hour gets which value of a list.
+- The message when there's no plan: which route it names, and that it says "No order that fits" only
+  when the search ruled them all out.
+- Reading the file and the options, including `max`, and which hour gets which value of a list.
 - That an hour is given its own name in `Needed for`, over its tables and when there's no plan.
 - Which rows the other two tables have, the rows' other cells, the layout, and how numbers are
   written. Every printed figure is compared with the model on generated networks, and with a
