@@ -1,10 +1,7 @@
 # Notes
 
 ## Open questions about the spec
-- What should happen when no order fits? The ticket on `max` doesn't say. Rules 1 and 9 leave no
-  plan to print, so it exits with 1, and names a route that ran out of room.
-- What does a `max` below `installed` mean? No plan could keep both rules 4 and 9, so the file is
-  refused, with 2 and the line, even if no route uses that trunk.
+None.
 
 ## Rules that must always hold
 1. I'm never given a plan in which one of my routes misses its own blocking target, in any hour.
@@ -26,6 +23,7 @@
 - A route that is exactly on its target meets it. The comparison is made before rounding.
 - A route with no traffic is still held to its target, so it needs a usable circuit on each trunk.
 - A trunk may reserve more circuits than it has. The reserve doesn't grow when modules are added.
+- A `max` below `installed` is refused with the line, even if no route uses that trunk.
 - An order that fits may leave a trunk small so that less traffic reaches a full one. So I'm told
   that no order fits only if all were ruled out, and otherwise that one may yet be found.
 - A price is above 0, with at most two decimals. A target is above 0% and at most 100%, with at most
