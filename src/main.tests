@@ -690,3 +690,59 @@ test "doesn't blame max for a miss in a calculation that didn't converge" with s
     expect run_command("-", input: file).exit_code == 0
   })
 }
+
+test "a price with a point between its thousands is refused" with scenarios {
+  (file, place, price) = each(
+    (
+      """
+        trunk a installed=30 module=1 price=1.500
+        trunk b installed=30 module=1 price=900
+        route x via=a,b traffic=40 target=2%
+        """,
+      "line 1: trunk a",
+      "1.500",
+    ),
+    (
+      """
+        trunk north installed=60 module=30 price=39000.50
+        trunk south installed=30 module=30 price=48.000
+        route through via=north,south traffic=40 target=1%
+        """,
+      "line 2: trunk south",
+      "48.000",
+    ),
+  )
+  stderr = "trunks: {place}: price must be kronor above 0 with at most two decimals, "
+    + "such as 42000.50, but is \"{price}\"\n"
+  with_tool(() => {
+    expect run_command("-", input: file) == CommandResult { exit_code: 2, stderr }
+  })
+}
+
+test "zeros may end a price's two decimals, and traffic and targets may have more" with scenarios {
+  file = """
+    trunk a installed=30 module=1 price=1500.00
+    trunk b installed=30 module=1 price=900.0
+    route x via=a,b traffic=40.000 target=2.000%
+    """
+  stdout = """
+    Order for  Modules  Circuits  SEK each       SEK
+    a               22        22   1500.00  33000.00
+    b               22        22    900.00  19800.00
+    Total                                   52800.00
+
+    Trunk  Installed  Planned  Reserved  Erlangs   Ordinary   Priority
+    a             30       52         0    39.61  0.971817%  0.971817%
+    b             30       52         0    39.61  0.971817%  0.971817%
+
+    Route  Class     Erlangs       Today    Planned  Target
+    x      ordinary    40.00  32.939757%  1.934190%      2%
+
+    Plan accepted: the calculation converged, and every route meets its target.
+    No cheaper order meets every target.
+
+    """
+  with_tool(() => {
+    expect run_command("-", input: file) == CommandResult { stdout }
+  })
+}
