@@ -52,6 +52,23 @@ test "refuses a value that is out of range or ambiguous" {
   expect message.contains(": {field} must be ") and message.ends_with("but is \"{bad}\"")
 }
 
+type Digit = Int where 0 <= it <= 9
+
+test "a price is used just as it's written, with at most two decimals, or refused" (
+  kronor: u32,
+  digits: [Digit; 6],
+) {
+  decimals = digits[..each(0..=6)].map(digit => "{digit}").join("") + "0".repeat(each(0..=3))
+  (exponent, scale) = each(("", 1), ("e3", 1000), ("E+1", 10))
+  written = "{kronor}.{decimals}{exponent}"
+  ore = "{kronor}{(decimals + "00")[..2]}".to_int() else panic("those are all digits")
+  if decimals.size <= 2 and ore > 0 {
+    expect parse(sample.replace("42000.50", written)).trunks[0].price.units == ore * scale
+  } else {
+    expect mistake_after("42000.50", written).starts_with("3: trunk växjö: price must be ")
+  }
+}
+
 test "says what is wrong, and on which line" {
   expect mistake_after("reserved", "reserve") == `3: trunk växjö: a trunk has no field "reserve"`
   expect mistake_after("class", "kind") == `1: route larm: a route has no field "kind"`
