@@ -15,6 +15,7 @@ None.
    which.
 9. No plan gives a trunk more circuits than its `max`.
 10. When I'm told that no order is cheaper, no cheaper order that fits would be accepted.
+11. A price is used just as I wrote it, with at most two decimals, or my file is refused.
 
 ## Other rules
 - A route is one fixed path, and a call that is blocked on it is lost.
@@ -26,8 +27,8 @@ None.
 - A `max` below `installed` is refused with the line, even if no route uses that trunk.
 - An order that fits may leave a trunk small so that less traffic reaches a full one. So I'm told
   that no order fits only if all were ruled out, and otherwise that one may yet be found.
-- A price is above 0, with at most two decimals. A target is above 0% and at most 100%, with at most
-  six. Circuit counts and traffic in the file are at most 4294967295.
+- A price is above 0. A target is above 0% and at most 100%, with at most six decimals, not counting
+  zeros at the end. Circuit counts and traffic in the file are at most 4294967295.
 - Names are case-sensitive, and have no ASCII space, comma, `=` or `#`. An accented letter is the
   same whether it's one character or two. A route may share a trunk's name.
 - A file is refused for an unknown or repeated field, a repeated name, a route that uses a trunk

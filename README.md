@@ -48,7 +48,7 @@ Give `-` as the file to read standard input.
 | `installed` | The circuits that the trunk has today, including the reserved ones. |
 | `reserved` | An ordinary call is let in only while more circuits than this are free. 0 if left out. |
 | `max` | The most circuits that the trunk can have in all, counting the installed and reserved ones. No ceiling if left out. |
-| `module`, `price` | The circuits in one module, and what it costs in kronor. |
+| `module`, `price` | The circuits in one module, and what it costs in kronor. A price has at most two digits after its point, so `1.500` is refused. |
 | `via` | The trunks on each of which a call needs a circuit. |
 | `traffic` | The erlangs offered in the busy hour, with a decimal point and not a comma. |
 | `target` | The highest chance of blocking that the route may have. The `%` is required. |

@@ -12,6 +12,8 @@ import ./network { Kronor, ModuleSize, Network, Percent, Price, Route, Target, T
 
 pub data Mistake { line: Int?, message: Text }
 
+const digits = ascii_set("0123456789")
+
 // A line that has been split into words. Each field is removed as it's read.
 type Entry { line: Int, kind: Kind, name: Text, fields: Map<Text, Text> }
 type Kind = hour | trunk | route
@@ -129,7 +131,7 @@ fn read_trunk(take entry: Entry, hours: Hours) -> (Trunk, List<u32>) {
     name: copy entry.name,
     installed,
     module_size: entry.required(:module, text => ModuleSize.of(try read_circuits(text))),
-    price: entry.required(:price, text => Price.of(try Kronor.read(text))),
+    price: entry.required(:price, read_price),
     max_circuits,
   }
 
@@ -154,6 +156,12 @@ fn read_route(take entry: Entry, positions: Map<Text, Size>, hours: Hours) -> Li
   List.filled_by(hours.count(), hour => {
     Route { name: entry.name, via, traffic: traffic[hour], target: targets[hour], class }
   })
+}
+
+// Even zeros count as decimals, since 1.500 is also a way to write 1500.
+fn read_price(text: Str) -> Price? {
+  if text.cut('.').1 is some(fraction) and fraction.skip(0, digits) > Kronor.places { return none }
+  Price.of(try Kronor.read(text))
 }
 
 fn read_traffic(text: Str) -> Traffic? { Traffic.of(try text.to_float()) }
