@@ -136,6 +136,11 @@ pub fn accept(network: Network, take order: Order, max_iterations: Size) -> Plan
 pub fn meets_target(route: Route, blocking: [ByClass]) -> Bool {
   claim if result and textbook.are_chances(blocking) { textbook.is_within_target(route, blocking) }
 
+  // Rounding never makes a route miss a target that it's on.
+  claim if textbook.are_chances(blocking) and route.via.size <= 900 {
+    result or textbook.lost_share(route, blocking) > F64(route.target.units) / 1e8
+  }
+
   fixed_point.route_blocking(route, blocking) <= route.allowed_blocking()
 }
 
