@@ -4,7 +4,8 @@
 None.
 
 ## Rules that must always hold
-1. I'm never given a plan in which one of my routes misses its own blocking target, in any hour.
+1. I'm never given a plan in which one of my routes is over its own blocking target by more
+   than the margin of 1e-12, in any hour. A route that is exactly on its target meets it.
 2. I'm never given a plan whose calculation didn't converge, in any hour.
 3. Capacity is added only in whole modules.
 4. No installed circuit is ever removed.
@@ -21,7 +22,7 @@ None.
 - A route is one fixed path, and a call that is blocked on it is lost.
 - If the first order that meets every hour's targets doesn't converge in some hour, there's no plan,
   and the first such hour in the order declared is named. Nothing is bought just to converge.
-- A route that is exactly on its target meets it. The comparison is made before rounding.
+- A route is compared with its target before its figure is rounded for the report.
 - A route with no traffic is still held to its target, so it needs a usable circuit on each trunk.
 - A trunk may reserve more circuits than it has. The reserve doesn't grow when modules are added.
 - A `max` below `installed` is refused with the line, even if no route uses that trunk.

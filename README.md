@@ -54,6 +54,9 @@ Give `-` as the file to read standard input.
 | `target` | The highest chance of blocking that the route may have. The `%` is required. |
 | `class` | `priority` calls may take any free circuit. `ordinary` if left out. |
 
+Rounding can't always settle a tie, so a route meets its target if its chance of blocking is over
+by no more than a margin of 1e-12. That's a ten-thousandth of the report's last digit.
+
 ## A ceiling on a trunk
 
 `max` is a whole number up to 4294967295, and can't be below `installed`. It's the same in every
@@ -195,7 +198,7 @@ Proved, for every input:
 Checked on every run, with a proof that no plan can be made without passing the check:
 - The calculation converged: each trunk's blocking is between 0 and 1, and within 1e-12 of what
   those formulas give for its thinned traffic.
-- Each route's calculated blocking is at most its own target, and so is the formula's, apart from
+- Each route's calculated blocking is at most its own target and the margin, and so is the formula's, apart from
   rounding.
 - No trunk has more circuits than its `max`. That check refuses no order that fits.
 - `Needed for` has at least one hour for each trunk that gets modules.

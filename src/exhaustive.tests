@@ -75,14 +75,19 @@ test "the plan takes up a saving that adding, exchanging and trimming missed" {
   expect model_has_order(hours, [], found.plan.cost() + 1)
 }
 
-// Rounding puts `tie` a last digit above its target at its own traffic, and on it with the trickle.
+// Rounding puts `tie` a last digit above its target, or above its margin, at its own traffic. With
+// the trickle it's just on that.
 test "a route that is on its target only by rounding doesn't hide a cheaper order" {
+  (tie, trickle) = each(
+    ("0.23456790123456792 target=19%", "2.7755575615628914e-17"),
+    ("0.4705882352962803 target=32%", "5.551115123125783e-17"),
+  )
   hours = input.parse(
     triangle + "\n" + """
       trunk single installed=1 module=30 price=1000
       trunk roomy installed=30 module=30 price=1000
-      route tie via=single traffic=0.23456790123456792 target=19%
-      route trickle via=single,roomy traffic=2.7755575615628914e-17 target=100%
+      route tie via=single traffic={tie}
+      route trickle via=single,roomy traffic={trickle} target=100%
       """
   )
   found = search.find_plan(hours, 10_000, 100)

@@ -87,11 +87,14 @@ pub fn fits(hours: BusyHours, order: [Size]) -> Bool {
   true
 }
 
-// The most that any route is above its target, once the order is installed.
+// A route meets its target if it's over by no more than this.
+const margin = 1e-12
+
+// The most that any route is above its target and the margin, once the order is installed.
 fn excess_in(network: Network, order: [Size]) -> F64 {
   var worst = -1.0
   for at, blocking in solve(network, circuits_with(network, order)).route_blocking {
-    worst = max(worst, blocking - F64(network.routes[at].target.units) / 1e8)
+    worst = max(worst, blocking - F64(network.routes[at].target.units) / 1e8 - margin)
   }
 
   worst

@@ -54,13 +54,16 @@ pub data Route {
   class: Class,
 }
 
-// The route's target, as a chance between 0 and 1.
+// Rounding can't always settle a tie, so a route may be over its target by this much.
+const tie_margin = 1e-12
+
+// The highest chance of blocking with which the route meets its target.
 pub fn Route.allowed_blocking(self) -> F64 {
   // A target is counted in millionths of a percent.
-  claim (result * 100.0 * 1e6 - F64(@target.units)).abs() <= 1e-7
-  claim 0.0 < result <= 1.0
+  claim (result - (F64(@target.units) / 1e8 + 1e-12)).abs() <= 1e-15
+  claim 0.0 < result <= 1.0 + 1e-12
 
-  F64(@target.units) / F64(certain.units)
+  F64(@target.units) / F64(certain.units) + tie_margin
 }
 
 pub type Network {

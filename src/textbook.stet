@@ -136,10 +136,11 @@ pub spec fn is_solution(network: Network, circuits: [Size], blocking: [ByClass])
   }
 }
 
-// Whether a route loses no more than its target, apart from rounding at each trunk. A target is
-// counted in millionths of a percent.
+// Whether a route loses no more than its target and the margin of 1e-12, apart from rounding at
+// each trunk. A target is counted in millionths of a percent.
 pub spec fn is_within_target(route: Route, blocking: [ByClass]) -> Bool {
-  lost_share(route, blocking) <= F64(route.target.units) / 1e8 + F64(route.via.size + 2) * 2e-15
+  lost_share(route, blocking)
+    <= F64(route.target.units) / 1e8 + 1e-12 + F64(route.via.size + 2) * 2e-15
 }
 
 pub spec fn meets_targets(network: Network, blocking: [ByClass]) -> Bool {

@@ -139,7 +139,7 @@ checker='
       planned[t] -= 30
       solve(planned)
       misses = 0
-      for (r = 0; r < routes; r++) misses += 100 * (1 - passing(r, -1)) > target[r] + 0
+      for (r = 0; r < routes; r++) misses += 100 * (1 - passing(r, -1)) > target[r] + 1e-10
       check((misses > 0) == is_needed[t], "with less on t" t ", " misses " routes miss")
       planned[t] += 30
     }

@@ -76,7 +76,7 @@ proof fn scaling_step(amount: F64, share: F64, left: F64, hops: Size, refusal: F
 
 proof fn kept_is_less(route: Route, share: F64, left: F64) {
   require route.via.size > 0, is_scaled(route.traffic, share, left, route.via.size)
-  require 1.0 - share <= F64(route.target.units) / 1e8 + F64(route.via.size + 2) * 2e-15
+  require 1.0 - share <= F64(route.target.units) / 1e8 + 1e-12 + F64(route.via.size + 2) * 2e-15
   claim route.traffic * (1.0 - route.allowed_blocking()) - (route.traffic + 1.0) * margin_for(route)
     <= left
 }
