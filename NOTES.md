@@ -23,6 +23,7 @@ None.
 - If the first order that meets every hour's targets doesn't converge in some hour, there's no plan,
   and the first such hour in the order declared is named. Nothing is bought just to converge.
 - A route is compared with its target before its figure is rounded for the report.
+- A calculation that converges within `--max-iterations` gets a few more, to sharpen its figures.
 - A route with no traffic is still held to its target, so it needs a usable circuit on each trunk.
 - A trunk may reserve more circuits than it has. The reserve doesn't grow when modules are added.
 - A `max` below `installed` is refused with the line, even if no route uses that trunk.

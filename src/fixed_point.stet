@@ -116,17 +116,57 @@ pub fn solve(network: Network, circuits: [Size], max_iterations: Size) -> Soluti
 
   var blocking = List.filled(network.trunks.size, ByClass {})
   for done in 0..max_iterations {
-    // Each trunk sees the updates before it. Updating them all at once can oscillate forever.
-    for trunk in 0..network.trunks.size {
-      blocking[trunk] = response(network, circuits, blocking, trunk)
-    }
-
+    blocking = swept(network, circuits, blocking)
     if is_fixed_point(network, circuits, blocking) {
-      return Solution { blocking, has_converged: true, iterations: done + 1 }
+      sharp = sharpened(network, circuits, blocking, done + 1)
+      return Solution { blocking: sharp, has_converged: true, iterations: done + 1 }
     }
   }
 
   Solution { blocking, has_converged: false, iterations: max_iterations }
+}
+
+// One iteration. Each trunk sees the updates before it, since updating them all at once can
+// oscillate forever.
+pub fn swept(network: Network, circuits: [Size], take blocking: List<ByClass>) -> List<ByClass> {
+  require blocking.size == circuits.size == network.trunks.size
+
+  claim result.size == network.trunks.size
+
+  for trunk in 0..network.trunks.size {
+    blocking[trunk] = response(network, circuits, blocking, trunk)
+  }
+
+  blocking
+}
+
+// A solution that is just within the tolerance can be many times that far from the true one, which
+// is too far to tell a tie from a miss. This takes it closer than a target's margin.
+pub fn sharpened(
+  network: Network,
+  circuits: [Size],
+  solved: [ByClass],
+  iterations: Size,
+) -> List<ByClass> {
+  require solved.size == circuits.size == network.trunks.size
+
+  claim result.size == network.trunks.size
+  claim if textbook.is_solution(network, circuits, solved) {
+    textbook.is_solution(network, circuits, result)
+  }
+
+  var blocking = copy solved
+  for _ in 0..extra_iterations(iterations) { blocking = swept(network, circuits, blocking) }
+  if is_fixed_point(network, circuits, blocking) { blocking } else { solved }
+}
+
+// The slower a solution converged, the further off it is: by about a digit for each tenfold of its
+// iterations. A fifth as many iterations again win at least a digit back.
+pub fn extra_iterations(iterations: Size) -> Int {
+  claim never panics
+  claim result >= 1
+
+  1 + iterations / 5 * max(iterations, 1).ilog10()
 }
 
 // Whether two networks have the same reserves, and offer the same calls to the same trunks.

@@ -36,7 +36,7 @@ pub fn Memo.new(network: Network, circuits: [Size]) -> Memo {
   var by_trunk = List.filled(circuits.size, List<Entry>())
   var blocking = List.filled(circuits.size, ByClass {})
   for _ in 0..iterations_kept {
-    is_last = fixed_point.is_fixed_point(network, circuits, blocking)
+    before = copy blocking
     for trunk, reserved in network.reserved {
       load = fixed_point.offered_load(network, blocking, trunk)
       entry = Entry(circuits[trunk], reserved, load)
@@ -44,7 +44,7 @@ pub fn Memo.new(network: Network, circuits: [Size]) -> Memo {
       by_trunk[trunk].push_unique(entry)
     }
 
-    if is_last { break }
+    if blocking == before { break }
   }
 
   Memo { by_trunk }
@@ -58,16 +58,50 @@ pub fn solve(network: Network, circuits: [Size], max_iterations: Size, known: Me
 
   var blocking = List.filled(network.trunks.size, ByClass {})
   for done in 0..max_iterations {
-    for trunk in 0..network.trunks.size {
-      blocking[trunk] = response(network, circuits, blocking, trunk, known)
-    }
-
+    blocking = swept(network, circuits, blocking, known)
     if is_fixed_point(network, circuits, blocking, known) {
-      return Solution { blocking, has_converged: true, iterations: done + 1 }
+      sharp = sharpened(network, circuits, blocking, done + 1, known)
+      return Solution { blocking: sharp, has_converged: true, iterations: done + 1 }
     }
   }
 
   Solution { blocking, has_converged: false, iterations: max_iterations }
+}
+
+fn swept(
+  network: Network,
+  circuits: [Size],
+  take blocking: List<ByClass>,
+  known: Memo,
+) -> List<ByClass> {
+  require blocking.size == circuits.size == network.trunks.size
+
+  claim same as fixed_point.swept
+
+  for trunk in 0..network.trunks.size {
+    blocking[trunk] = response(network, circuits, blocking, trunk, known)
+  }
+
+  blocking
+}
+
+fn sharpened(
+  network: Network,
+  circuits: [Size],
+  solved: [ByClass],
+  iterations: Size,
+  known: Memo,
+) -> List<ByClass> {
+  require solved.size == circuits.size == network.trunks.size
+
+  claim same as fixed_point.sharpened
+
+  var blocking = copy solved
+  for _ in 0..fixed_point.extra_iterations(iterations) {
+    blocking = swept(network, circuits, blocking, known)
+  }
+
+  if is_fixed_point(network, circuits, blocking, known) { blocking } else { solved }
 }
 
 fn is_fixed_point(network: Network, circuits: [Size], blocking: [ByClass], known: Memo) -> Bool {

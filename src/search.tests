@@ -58,8 +58,13 @@ test "routes that are exactly on their targets meet them, on trunks that thin ea
   picks: [u8; 4],
 ) {
   cases = picks[..each(1..=4)].map(pick => exact_cases[Int(pick) % exact_cases.size])
-  expect order_for(tied_file(cases, 0)).all(modules => modules == 0)
-  expect order_for(tied_file(cases, 1)).any(modules => modules > 0)
+  nothing = List.filled(cases.size, Size(0))
+  expect order_for(tied_file(cases, 0)) == nothing
+  expect joint.accept(input.parse(tied_file(cases, 1)), nothing, 10_000) fails :misses_target
+}
+
+test "so does one whose calculation takes most of the iterations" {
+  expect order_for(tied_file([(1, 999.0, 99.9), (1, 999.0, 99.9)], 0)) == [0, 0]
 }
 
 test "buys on the cheaper trunk when either would do" {

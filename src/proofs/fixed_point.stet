@@ -56,41 +56,87 @@ proof fn equations_alike(a: Network, b: Network, circuits: List<Size>, blocking:
   claim textbook.is_solution(a, circuits, blocking) == textbook.is_solution(b, circuits, blocking)
 }
 
-// Two runs that begin an iteration alike still agree when they get to `trunk`.
-proof fn sweeps_alike(
+// Two iterations that begin alike still agree when they get to `trunk`.
+proof fn updates_alike(
   a: Network,
   b: Network,
   circuits: List<Size>,
-  limit: Size,
-  done: Int,
+  start: List<ByClass>,
   trunk: Int,
 ) {
-  require are_loaded_alike(a, b),
-    circuits.size == a.trunks.size,
-    0 <= done < limit,
-    0 <= trunk <= circuits.size
-  require identical(
-    solve.given(a, circuits, limit).after(done).blocking,
-    solve.given(b, circuits, limit).after(done).blocking,
-  )
-  require solve.given(a, circuits, limit).after(done).blocking.size == circuits.size
+  require are_loaded_alike(a, b), start.size == circuits.size == a.trunks.size
+  require 0 <= trunk <= circuits.size
   decreases trunk
   claim identical(
-    solve.given(a, circuits, limit).after(done, trunk).blocking,
-    solve.given(b, circuits, limit).after(done, trunk).blocking,
+    swept.given(a, circuits, start).after(trunk).blocking,
+    swept.given(b, circuits, start).after(trunk).blocking,
   )
-  claim solve.given(a, circuits, limit).after(done, trunk).blocking.size == circuits.size
+  claim swept.given(a, circuits, start).after(trunk).blocking.size == circuits.size
 
   if trunk == 0 { return }
-  sweeps_alike(a, b, circuits, limit, done, trunk - 1)
-  equations_alike(a, b, circuits, solve.given(a, circuits, limit).after(done, trunk - 1).blocking)
+  updates_alike(a, b, circuits, start, trunk - 1)
+  equations_alike(a, b, circuits, swept.given(a, circuits, start).after(trunk - 1).blocking)
+}
+
+proof fn sweeps_alike(a: Network, b: Network, circuits: List<Size>, start: List<ByClass>) {
+  require are_loaded_alike(a, b), start.size == circuits.size == a.trunks.size
+  claim identical(swept(a, circuits, start), swept(b, circuits, start))
+
+  updates_alike(a, b, circuits, start, circuits.size)
+}
+
+// Sharpening one solution in two networks still agrees after `done` iterations.
+proof fn sharpening_alike(
+  a: Network,
+  b: Network,
+  circuits: List<Size>,
+  solved: List<ByClass>,
+  iterations: Size,
+  done: Int,
+) {
+  require are_loaded_alike(a, b), solved.size == circuits.size == a.trunks.size
+  require 0 <= done <= extra_iterations(iterations)
+  decreases done
+  claim identical(
+    sharpened.given(a, circuits, solved, iterations).after(done).blocking,
+    sharpened.given(b, circuits, solved, iterations).after(done).blocking,
+  )
+  claim sharpened.given(a, circuits, solved, iterations).after(done).blocking.size == circuits.size
+
+  if done == 0 { return }
+  sharpening_alike(a, b, circuits, solved, iterations, done - 1)
+  before = sharpened.given(a, circuits, solved, iterations).after(done - 1).blocking
+  sweeps_alike(a, b, circuits, before)
+}
+
+proof fn sharpened_alike(
+  a: Network,
+  b: Network,
+  circuits: List<Size>,
+  solved: List<ByClass>,
+  iterations: Size,
+) {
+  require are_loaded_alike(a, b), solved.size == circuits.size == a.trunks.size
+  claim identical(
+    sharpened(a, circuits, solved, iterations),
+    sharpened(b, circuits, solved, iterations),
+  )
+
+  last = extra_iterations(iterations)
+  sharpening_alike(a, b, circuits, solved, iterations, last)
+  equations_alike(
+    a,
+    b,
+    circuits,
+    sharpened.given(a, circuits, solved, iterations).after(last).blocking,
+  )
 }
 
 // Two runs that agree after `done` iterations end with the same solution.
 proof fn ends_alike(a: Network, b: Network, circuits: List<Size>, limit: Size, done: Int) {
   require are_loaded_alike(a, b), circuits.size == a.trunks.size, 0 <= done <= limit
-  require solve.given(a, circuits, limit).loop(1).reaches(done),
-    solve.given(b, circuits, limit).loop(1).reaches(done)
+  require solve.given(a, circuits, limit).reaches(done),
+    solve.given(b, circuits, limit).reaches(done)
   require identical(
     solve.given(a, circuits, limit).after(done).blocking,
     solve.given(b, circuits, limit).after(done).blocking,
@@ -111,11 +157,14 @@ proof fn ends_alike(a: Network, b: Network, circuits: List<Size>, limit: Size, d
     return
   }
 
-  sweeps_alike(a, b, circuits, limit, done, circuits.size)
-  blocking = solve.given(a, circuits, limit).after(done, circuits.size).blocking
+  before = solve.given(a, circuits, limit).after(done).blocking
+  sweeps_alike(a, b, circuits, before)
+  blocking = swept(a, circuits, before)
   equations_alike(a, b, circuits, blocking)
   if textbook.is_solution(a, circuits, blocking) {
-    solved = Solution { blocking, has_converged: true, iterations: done + 1 }
+    sharpened_alike(a, b, circuits, blocking, done + 1)
+    sharp = sharpened(a, circuits, blocking, done + 1)
+    solved = Solution { blocking: sharp, has_converged: true, iterations: done + 1 }
     prove identical(solve(a, circuits, limit), solved)
     prove identical(solve(b, circuits, limit), solved)
   } else {
