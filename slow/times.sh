@@ -86,4 +86,23 @@ expect_plan fine 30 6196256879
 capped fine 5 1 > capped
 expect_plan_or_refusal capped 60
 
+# Others of those kinds.
+for core in 3 50; do
+  for target in 1 10; do
+    hub $core $target > "hub-$core-$target"
+    expect_plan "hub-$core-$target" 60
+  done
+done
+
+national 1 20 > fine-and-busy
+expect_plan fine-and-busy 60
+
+for file in hub busy; do
+  capped $file 2 1 > "$file-capped"
+  expect_plan_or_refusal "$file-capped" 60
+
+  capped $file 2 0 > "$file-just-fits"
+  expect_plan "$file-just-fits" 60
+done
+
 exit $failed
