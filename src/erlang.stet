@@ -1,4 +1,5 @@
 // Blocking on a single trunk group: Erlang's loss formula, extended with trunk reservation.
+import hint
 import ./textbook
 
 part proofs/erlang
@@ -43,13 +44,19 @@ data Tally { total: F64 = 0.0, blocked: ByClass = ByClass {} }
 
 fn Tally.add(edit self, weight: F64, free: Int, reserved: Size) {
   @total += weight
-  if not is_admitted(:ordinary, free, reserved) { @blocked.ordinary += weight }
+  if is_admitted(:ordinary, free, reserved) { return }
+
+  // Nearly every state lets all calls in, so a branch is much faster than working out both sides.
+  hint.cold_path()
+  @blocked.ordinary += weight
   if not is_admitted(:priority, free, reserved) { @blocked.priority += weight }
 }
 
 // The traffic that is let in while `free` circuits are idle.
 fn admitted_load(load: ByClass, free: Int, reserved: Size) -> F64 {
-  if is_admitted(:ordinary, free, reserved) { load.total() } else { load.priority }
+  if is_admitted(:ordinary, free, reserved) { return load.total() }
+  hint.cold_path()
+  load.priority
 }
 
 // The likeliest number of busy circuits.
