@@ -175,18 +175,32 @@ pub fn add(
       }
     }
 
-    // Overload converges slowly, but even an unfinished solution shows where to add.
-    var draft = Sketch(hours, steps, order, trials.map(trial => trial.solution.blocking))
-    misses = draft.all_misses()
-    draft.add_for(misses, except: last_resort)
-    if draft.order == order { draft.add_for(misses) }
+    draft = sketch_additions(hours, steps, order, trials, last_resort)
     if draft.order == order {
+      misses = draft.all_misses()
       has_converged = trials[misses[0].hour].solution.has_converged
       fail Stuck { order, misses, shortfall: draft.total_shortfall(), has_converged }
     }
 
     order = draft.order
   }
+}
+
+// One round of adding. Overload converges slowly, but even an unfinished trial shows where to add.
+fn sketch_additions(
+  hours: BusyHours,
+  steps: [Size],
+  order: Order,
+  trials: [Trial],
+  last_resort: Size? = none,
+) -> Sketch {
+  from hours, steps
+
+  var draft = Sketch(hours, steps, order, trials.map(trial => trial.solution.blocking))
+  misses = draft.all_misses()
+  draft.add_for(misses, except: last_resort)
+  if draft.order == order { draft.add_for(misses) }
+  draft
 }
 
 // How an order does in one hour.
@@ -245,13 +259,19 @@ fn Search.exchange(edit self, trunks: [Size]) -> Bool {
   @exchange(trunks[half..]) or has_improved
 }
 
-// The order with what it takes to meet every target, unless that doesn't fit or doesn't converge.
-fn Search.completed(self, order: Order) -> Order? {
-  found = add(@hours, @steps, order, @max_iterations) catch NotConverged(_) | Stuck(_) {
-    return none
+// The order with what it takes to meet every target, unless that doesn't fit or saves nothing.
+// On heavy trunks it can take hundreds of rounds, since each one lets more traffic through.
+fn Search.completed(self, take order: Order) -> Order? {
+  while plan.cost_of(@hours.trunks, order) < @best.cost() {
+    trials = @hours.networks.map(network => Trial(network, order, @max_iterations))
+    if trials.all(trial => trial.meets_targets) { return order }
+
+    draft = sketch_additions(@hours, @steps, order, trials)
+    if draft.order == order { return none }
+    order = draft.order
   }
 
-  found.order
+  none
 }
 
 // Takes a step off each trunk that can spare it, the dearest first. Returns whether any could.
