@@ -26,6 +26,9 @@ pub type Outlook =
 // `has_converged` is for the hour of the first.
 pub data Stuck { order: Order, misses: List<Miss>, shortfall: F64, has_converged: Bool }
 
+// How many trunks are tried for a step less, as long as any step is more than one module.
+const coarse_trims = 32
+
 type Search {
   hours: read BusyHours,
   max_iterations: Size,
@@ -276,19 +279,23 @@ fn Search.completed(self, take order: Order) -> Order? {
 
 // Takes a step off each trunk that can spare it, the dearest first. Returns whether any could.
 fn Search.trim(edit self) -> Bool {
-  claim if not result {
-    every trunk, step in @steps { is_needed(@hours, @max_iterations, @best.order, trunk, step) }
+  claim if not result and @steps.all(step => step == 1) {
+    has_no_spare_module(@best, @max_iterations)
   }
 
-  can_spare = parallel.map(@hours.trunk_positions(), trunk => @can_spare_step(trunk))
-  spare = @hours.trunk_positions().filter(trunk => can_spare[trunk])
+  // Each trunk takes a solution, and a large step that is passed over is found later in pieces.
+  is_last_stage = @steps.all(step => step == 1)
+  dearest = sketch.dearest_first(@hours.trunks, @steps, @hours.trunk_positions())
+  can_spare = parallel.map(@hours.trunk_positions(), trunk => {
+    (is_last_stage or dearest.first_items(coarse_trims).has(trunk)) and @can_spare_step(trunk)
+  })
 
   // Two trunks may each be able to spare a step when they can't both, so solve them again.
-  for trunk in sketch.dearest_first(@hours.trunks, @steps, spare) {
-    if @trimmed(trunk) is some(order) { _ = @adopt(order) }
+  for trunk in dearest {
+    if can_spare[trunk] and @trimmed(trunk) is some(order) { _ = @adopt(order) }
   }
 
-  not spare.is_empty()
+  can_spare.has(true)
 }
 
 fn Search.can_spare_step(self, trunk: Size) -> Bool {

@@ -138,16 +138,25 @@ test "nor can one on a network of thirty trunks" {
   expect_no_spare_module(found)
 }
 
+test "nor can one on more heavy trunks than are trimmed in large steps" {
+  hours = samples.heavy_hours(0, coarse_trims + 8, 40)
+  expect first_steps(hours).count(step => step > 1) > coarse_trims
+  expect_none_accepted_with_less(find_plan(hours, 10_000, 0).plan)
+}
+
 // The model is too slow for so many, so this asks `accept`, which doesn't use the bounds.
-test "nor is any heavy network's plan accepted without one" (seed: u64, trunks: Few, routes: Few) {
-  hours = samples.heavy_hours(seed, trunks + 2, routes + 2)
-  found = find_plan(hours, 10_000, 0).plan
+fn expect_none_accepted_with_less(found: JointPlan) {
   for trunk, modules in found.order {
     if modules == 0 { continue }
     var order = copy found.order
     order[trunk] -= 1
-    expect joint.accept(hours, order, 10_000) fails :misses_target
+    expect joint.accept(found.hours, order, 10_000) fails :misses_target
   }
+}
+
+test "nor is any heavy network's plan accepted without one" (seed: u64, trunks: Few, routes: Few) {
+  hours = samples.heavy_hours(seed, trunks + 2, routes + 2)
+  expect_none_accepted_with_less(find_plan(hours, 10_000, 0).plan)
 }
 
 test "huge trunks are sized to the single circuit" {
