@@ -268,8 +268,4 @@ fn Walk.back_up(edit self) -> Bool {
   true
 }
 
-// About how many states and routes it takes to find one trunk's blocking in one hour.
-fn Walk.work_on(self, trunk: Size) -> Int {
-  circuits = @hours.trunks[trunk].circuits_with(@order[trunk])
-  20 * (circuits.isqrt() + 1) + @hours.networks[0].routes_over[trunk].size
-}
+fn Walk.work_on(self, trunk: Size) -> Int { @hours.networks[0].work_on(trunk, @order[trunk]) }

@@ -124,6 +124,11 @@ pub fn Network.blocking_with(self, trunk: Size, modules: Size, load: ByClass) ->
   erlang.blocking(@trunks[trunk].circuits_with(modules), @reserved[trunk], load)
 }
 
+// About how many states and routes it takes to find that blocking.
+pub fn Network.work_on(self, trunk: Size, modules: Size) -> Int {
+  20 * (@trunks[trunk].circuits_with(modules).isqrt() + 1) + @routes_over[trunk].size
+}
+
 // The circuits that each trunk has today.
 pub fn Network.installed(self) -> List<Size> { @trunks.map(trunk => Size(trunk.installed)) }
 

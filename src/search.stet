@@ -1,6 +1,7 @@
 // Looks for the cheapest order that is accepted.
 import parallel
 import ./bounds
+import ./budget { Budget }
 import ./busy_hours { BusyHours, Miss }
 import ./exhaustive
 import ./fixed_point { Solution }
@@ -25,6 +26,9 @@ pub type Outlook =
 // Adding came to an order whose full trunks alone keep these routes over their targets.
 // `has_converged` is for the hour of the first.
 pub data Stuck { order: Order, misses: List<Miss>, shortfall: F64, has_converged: Bool }
+
+// The exchanges' budget for each size of step. At the default effort it's up to about a second.
+const work_per_effort = 500_000
 
 // How many trunks are tried for a step less, as long as any step is more than one module.
 const coarse_trims = 32
@@ -92,7 +96,7 @@ pub spec fn is_stalled(hours: BusyHours, order: Order, max_iterations: Size, fir
   }
 }
 
-// `effort` limits the last stage, which tries every order that might still be cheaper.
+// `effort` limits the stages that look for a cheaper order, or for one that fits.
 pub fn find_plan(hours: BusyHours, max_iterations: Size, effort: u32) -> Found {
   claim if succeeds {
     identical(result.plan.hours, hours) and result.plan.is_solved_in(max_iterations)
@@ -127,9 +131,10 @@ pub fn find_plan(hours: BusyHours, max_iterations: Size, effort: u32) -> Found {
   }
 
   var search = Search { hours, max_iterations, least, steps, best }
-  search.refine()
+  allowance = Budget(effort, work_per_effort)
+  search.refine(allowance)
   outcome = exhaustive.improve(hours, search.least, search.best.order, max_iterations, effort)
-  if outcome.order is some(order) and search.adopt(order) { search.refine() }
+  if outcome.order is some(order) and search.adopt(order) { search.refine(allowance) }
   Found { plan: search.best, is_cheapest: outcome.is_cheapest }
 }
 
@@ -219,12 +224,14 @@ fn Trial.new(network: Network, order: Order, max_iterations: Size) -> Trial {
   Trial { solution, meets_targets }
 }
 
-// Exchanges and trims in ever smaller steps, until not even a single module can be trimmed.
-fn Search.refine(edit self) {
+// Exchanges and trims in ever smaller steps, until not even a single module can be trimmed. The
+// exchanges get the `allowance` for each size of step. Trimming is never cut short.
+fn Search.refine(edit self, allowance: Budget) {
   claim has_no_spare_module(@best, @max_iterations)
 
   loop {
-    while @exchange(@hours.trunk_positions()) or @trim() {}
+    var budget = allowance
+    while @exchange(@hours.trunk_positions(), edit budget) or @trim(budget) {}
     if not @shrink_steps() { return }
   }
 }
@@ -250,23 +257,26 @@ fn Search.shrink_steps(edit self) -> Bool {
 //
 // Solving the network is the slow part, so all the exchanges are sketched and then solved together.
 // If one that the sketch misjudged spoils them, each half of the trunks gets a try of its own.
-fn Search.exchange(edit self, trunks: [Size]) -> Bool {
+fn Search.exchange(edit self, trunks: [Size], edit budget: Budget) -> Bool {
+  if budget.is_spent() { return false }
+
   var draft = Sketch(@hours, @steps, @best.order, @best.plans.map(hour => hour.blocking))
   for trunk in trunks { draft.exchange_around(trunk) }
   if draft.order == @best.order { return false }
-  if @completed(draft.order) is some(order) and @adopt(order) { return true }
+  if @completed(draft.order, edit budget) is some(order) and @adopt(order) { return true }
 
   if trunks.size == 1 { return false }
   half = trunks.size / 2
-  has_improved = @exchange(trunks[..half])
-  @exchange(trunks[half..]) or has_improved
+  has_improved = @exchange(trunks[..half], edit budget)
+  @exchange(trunks[half..], edit budget) or has_improved
 }
 
 // The order with what it takes to meet every target, unless that doesn't fit or saves nothing.
 // On heavy trunks it can take hundreds of rounds, since each one lets more traffic through.
-fn Search.completed(self, take order: Order) -> Order? {
-  while plan.cost_of(@hours.trunks, order) < @best.cost() {
+fn Search.completed(self, take order: Order, edit budget: Budget) -> Order? {
+  while plan.cost_of(@hours.trunks, order) < @best.cost() and not budget.is_spent() {
     trials = @hours.networks.map(network => Trial(network, order, @max_iterations))
+    budget.charge(@hours, order, trials.sum(trial => trial.solution.iterations))
     if trials.all(trial => trial.meets_targets) { return order }
 
     draft = sketch_additions(@hours, @steps, order, trials)
@@ -278,7 +288,8 @@ fn Search.completed(self, take order: Order) -> Order? {
 }
 
 // Takes a step off each trunk that can spare it, the dearest first. Returns whether any could.
-fn Search.trim(edit self) -> Bool {
+// An exchange may make better use of a second step, so that is left until their budget is spent.
+fn Search.trim(edit self, budget: Budget) -> Bool {
   claim if not result and @steps.all(step => step == 1) {
     has_no_spare_module(@best, @max_iterations)
   }
@@ -290,12 +301,29 @@ fn Search.trim(edit self) -> Bool {
     (is_last_stage or dearest.first_items(coarse_trims).has(trunk)) and @can_spare_step(trunk)
   })
 
+  if not can_spare.has(true) { return false }
+
   // Two trunks may each be able to spare a step when they can't both, so solve them again.
   for trunk in dearest {
-    if can_spare[trunk] and @trimmed(trunk) is some(order) { _ = @adopt(order) }
+    if can_spare[trunk] and @take_off(trunk, @steps[trunk]) and budget.is_spent() {
+      @take_off_the_rest(trunk)
+    }
   }
 
-  can_spare.has(true)
+  true
+}
+
+// Takes off all the steps that the trunk can spare, and twice as many at a time while that works.
+fn Search.take_off_the_rest(edit self, trunk: Size) {
+  var modules = @steps[trunk]
+  while modules >= @steps[trunk] {
+    modules = if @take_off(trunk, modules) { modules * 2 } else { modules / 2 }
+  }
+}
+
+// Returns whether the trunk could spare them.
+fn Search.take_off(edit self, trunk: Size, modules: Size) -> Bool {
+  @trimmed(trunk, modules) is some(order) and @adopt(order)
 }
 
 fn Search.can_spare_step(self, trunk: Size) -> Bool {
@@ -303,16 +331,16 @@ fn Search.can_spare_step(self, trunk: Size) -> Bool {
 
   claim result or is_needed(@hours, @max_iterations, @best.order, trunk, @steps[trunk])
 
-  order = @trimmed(trunk) else return false
+  order = @trimmed(trunk, @steps[trunk]) else return false
   _ = joint.accept(@hours, order, @max_iterations) catch plan.Rejection(_) { return false }
   true
 }
 
-// The best order with a step less on one trunk, unless that is known to be too little.
-fn Search.trimmed(self, trunk: Size) -> Order? {
-  if @best.order[trunk] - @steps[trunk] < @least[trunk] { return none }
+// The best order with fewer modules on one trunk, unless that is known to be too little.
+fn Search.trimmed(self, trunk: Size, modules: Size) -> Order? {
+  if @best.order[trunk] - modules < @least[trunk] { return none }
   var order = copy @best.order
-  order[trunk] -= @steps[trunk]
+  order[trunk] -= modules
   order
 }
 

@@ -159,6 +159,22 @@ test "nor is any heavy network's plan accepted without one" (seed: u64, trunks: 
   expect_none_accepted_with_less(find_plan(hours, 10_000, 0).plan)
 }
 
+test "however soon the exchanges are cut off, no module is spare" (
+  seed: u64,
+  trunks: Few,
+  routes: Few,
+  extra: [u16; 6],
+) {
+  hours = each(samples.random_hours(seed, trunks, routes), samples.heavy_hours(seed, trunks, 2))
+  least = bounds.least_order(hours)
+  steps = first_steps(hours)
+  wasteful = List.filled_by(trunks, at => Size(least[at] + extra[at] % 1000))
+  best = add(hours, steps, wasteful, 10_000)
+  var search = Search { hours, max_iterations: 10_000, least, steps, best }
+  search.refine(Budget(0, each(0, 10)))
+  expect_none_accepted_with_less(search.best)
+}
+
 test "huge trunks are sized to the single circuit" {
   hours = input.parse("""
     trunk a installed=0 reserved=5 module=1 price=3
