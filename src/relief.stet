@@ -1,11 +1,15 @@
 // Looks for an order that fits, after adding got stuck on full trunks. There may still be one,
 // since a full trunk blocks less if its neighbors let less traffic through to it.
 import ./bounds
+import ./budget { Budget }
 import ./busy_hours { BusyHours }
 import ./exhaustive
 import ./joint { JointPlan }
 import ./plan { Order }
 import ./search { NoRoom, NotConverged, Stuck }
+
+// The budget for holding back. At the default effort it's up to about ten seconds.
+const work_per_effort = 10_000_000
 
 pub fn find_plan(
   hours: BusyHours,
@@ -31,7 +35,8 @@ pub fn find_plan(
     failure.outlook != :ruled_out or exhaustive.is_unbeaten(hours, max_iterations, none)
   }
 
-  hold_back(hours, steps, least, stuck, max_iterations) catch Stuck(closest) {
+  allowance = Budget(effort, work_per_effort)
+  hold_back(hours, steps, least, stuck, max_iterations, allowance) catch Stuck(closest) {
     walked = exhaustive.improve(hours, least, none, max_iterations, effort)
     miss = closest.misses[0]
     if walked.is_cheapest and walked.order is none { fail NoRoom { miss, outlook: :ruled_out } }
@@ -54,13 +59,15 @@ fn order_without_ceilings(hours: BusyHours, max_iterations: Size, effort: u32) -
 }
 
 // Takes a step off each trunk that feeds a full one, makes up for that elsewhere, and keeps what
-// comes closer to the targets. Fails with the closest once not even a single module helps.
+// comes closer to the targets. Fails with the closest once not even a single module helps, or the
+// `allowance` is spent.
 fn hold_back(
   hours: BusyHours,
   take steps: List<Size>,
   least: Order,
   take closest: Stuck,
   max_iterations: Size,
+  allowance: Budget,
 ) -> JointPlan {
   from hours
   claim if succeeds {
@@ -71,12 +78,15 @@ fn hold_back(
     any last: Order { search.is_stalled(hours, last, max_iterations, failure.hour) }
   }
 
+  var budget = allowance
   loop {
     before = closest.shortfall
     for trunk in hours.trunk_positions() {
       if closest.order[trunk] == least[trunk] or not feeds_full_trunk(hours, closest, trunk) {
         continue
       }
+
+      if budget.is_spent() { fail closest }
 
       var order = copy closest.order
       order[trunk] = max(order[trunk] - steps[trunk], least[trunk])
@@ -87,6 +97,7 @@ fn hold_back(
         max_iterations,
         last_resort: trunk,
       ) catch Stuck(other) {
+        budget.charge(hours, other.order, other.iterations)
         if other.shortfall < closest.shortfall { closest = other }
         continue
       }

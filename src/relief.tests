@@ -18,16 +18,31 @@ test "leaves a cheap trunk small, so that a full one isn't swamped" {
   expect search.find_plan(hours, 10_000, 0).plan.order == [0, 0, 1]
 }
 
+const narrow = """
+  trunk full installed=10000 max=10000 module=1 price=1
+  trunk feeder installed=0 module=1 price=1
+  route local via=full traffic=5500 target=1%
+  route feeding via=feeder,full traffic=5000 target=10.3%
+  """
+
 test "holds back by less than a step, where only a few sizes will do" {
-  hours = input.parse("""
-    trunk full installed=10000 max=10000 module=1 price=1
-    trunk feeder installed=0 module=1 price=1
-    route local via=full traffic=5500 target=1%
-    route feeding via=feeder,full traffic=5000 target=10.3%
-    """)
+  hours = input.parse(narrow)
   found = search.find_plan(hours, 10_000, 0).plan
   expect model.worst_excess(hours, found.order) <= 0.0
   expect model.worst_excess(hours, [0, found.order[1] + 5]) > 0.0
+}
+
+test "stops holding back when its budget is spent" {
+  hours = input.parse(narrow)
+  least = bounds.least_order(hours)
+  steps: List<Size> = [1, 1]
+  _ = search.add(hours, steps, [0, 5000], 10_000) catch Stuck(stuck) {
+    expect hold_back(hours, steps, least, stuck, 10_000, Budget(0, 1)) fails Stuck { .. }
+    _ = hold_back(hours, steps, least, stuck, 10_000, Budget(0, work_per_effort))
+    return
+  }
+
+  panic("that much on the feeder swamps the full trunk")
 }
 
 test "falls back on the order that it would give with no ceilings" {

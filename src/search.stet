@@ -25,7 +25,13 @@ pub type Outlook =
 
 // Adding came to an order whose full trunks alone keep these routes over their targets.
 // `has_converged` is for the hour of the first.
-pub data Stuck { order: Order, misses: List<Miss>, shortfall: F64, has_converged: Bool }
+pub data Stuck {
+  order: Order,
+  misses: List<Miss>,
+  shortfall: F64,
+  has_converged: Bool,
+  iterations: Int,  // that it took to get there, in all the hours
+}
 
 // The exchanges' budget for each size of step. At the default effort it's up to about a second.
 const work_per_effort = 500_000
@@ -171,8 +177,10 @@ pub fn add(
     any last: Order { is_stalled(hours, last, max_iterations, failure.hour) }
   }
 
+  var iterations = 0
   loop {
     trials = hours.networks.map(network => Trial(network, order, max_iterations))
+    iterations += trials.sum(trial => trial.solution.iterations)
     if trials.all(trial => trial.meets_targets) {
       if trials.find_where(trial => not trial.solution.has_converged) is some(hour) {
         fail NotConverged { hour }
@@ -187,7 +195,7 @@ pub fn add(
     if draft.order == order {
       misses = draft.all_misses()
       has_converged = trials[misses[0].hour].solution.has_converged
-      fail Stuck { order, misses, shortfall: draft.total_shortfall(), has_converged }
+      fail Stuck { order, misses, shortfall: draft.total_shortfall(), has_converged, iterations }
     }
 
     order = draft.order
