@@ -10,7 +10,8 @@ None.
 3. Capacity is added only in whole modules.
 4. No installed circuit is ever removed.
 5. Ordinary calls never count reserved circuits as available.
-6. I'm never told to buy a module that the plan would be accepted without.
+6. I'm never told to buy a module that the plan would be accepted without, however quickly the
+   plan comes.
 7. An hour's figures depend only on the circuits and on that hour's own traffic and reserves.
 8. Every trunk that I order for is needed in at least one hour, and `Needed for` tells me exactly
    which.

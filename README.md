@@ -127,9 +127,7 @@ The report has one order list, and then the hours in the order declared:
 `Needed for` names the hours that would miss a target, or not converge, with one module fewer on
 that trunk and the rest of the order unchanged.
 
-Several hours take about as long as that many separate runs. On four cores, 500 trunks and 5,000
-routes took 3.8 seconds for three hours, against 3.6 for three runs, and 28 seconds for 24 hours,
-against 30. With 2,000 trunks, four hours took 35 seconds, against 25.
+Several hours take about as long as that many separate runs.
 
 ## How it plans
 
@@ -138,25 +136,49 @@ independently. Starting from the fewest modules that each trunk could get by wit
 the best buy until every route is within target, exchanges modules between neighboring trunks, and
 trims what can be spared. It then goes through the orders that might still be cheaper. On a small
 network that usually finishes, and the last line says that none is. Otherwise it stops early, and
-says that a cheaper order may exist. Every stage looks at all the hours together.
+says that a cheaper order may exist. Every stage looks at all the hours together. The exchanges stop
+after a set amount of work too, but trimming always goes on until no module can be spared.
 
 Adding can get stuck on full trunks. The command then takes modules off their neighbors, so that
-less traffic reaches them. Failing that, it goes through the orders that fit, and last it tries the
-order that it would give with no ceilings. Each of those two gets the whole `--effort` again. It can
-still miss an order that fits when the ceilings leave almost no slack, even on three trunks.
-
-500 trunks and 5,000 routes take 2 to 20 seconds, and twice the trunks about four times as long.
-With tight ceilings and modules of one circuit, the 500 have taken over a minute.
-Routes of over 100,000 erlangs can take many minutes, even on a few trunks and with `--effort 0`.
+less traffic reaches them, for up to about ten seconds' work. Failing that, it goes through the
+orders that fit, and last it tries the order that it would give with no ceilings. Each of those gets
+the whole `--effort` again. It can still miss an order that fits when the ceilings leave almost no
+slack, even on three trunks, and then says that one may yet be found.
 
 | Option | Default | Meaning |
 |-|-|-|
-| `--effort N` | 300 | How long that last stage may go on. 300 is about a second for each hour, and 0 skips it. |
+| `--effort N` | 300 | How long to go through the orders. 300 is about a second for each hour, and 0 skips it. Above 300, it also gives the exchanges and the work on full trunks that much longer. |
 | `--max-iterations N` | 10000 | When to give up on solving one hour's fixed point. |
 
 The exit code is 0 for an accepted plan, 1 if the calculation didn't converge (no plan is printed,
 and the hour is named) or no order was found that fits, 2 for bad input, and 3 if the report
 couldn't be written. A closed pipe ends it quietly, with 141.
+
+## How long it takes
+
+These were measured on four cores, with no options. Each network of 500 trunks has 5,000 routes, and
+slow/times.sh builds and times the main ones.
+
+| Network | Seconds |
+|-|-:|
+| 500 trunks, routes of 1 to 37 erlangs at 1%, modules of 30 circuits | 2 |
+| The same with 3 hours, or 24 | 6, 43 |
+| The same with 20 times the traffic (`busy`) | 11 |
+| The same with modules of one circuit (`fine`), and with 20 times the traffic too | 7, 26 |
+| `fine` with every fifth trunk capped a circuit under its plan (`capped`, refused) | 17 |
+| 500 trunks around a core, at 5%, with modules of one circuit (`hub`) | 15 |
+| `busy` and `hub`, with every second trunk capped at its plan or a circuit under | 17 to 34 |
+| 2,000 trunks and 20,000 routes, with modules of 30 circuits, or of one | 8, 41 |
+| Six trunks with a route of 20,000 erlangs at 5% (`six`) | 2 |
+| Five trunks with a route at 10% of 50,000 erlangs, 200,000 or a million | 5, 10, 44 |
+
+To be sure that no module is spare, it solves the whole network once for each trunk, and again
+whenever that finds one. So these stay slow:
+- Thousands of trunks. Twice as many take up to four times as long.
+- Hundreds of trunks with both heavy routes and lenient targets, whose calculation converges slowly.
+  `hub` with 20 times the traffic takes four minutes.
+- Routes of a million erlangs or more with lenient targets, even on a few trunks.
+- Any of these with many hours, or with tight ceilings, which can double or triple the time.
 
 ## What's proved and what's tested
 
@@ -175,6 +197,8 @@ Proved, for every input:
   blocking is that of Erlang's chain of states, in which ordinary calls are turned away once only
   the reserve is free. A route's blocking is 1 less the chance of passing every trunk, to within
   1e-15 for each trunk. All of these are formulas in 64-bit floats.
+- A route of up to 900 trunks meets its target whenever that formula, on its trunks' calculated
+  blocking, puts it on the target or under.
 - In a plan, a trunk blocks ordinary calls at least as often as its unreserved circuits alone would,
   to within 2e-12 and about 1e-15 for each reserved circuit. This leaves out a trunk that has more
   priority erlangs than unreserved circuits, or over 1e15 circuits or erlangs. On a trunk with only
@@ -217,21 +241,26 @@ Only tested:
 - That the reserve doesn't help ordinary calls where priority calls alone would fill the rest.
 - That the formulas in floats are close to the true figures. They're compared with the Erlang B
   table, cases worked by hand, and a separate plain model.
+- That the calculated blocking is close enough to the true one for a route that is exactly on its
+  target to meet it. That's tried on up to four trunks whose true figures are known exactly.
+- How long it takes, and what a plan costs when it isn't called the cheapest.
 - That the solver converges and the search ends, and that the exhaustive stage finishes on the
   tests' small networks.
 - That an order isn't called the cheapest when a cheaper one couldn't be solved.
 - That a plan is found if the order for no ceilings fits, as long as the calculations converge.
 - The message when there's no plan: which route it names, and that it says "No order that fits" only
   when the search ruled them all out.
-- Reading the file and the options, including `max`, and which hour gets which value of a list.
+- Reading the file and the options, including `max`, that a price is used as it's written or
+  refused, and which hour gets which value of a list.
 - That an hour is given its own name in `Needed for`, over its tables and when there's no plan.
 - Which rows the other two tables have, the rows' other cells, the layout, and how numbers are
   written. Every printed figure is compared with the model on generated networks, and with a
   solution in awk on one of 500 trunks, plain, with ceilings and with hours.
 
-The proofs that rest on the assumption have tests that don't. Modules are taken out of plans for
-up to 30 trunks, for heavy traffic, and for a sample of the 500 trunks. The cheapest order is
-compared with trying every order on up to six trunks, and on 27 that fall into nine separate parts.
+The proofs that rest on the assumption have tests that don't. Modules are taken out of plans for up
+to 40 trunks, for heavy traffic, with the exchanges cut short, and for a sample of the 500 trunks.
+The cheapest order is compared with trying every order on up to six trunks, and on 27 that fall into
+nine separate parts.
 For several hours, it's compared with trying every order on up to three trunks, and `Needed for` is
 compared with the model, and with awk for a sample of the 500 trunks.
 With ceilings, plans and refusals on up to three trunks are compared with the model's verdict on
