@@ -19,7 +19,8 @@ run() {
 # Expects a plan for FILE within SECONDS, for at most 0.1% more than any known COST.
 expect_plan() {
   run "$1" "$2"
-  [ $code = 0 ] && awk -v known="${3:-}" '$1 == "Total" { exit known && $2 > known * 1.001 }' "$1.out" ||
+  [ $code = 0 ] &&
+    awk -v known="${3:-}" '$1 == "Total" { exit known && $2 > known * 1.001 }' "$1.out" ||
     { echo "  FAILED $(grep Total "$1.out")"; failed=1; }
 }
 

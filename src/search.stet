@@ -302,7 +302,7 @@ fn Search.trim(edit self, budget: Budget) -> Bool {
     has_no_spare_module(@best, @max_iterations)
   }
 
-  // Each trunk takes a solution, and a large step that is passed over is found later in pieces.
+  // Each try solves the whole network, and a large step that is passed over is found later anyway.
   is_last_stage = @steps.all(step => step == 1)
   dearest = sketch.dearest_first(@hours.trunks, @steps, @hours.trunk_positions())
   can_spare = parallel.map(@hours.trunk_positions(), trunk => {

@@ -9,12 +9,14 @@ draw() {
     BEGIN {
       below(1)
       for (t = 0; t < trunks; t++)
-        printf "trunk t%d installed=0 reserved=%d module=1 price=%d\n", t, below(3), 300 + below(3000)
+        printf "trunk t%d installed=0 reserved=%d module=1 price=%d\n",
+          t, below(3), 300 + below(3000)
       for (r = 0; r < routes; r++) {
         first = below(trunks)
         via = "t" first
         for (hop = 2 + below(3); hop > 0; hop--) via = via ",t" ((first + hop) % trunks)
-        printf "route r%d via=%s traffic=%d target=%d%%\n", r, via, most / 2 + below(most / 2), 4 + below(7)
+        printf "route r%d via=%s traffic=%d target=%d%%\n",
+          r, via, most / 2 + below(most / 2), 4 + below(7)
       }
     }'
 }
