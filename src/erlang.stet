@@ -1,5 +1,4 @@
 // Blocking on a single trunk group: Erlang's loss formula, extended with trunk reservation.
-import hint
 import ./textbook
 
 part proofs/erlang
@@ -44,19 +43,13 @@ data Tally { total: F64 = 0.0, blocked: ByClass = ByClass {} }
 
 fn Tally.add(edit self, weight: F64, free: Int, reserved: Size) {
   @total += weight
-  if is_admitted(:ordinary, free, reserved) { return }
-
-  // Nearly every state lets all calls in, so a branch is much faster than working out both sides.
-  hint.cold_path()
-  @blocked.ordinary += weight
+  if not is_admitted(:ordinary, free, reserved) { @blocked.ordinary += weight }
   if not is_admitted(:priority, free, reserved) { @blocked.priority += weight }
 }
 
 // The traffic that is let in while `free` circuits are idle.
 fn admitted_load(load: ByClass, free: Int, reserved: Size) -> F64 {
-  if is_admitted(:ordinary, free, reserved) { return load.total() }
-  hint.cold_path()
-  load.priority
+  if is_admitted(:ordinary, free, reserved) { load.total() } else { load.priority }
 }
 
 // The likeliest number of busy circuits.
@@ -124,7 +117,15 @@ fn tally_states(circuits: Size, reserved: Size, load: ByClass) -> Tally {
     invariant identical(weight, chain.weight(busy))
     invariant tally.leads_down(chain, busy - 1)
 
-    weight *= F64(busy + 1) / admitted_load(load, circuits - busy, reserved)
+    // Nearly every state lets all calls in, and a path of their own makes those much faster.
+    if is_admitted(:ordinary, circuits - busy, reserved) {
+      weight *= F64(busy + 1) / load.total()
+      if weight < negligible { break }
+      tally.total += weight
+      continue
+    }
+
+    weight *= F64(busy + 1) / load.priority
     if weight < negligible { break }
     tally.add(weight, circuits - busy, reserved)
   }
@@ -133,6 +134,13 @@ fn tally_states(circuits: Size, reserved: Size, load: ByClass) -> Tally {
   for busy in peak..circuits {
     invariant identical(weight, chain.weight(busy))
     invariant tally.leads_up(chain, busy + 1)
+
+    if is_admitted(:ordinary, circuits - busy - 1, reserved) {
+      weight *= load.total() / F64(busy + 1)
+      if weight < negligible { break }
+      tally.total += weight
+      continue
+    }
 
     weight *= admitted_load(load, circuits - busy, reserved) / F64(busy + 1)
     if weight < negligible { break }
