@@ -156,8 +156,9 @@ couldn't be written. A closed pipe ends it quietly, with 141.
 
 ## How long it takes
 
-These were measured on four cores, with no options. Each network of 500 trunks has 5,000 routes, and
-slow/times.sh builds and times the main ones.
+These were measured on four cores, with no options. At its slowest, the same shared machine took
+about half as long again. Each network of 500 trunks has 5,000 routes, and slow/times.sh builds and
+times the main ones.
 
 | Network | Seconds |
 |-|-:|
