@@ -1,45 +1,37 @@
 # Notes
 
-## Open questions about the spec
-None.
-
 ## Rules that must always hold
 1. I'm never given a plan in which one of my routes is over its own blocking target by more
    than the margin of 1e-12, in any hour. A route that is exactly on its target meets it.
 2. I'm never given a plan whose calculation didn't converge, in any hour.
-3. Capacity is added only in whole modules.
-4. No installed circuit is ever removed.
-5. Ordinary calls never count reserved circuits as available.
-6. I'm never told to buy a module that the plan would be accepted without, however quickly the
-   plan comes.
-7. An hour's figures depend only on the circuits and on that hour's own traffic and reserves.
-8. Every trunk that I order for is needed in at least one hour, and `Needed for` tells me exactly
-   which.
-9. No plan gives a trunk more circuits than its `max`.
-10. When I'm told that no order is cheaper, no cheaper order that fits would be accepted.
-11. A price is used just as I wrote it, with at most two decimals, or my file is refused.
+3. A plan gives each trunk its installed circuits and a whole number of modules more. It never
+   removes a circuit, and never goes past the trunk's `max`.
+4. Ordinary calls never count reserved circuits as available.
+5. I'm never told to buy a module that the plan would be accepted without, however quickly the
+   plan comes. Some hour needs each trunk that I order for, and `Needed for` tells me exactly which.
+6. An hour's figures depend only on the circuits and on that hour's own traffic and reserves.
+7. When I'm told that no order is cheaper, no cheaper order that fits would be accepted.
+8. A price is used just as I wrote it, with at most two decimals, or my file is refused.
 
 ## Other rules
 - A route is one fixed path, and a call that is blocked on it is lost.
+- If only today's circuits fail to converge, the plan stands, and that hour's Today shows `?`.
 - If the first order that meets every hour's targets doesn't converge in some hour, there's no plan,
   and the first such hour in the order declared is named. Nothing is bought just to converge.
-- A route is compared with its target before its figure is rounded for the report.
+- Once there is a plan, a cheaper order whose calculation doesn't converge is passed over. The plan
+  is then not called the cheapest, unless that order is known to miss a target in some hour.
 - A calculation that converges within `--max-iterations` gets a few more, to sharpen its figures.
+- A route is compared with its target before its figure is rounded for the report.
 - A route with no traffic is still held to its target, so it needs a usable circuit on each trunk.
 - A trunk may reserve more circuits than it has. The reserve doesn't grow when modules are added.
-- A `max` below `installed` is refused with the line, even if no route uses that trunk.
-- An order that fits may leave a trunk small so that less traffic reaches a full one. So I'm told
-  that no order fits only if all were ruled out, and otherwise that one may yet be found.
+- The same file and options always give the same plan.
 - A price is above 0. A target is above 0% and at most 100%, with at most six decimals, not counting
   zeros at the end. Circuit counts and traffic in the file are at most 4294967295.
 - Names are case-sensitive, and have no ASCII space, comma, `=` or `#`. An accented letter is the
   same whether it's one character or two. A route may share a trunk's name.
-- A file is refused for an unknown or repeated field, a repeated name, a route that uses a trunk
-  twice, or having no routes. One mistake is reported at a time.
-- It's also refused for a control character other than a tab, a Unicode line separator or a mark of
-  text direction, even in a comment. A CR or a form feed may begin or end a line.
 - A `traffic`, `target` or `reserved` that has a colon in it is read as a list of hours.
-- Once there is a plan, a cheaper order whose calculation doesn't converge is passed over. The plan
-  is then not called the cheapest, unless that order is known to miss a target in some hour.
-- If only today's circuits fail to converge, the plan stands, and that hour's Today shows `?`.
-- The same file and options always give the same plan.
+- A file is refused for an unknown or repeated field, a repeated name, a route that uses a trunk
+  twice, or having no routes. It's also refused for a control character other than a tab, a Unicode
+  line separator or a mark of text direction, even in a comment. A CR or a form feed may begin or
+  end a line.
+- One mistake is reported at a time, with its line if it has one, even on a trunk that no route uses.
