@@ -20,12 +20,34 @@ const overloaded = """
   route r via=a,b traffic=500 target=1%
   """
 
-fn with_tool(scene: fn()) {
-  scenarios.run(main, autostart: false, files: [("small", small)], scene)
+// Runs the command once, on a new machine that has these files.
+pub fn run(arguments: Str, input: Str = "", files: [(Str, [u8])] = []) -> CommandResult {
+  var ran: CommandResult? = none
+  scenarios.run(main, autostart: false, files: files, () => {
+    ran = run_command(arguments, input: input)
+  })
+
+  ran else panic("the scene runs to its end")
+}
+
+// Runs it on a network that it reads from standard input.
+pub fn run_on(file: Str, options: Str = "") -> CommandResult { run("- {options}", input: file) }
+
+pub fn expect_report(file: Str, report: Str, options: Str = "") {
+  expect run_on(file, options) == CommandResult { stdout: report }
+}
+
+pub fn expect_no_plan(file: Str, reason: Str, options: Str = "") {
+  expect run_on(file, options)
+    == CommandResult { exit_code: 1, stderr: "trunks: no plan: {reason}\n" }
+}
+
+pub fn expect_refused(file: Str, mistake: Str) {
+  expect run_on(file) == CommandResult { exit_code: 2, stderr: "trunks: {mistake}\n" }
 }
 
 test "prints the order list and each route's blocking" with scenarios {
-  stdout = """
+  report = """
     Order for  Modules  Circuits  SEK each      SEK
     växjö            2         4   1000.25  2000.50
     Total                                   2000.50
@@ -41,32 +63,22 @@ test "prints the order list and each route's blocking" with scenarios {
     No cheaper order meets every target.
 
     """
-  with_tool(() => {
-    expect run_command("small") == CommandResult { stdout }
-    expect run_command("-", input: small) == CommandResult { stdout }
-  })
+  expect_report(small, report)
+  expect run("small", files: [("small", small)]) == CommandResult { stdout: report }
 }
 
 test "says when there's nothing to order" with scenarios {
-  with_tool(() => {
-    expect run_command("-", input: small.replace("1%", "50%")).stdout
-      .starts_with("Nothing to order")
-  })
+  expect run_on(small.replace("1%", "50%")).stdout.starts_with("Nothing to order")
 }
 
 test "says when a cheaper order hasn't been ruled out" with scenarios {
-  with_tool(() => {
-    run = run_command("- --effort 0", input: overloaded.replace("500", "84"))
-    expect run.exit_code == 0 and run.stdout.ends_with("may find a cheaper order.\n")
-  })
+  ran = run_on(overloaded.replace("500", "84"), "--effort 0")
+  expect ran.exit_code == 0 and ran.stdout.ends_with("may find a cheaper order.\n")
 }
 
 test "prints no plan if the calculation doesn't converge" with scenarios {
-  stderr = "trunks: no plan: the calculation didn't converge with --max-iterations 3\n"
-  with_tool(() => {
-    expect run_command("- --max-iterations 3", input: overloaded.replace("1%", "100%"))
-      == CommandResult { exit_code: 1, stderr }
-  })
+  reason = "the calculation didn't converge with --max-iterations 3"
+  expect_no_plan(overloaded.replace("1%", "100%"), reason, "--max-iterations 3")
 }
 
 // Two equal trunks in a row that both block heavily are the slowest case to solve.
@@ -74,33 +86,25 @@ test "more iterations give a plan where the default is too few" with scenarios {
   twins = overloaded
     .replace("installed=100 module=1000", "installed=0 module=30")
     .replace("traffic=500 target=1%", "traffic=20000 target=50%")
-  with_tool(() => {
-    expect run_command("- --effort 0", input: twins).exit_code == 1
-    expect run_command("- --effort 0 --max-iterations 20000", input: twins).exit_code == 0
-  })
+  expect run_on(twins, "--effort 0").exit_code == 1
+  expect run_on(twins, "--effort 0 --max-iterations 20000").exit_code == 0
 }
 
 test "gives no figure for today if only the plan converges" with scenarios {
-  with_tool(() => {
-    run = run_command("- --max-iterations 3", input: overloaded)
-    expect run.exit_code == 0
-    expect run.stdout.contains("500.00      ?  0.000000%      1%\n?: the calculation didn't")
-  })
+  ran = run_on(overloaded, "--max-iterations 3")
+  expect ran.exit_code == 0
+  expect ran.stdout.contains("500.00      ?  0.000000%      1%\n?: the calculation didn't")
 }
 
 test "bad input exits with 2" with scenarios {
-  with_tool(() => {
-    expect run_command("x")
-      == CommandResult { exit_code: 2, stderr: "trunks: \"x\": no such file or folder\n" }
-    expect run_command("-", input: small.replace("via=växjö", "via=malmö")) == CommandResult {
-      exit_code: 2,
-      stderr: "trunks: line 3: route local: no trunk is named malmö\n",
-    }
-
-    expect run_command("-", input: "")
-      == CommandResult { exit_code: 2, stderr: "trunks: the file lists no routes\n" }
-    expect run_command("small --max-iterations 0").exit_code == 2
-  })
+  expect run("x")
+    == CommandResult { exit_code: 2, stderr: "trunks: \"x\": no such file or folder\n" }
+  expect_refused(
+    small.replace("via=växjö", "via=malmö"),
+    "line 3: route local: no trunk is named malmö",
+  )
+  expect_refused("", "the file lists no routes")
+  expect run_on(small, "--max-iterations 0").exit_code == 2
 }
 
 // The cells of the table whose heading begins with `title`, without that heading.
@@ -155,13 +159,13 @@ fn printed_order(printed: Str, hours: BusyHours) -> List<Size> {
 
 // Installs the printed order in the model, and compares every cell of the report with that.
 fn expect_true_report(file: Str) {
-  run = run_command("- --effort 1", input: file)
-  expect run.exit_code == 0
-  expect not run.stdout.contains(" \n")
+  ran = run_on(file, "--effort 1")
+  expect ran.exit_code == 0
+  expect not ran.stdout.contains(" \n")
 
   hours = input.parse(file)
-  order = printed_order(run.stdout, hours)
-  sections = run.stdout.split_text("\nHour ").map(section => "{section}")
+  order = printed_order(ran.stdout, hours)
+  sections = ran.stdout.split_text("\nHour ").map(section => "{section}")
   expect sections[1..].map(section => "{section.lines()[0]}") == hours.names
   for hour, section in sections.last_items(hours.networks.size) {
     expect_true_tables(section, hours.networks[hour], order)
@@ -197,24 +201,24 @@ fn expect_true_tables(printed: Str, network: Network, order: [Size]) {
 }
 
 test "every printed figure is the model's" (seed: u64, trunks: Few, routes: Few) with scenarios {
-  with_tool(() => expect_true_report(samples.random_file(seed, trunks, routes + 2)))
+  expect_true_report(samples.random_file(seed, trunks, routes + 2))
 }
 
 test "so are the figures where thinning and a reserve both show clearly" with scenarios {
-  with_tool(() => expect_true_report("""
+  expect_true_report("""
     trunk a installed=12 reserved=2 module=4 price=10.05
     trunk b installed=6 reserved=1 module=3 price=7.50
     trunk c installed=20 module=5 price=1
     route long via=a,b,c traffic=14 target=40%
     route alarm via=b,a traffic=4 target=7.5% class=priority
     route local via=c traffic=9 target=12.345678%
-    """))
+    """)
 }
 
 test "so are those of several hours" (seed: u64, trunks: Few, routes: Few, count: Few)
     with scenarios {
   files = samples.variations(seed, samples.random_file(seed, trunks, routes), count)
-  with_tool(() => expect_true_report(samples.merged(seed, files)))
+  expect_true_report(samples.merged(seed, files))
 }
 
 test "one order serves the day and the evening" with scenarios {
@@ -227,7 +231,7 @@ test "one order serves the day and the evening" with scenarios {
     route up via=north traffic=day:8,evening:19 target=2%
     route down via=south traffic=day:36,evening:22 target=1%
     """
-  stdout = """
+  report = """
     Order for  Modules  Circuits  SEK each        SEK  Needed for
     north            1        30  39000.00   39000.00  evening
     south            2        60  31000.00   62000.00  day
@@ -259,9 +263,7 @@ test "one order serves the day and the evening" with scenarios {
     No cheaper order meets every target.
 
     """
-  with_tool(() => {
-    expect run_command("-", input: file) == CommandResult { stdout }
-  })
+  expect_report(file, report)
 }
 
 test "a trunk can be needed in both hours" with scenarios {
@@ -274,7 +276,7 @@ test "a trunk can be needed in both hours" with scenarios {
     route up via=north traffic=40 target=1%
     route down via=south traffic=day:15,evening:40 target=1%
     """
-  stdout = """
+  report = """
     Order for  Modules  Circuits  SEK each        SEK  Needed for
     north            2        60  39000.00   78000.00  day,evening
     south            1        30  31000.00   31000.00  day,evening
@@ -306,9 +308,7 @@ test "a trunk can be needed in both hours" with scenarios {
     No cheaper order meets every target.
 
     """
-  with_tool(() => {
-    expect run_command("-", input: file) == CommandResult { stdout }
-  })
+  expect_report(file, report)
 }
 
 test "each hour has its own targets and reserves, in the order declared" with scenarios {
@@ -322,7 +322,7 @@ test "each hour has its own targets and reserves, in the order declared" with sc
     hour dag
     hour kväll  # 19 to 20
     """
-  stdout = """
+  report = """
     Order for  Modules  Circuits  SEK each        SEK  Needed for
     sto-göt          2        60  48000.00   96000.00  nyår
     göt-mal          2        60  31000.50   62001.00  nyår
@@ -365,9 +365,7 @@ test "each hour has its own targets and reserves, in the order declared" with sc
     No cheaper order meets every target.
 
     """
-  with_tool(() => {
-    expect run_command("-", input: file) == CommandResult { stdout }
-  })
+  expect_report(file, report)
 }
 
 test "one declared hour gets the layout for hours" with scenarios {
@@ -376,7 +374,7 @@ test "one declared hour gets the layout for hours" with scenarios {
     trunk a:1 installed=30 module=30 price=1000
     route day via=a:1 traffic=day:20 target=1%
     """
-  stdout = """
+  report = """
     Nothing to order: the installed circuits are enough.
 
     Hour day
@@ -391,9 +389,7 @@ test "one declared hour gets the layout for hours" with scenarios {
     No cheaper order meets every target.
 
     """
-  with_tool(() => {
-    expect run_command("-", input: file) == CommandResult { stdout }
-  })
+  expect_report(file, report)
 }
 
 test "a list that leaves out an hour is refused" with scenarios {
@@ -404,10 +400,7 @@ test "a list that leaves out an hour is refused" with scenarios {
     trunk south installed=30 module=30 price=31000
     route through via=north,south traffic=day:11 target=1%
     """
-  stderr = "trunks: line 5: route through: traffic leaves out hour evening\n"
-  with_tool(() => {
-    expect run_command("-", input: file) == CommandResult { exit_code: 2, stderr }
-  })
+  expect_refused(file, "line 5: route through: traffic leaves out hour evening")
 }
 
 test "a list that names an undeclared hour is refused" with scenarios {
@@ -418,10 +411,7 @@ test "a list that names an undeclared hour is refused" with scenarios {
     trunk south installed=30 module=30 price=31000
     route through via=north,south traffic=11 target=day:1%,evening:2%,night:5%
     """
-  stderr = "trunks: line 5: route through: target names hour night, which isn't declared\n"
-  with_tool(() => {
-    expect run_command("-", input: file) == CommandResult { exit_code: 2, stderr }
-  })
+  expect_refused(file, "line 5: route through: target names hour night, which isn't declared")
 }
 
 test "an hour that is declared twice is refused" with scenarios {
@@ -431,10 +421,7 @@ test "an hour that is declared twice is refused" with scenarios {
     trunk north installed=30 module=30 price=39000
     route up via=north traffic=8 target=1%
     """
-  stderr = "trunks: line 2: hour day: it's listed twice\n"
-  with_tool(() => {
-    expect run_command("-", input: file) == CommandResult { exit_code: 2, stderr }
-  })
+  expect_refused(file, "line 2: hour day: it's listed twice")
 }
 
 test "no plan names the hour that didn't converge" with scenarios {
@@ -445,12 +432,8 @@ test "no plan names the hour that didn't converge" with scenarios {
     trunk south installed=30 module=30 price=31000
     route through via=north,south traffic=day:0,evening:40 target=100%
     """
-  stderr =
-    "trunks: no plan: the calculation for hour evening didn't converge with --max-iterations 1\n"
-  with_tool(() => {
-    expect run_command("- --max-iterations 1", input: file)
-      == CommandResult { exit_code: 1, stderr }
-  })
+  reason = "the calculation for hour evening didn't converge with --max-iterations 1"
+  expect_no_plan(file, reason, "--max-iterations 1")
 }
 
 test "a module that would go past max gives way to a dearer one" with scenarios {
@@ -461,7 +444,7 @@ test "a module that would go past max gives way to a dearer one" with scenarios 
     route up via=north traffic=25 target=2%
     route down via=south traffic=25.5 target=2%
     """
-  stdout = """
+  report = """
     Order for  Modules  Circuits  SEK each       SEK
     north            1        30  39000.00  39000.00
     south            1        30  31000.00  31000.00
@@ -480,9 +463,7 @@ test "a module that would go past max gives way to a dearer one" with scenarios 
     No cheaper order meets every target.
 
     """
-  with_tool(() => {
-    expect run_command("-", input: file) == CommandResult { stdout }
-  })
+  expect_report(file, report)
 }
 
 test "a trunk is planned exactly up to its max" with scenarios {
@@ -493,7 +474,7 @@ test "a trunk is planned exactly up to its max" with scenarios {
     route up via=north traffic=25 target=2%
     route down via=south traffic=25.5 target=2%
     """
-  stdout = """
+  report = """
     Order for  Modules  Circuits  SEK each       SEK
     south            2        60  31000.00  62000.00
     Total                                   62000.00
@@ -511,9 +492,7 @@ test "a trunk is planned exactly up to its max" with scenarios {
     No cheaper order meets every target.
 
     """
-  with_tool(() => {
-    expect run_command("-", input: file) == CommandResult { stdout }
-  })
+  expect_report(file, report)
 }
 
 test "a trunk whose max is what it has gets nothing" with scenarios {
@@ -524,7 +503,7 @@ test "a trunk whose max is what it has gets nothing" with scenarios {
     route island via=cable,radio traffic=19.5 target=1%
     route alarm via=radio traffic=0.5 target=0.1% class=priority
     """
-  stdout = """
+  report = """
     Order for  Modules  Circuits  SEK each       SEK
     cable            7        14   9000.00  63000.00
     Total                                   63000.00
@@ -542,9 +521,7 @@ test "a trunk whose max is what it has gets nothing" with scenarios {
     No cheaper order meets every target.
 
     """
-  with_tool(() => {
-    expect run_command("-", input: file) == CommandResult { stdout }
-  })
+  expect_report(file, report)
 }
 
 test "max counts the reserved circuits" with scenarios {
@@ -554,7 +531,7 @@ test "max counts the reserved circuits" with scenarios {
     trunk c installed=24 module=4 price=9100 max=40
     route long via=a,b,c traffic=20 target=1.5%
     """
-  stdout = """
+  report = """
     Order for  Modules  Circuits  SEK each        SEK
     a               12        12   1000.00   12000.00
     b               12        12   7300.00   87600.00
@@ -573,9 +550,7 @@ test "max counts the reserved circuits" with scenarios {
     No cheaper order meets every target.
 
     """
-  with_tool(() => {
-    expect run_command("-", input: file) == CommandResult { stdout }
-  })
+  expect_report(file, report)
 }
 
 test "max is the same in every hour" with scenarios {
@@ -588,7 +563,7 @@ test "max is the same in every hour" with scenarios {
     route up via=north traffic=day:25,evening:10 target=2%
     route down via=south traffic=day:25.5,evening:26 target=2%
     """
-  stdout = """
+  report = """
     Order for  Modules  Circuits  SEK each       SEK  Needed for
     north            1        30  39000.00  39000.00  day
     south            1        30  31000.00  31000.00  day,evening
@@ -620,9 +595,7 @@ test "max is the same in every hour" with scenarios {
     No cheaper order meets every target.
 
     """
-  with_tool(() => {
-    expect run_command("-", input: file) == CommandResult { stdout }
-  })
+  expect_report(file, report)
 }
 
 test "a max that isn't a whole number is refused" with scenarios {
@@ -633,11 +606,9 @@ test "a max that isn't a whole number is refused" with scenarios {
     route up via=north traffic=25 target=2%
     route down via=south traffic=25.5 target=2%
     """
-  stderr = "trunks: line 2: trunk south: max must be a whole number of circuits, "
-    + "from 0 to 4294967295, but is \"90.5\"\n"
-  with_tool(() => {
-    expect run_command("-", input: file) == CommandResult { exit_code: 2, stderr }
-  })
+  mistake = "line 2: trunk south: max must be a whole number of circuits, "
+    + "from 0 to 4294967295, but is \"90.5\""
+  expect_refused(file, mistake)
 }
 
 test "a max that is a list is refused" with scenarios {
@@ -650,11 +621,9 @@ test "a max that is a list is refused" with scenarios {
     route up via=north traffic=25 target=2%
     route down via=south traffic=25.5 target=2%
     """
-  stderr = "trunks: line 3: trunk north: max must be a whole number of circuits, "
-    + "from 0 to 4294967295, but is \"day:90,evening:120\"\n"
-  with_tool(() => {
-    expect run_command("-", input: file) == CommandResult { exit_code: 2, stderr }
-  })
+  mistake = "line 3: trunk north: max must be a whole number of circuits, "
+    + "from 0 to 4294967295, but is \"day:90,evening:120\""
+  expect_refused(file, mistake)
 }
 
 const cramped = """
@@ -666,29 +635,20 @@ const cramped = """
 
 test "prints no plan if no order fits, and names the route" with scenarios {
   by_hour = "hour day\nhour evening\n" + cramped.replace("1.55%", "day:2%,evening:1%")
-  (args, file, ending) = each(
-    ("-", "{cramped}", ". No order that fits meets every target."),
-    ("-", by_hour, " in hour evening. No order that fits meets every target."),
-    (
-      "- --effort 0",
-      "{cramped}",
-      ". More --effort or --max-iterations may find an order that fits.",
-    ),
+  (options, file, ending) = each(
+    ("", "{cramped}", ". No order that fits meets every target."),
+    ("", by_hour, " in hour evening. No order that fits meets every target."),
+    ("--effort 0", "{cramped}", ". More --effort or --max-iterations may find an order that fits."),
   )
-  stderr = "trunks: no plan: the search reached max with route hard still over its target{ending}\n"
-  with_tool(() => {
-    expect run_command(args, input: file) == CommandResult { exit_code: 1, stderr }
-  })
+  reason = "the search reached max with route hard still over its target{ending}"
+  expect_no_plan(file, reason, options)
 }
 
 test "doesn't blame max for a miss in a calculation that didn't converge" with scenarios {
   file = cramped.replace("1.55%", "1.57%")
-  stderr = "trunks: no plan: the calculation didn't converge with --max-iterations 1\n"
-  with_tool(() => {
-    expect run_command("- --max-iterations 1", input: file)
-      == CommandResult { exit_code: 1, stderr }
-    expect run_command("-", input: file).exit_code == 0
-  })
+  reason = "the calculation didn't converge with --max-iterations 1"
+  expect_no_plan(file, reason, "--max-iterations 1")
+  expect run_on(file).exit_code == 0
 }
 
 test "a price with a point between its thousands is refused" with scenarios {
@@ -712,11 +672,9 @@ test "a price with a point between its thousands is refused" with scenarios {
       "48.000",
     ),
   )
-  stderr = "trunks: {place}: price must be kronor above 0 with at most two decimals, "
-    + "such as 42000.50, but is \"{price}\"\n"
-  with_tool(() => {
-    expect run_command("-", input: file) == CommandResult { exit_code: 2, stderr }
-  })
+  mistake = "{place}: price must be kronor above 0 with at most two decimals, "
+    + "such as 42000.50, but is \"{price}\""
+  expect_refused(file, mistake)
 }
 
 test "zeros may end a price's two decimals, and traffic and targets may have more" with scenarios {
@@ -725,7 +683,7 @@ test "zeros may end a price's two decimals, and traffic and targets may have mor
     trunk b installed=30 module=1 price=900.0
     route x via=a,b traffic=40.000 target=2.000%
     """
-  stdout = """
+  report = """
     Order for  Modules  Circuits  SEK each       SEK
     a               22        22   1500.00  33000.00
     b               22        22    900.00  19800.00
@@ -742,9 +700,7 @@ test "zeros may end a price's two decimals, and traffic and targets may have mor
     No cheaper order meets every target.
 
     """
-  with_tool(() => {
-    expect run_command("-", input: file) == CommandResult { stdout }
-  })
+  expect_report(file, report)
 }
 
 test "a route that is exactly on its target needs no module" with scenarios {
@@ -756,7 +712,7 @@ test "a route that is exactly on its target needs no module" with scenarios {
     route s via=u traffic=19 target=95%
     route w via=v traffic=0.28 target=21.875%
     """
-  stdout = """
+  report = """
     Nothing to order: the installed circuits are enough.
 
     Trunk  Installed  Planned  Reserved  Erlangs    Ordinary    Priority
@@ -773,9 +729,7 @@ test "a route that is exactly on its target needs no module" with scenarios {
     No cheaper order meets every target.
 
     """
-  with_tool(() => {
-    expect run_command("-", input: file) == CommandResult { stdout }
-  })
+  expect_report(file, report)
 }
 
 test "an hour that would be exactly on its target doesn't need the module" with scenarios {
@@ -785,7 +739,7 @@ test "an hour that would be exactly on its target doesn't need the module" with 
     trunk t installed=1 module=1 price=1
     route r via=t traffic=day:1.5,evening:2 target=60%
     """
-  stdout = """
+  report = """
     Order for  Modules  Circuits  SEK each   SEK  Needed for
     t                1         1      1.00  1.00  evening
     Total                                   1.00
@@ -810,9 +764,7 @@ test "an hour that would be exactly on its target doesn't need the module" with 
     No cheaper order meets every target.
 
     """
-  with_tool(() => {
-    expect run_command("-", input: file) == CommandResult { stdout }
-  })
+  expect_report(file, report)
 }
 
 test "a route that is over its target by 1.6e-11 does need one" with scenarios {
@@ -820,7 +772,7 @@ test "a route that is over its target by 1.6e-11 does need one" with scenarios {
     trunk t installed=1 module=1 price=1
     route r via=t traffic=1.5000000001 target=60%
     """
-  stdout = """
+  report = """
     Order for  Modules  Circuits  SEK each   SEK
     t                1         1      1.00  1.00
     Total                                   1.00
@@ -835,14 +787,10 @@ test "a route that is over its target by 1.6e-11 does need one" with scenarios {
     No cheaper order meets every target.
 
     """
-  with_tool(() => {
-    expect run_command("-", input: file) == CommandResult { stdout }
-  })
+  expect_report(file, report)
 }
 
 test "a route that is exactly on its target on a full trunk gets its plan" with scenarios {
   file = "trunk t installed=1 max=1 module=1 price=1\nroute r via=t traffic=1.5 target=60%"
-  with_tool(() => {
-    expect run_command("-", input: file).stdout.starts_with("Nothing to order")
-  })
+  expect run_on(file).stdout.starts_with("Nothing to order")
 }
