@@ -1,9 +1,8 @@
+import ./fixed_point { default_iterations }
 import ./input
 import ./plan
-import ./samples
+import ./samples { UpTo6, UpTo30 }
 import ./search
-
-type Few = Int where 1 <= it <= 5
 
 test "finds the smallest count that is enough" (needed: u32) {
   expect smallest_where(count => count >= needed) == needed
@@ -18,22 +17,29 @@ test "20 erlangs at 1% need 30 circuits, on top of the reserve" {
   expect least_order(hours) == [25, 0]
 }
 
-test "no order below the bound is accepted" (seed: u64, trunks: Few, routes: Few, extra: [u8; 5]) {
+test "no order below the bound is accepted" (
+  seed: u64,
+  trunks: UpTo6,
+  routes: UpTo6,
+  extra: [u8; 6],
+) {
   hours = samples.random_hours(seed, trunks, routes)
   least = least_order(hours)
   for trunk, modules in least {
     if modules == 0 { continue }
     var order = List.filled_by(trunks, at => Size(least[at] + extra[at]))
     order[trunk] = modules - 1
-    expect joint.accept(hours, order, 10_000) fails :misses_target
+    expect joint.accept(hours, order, default_iterations) fails :misses_target
   }
 }
 
-type Many = Int where 1 <= it <= 30
-
-test "a plan's trunks block no less than their best case" (seed: u64, trunks: Many, routes: Many) {
+test "a plan's trunks block no less than their best case" (
+  seed: u64,
+  trunks: UpTo30,
+  routes: UpTo30,
+) {
   hours = each(samples.random_hours(seed, trunks, routes), samples.heavy_hours(seed, 3, 3))
-  found = search.find_plan(hours, 10_000, 0).plan
+  found = search.find_plan(hours, default_iterations, 0).plan
   for trunk, modules in found.order {
     best = best_case(hours.networks[0], trunk, modules)
     expect best.ordinary <= found.plans[0].blocking[trunk].ordinary + 5e-12
@@ -44,19 +50,18 @@ test "a plan's trunks block no less than their best case" (seed: u64, trunks: Ma
 // The proof about the cheapest order leaves out the orders that have such a module.
 test "a module on a trunk that blocks nothing changes no figure" (
   seed: u64,
-  trunks: Many,
-  routes: Many,
+  trunks: UpTo30,
+  routes: UpTo30,
 ) {
   hours = samples.random_hours(seed, trunks, routes)
   var order = least_order(hours)
   trunk = routes % trunks
-  while not blocks_nothing(hours.networks[0], trunk, order[trunk]) { order[trunk] += 1 }
+  hour = hours.networks[0]
+  while not blocks_nothing(hour, trunk, order[trunk]) { order[trunk] += 1 }
 
-  before =
-    fixed_point.solve(hours.networks[0], plan.circuits_with(hours.networks[0], order), 10_000)
+  before = fixed_point.solve(hour, plan.circuits_with(hour, order), default_iterations)
   order[trunk] += 1
-  expect fixed_point.solve(hours.networks[0], plan.circuits_with(hours.networks[0], order), 10_000)
-    == before
+  expect fixed_point.solve(hour, plan.circuits_with(hour, order), default_iterations) == before
 }
 
 test "a route is out of reach if its trunks block too much when they're full" {

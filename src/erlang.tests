@@ -1,7 +1,7 @@
 import random
 import ./model
 
-type Few = Int where 0 <= it <= 150
+type Circuits = Int where 0 <= it <= 150
 type Tenths = Int where 0 <= it <= 1500
 
 fn load_of(ordinary: Tenths, priority: Tenths) -> ByClass {
@@ -30,7 +30,12 @@ test "a huge trunk follows the expansion 1/B = sqrt(pi * n / 2) + 2/3" {
   expect (1.0 / erlang_b(4_000_000_000, 4e9) - 79267.2126).abs() < 1e-3
 }
 
-test "matches the model" (circuits: Few, reserved: Few, ordinary: Tenths, priority: Tenths) {
+test "matches the model" (
+  circuits: Circuits,
+  reserved: Circuits,
+  ordinary: Tenths,
+  priority: Tenths,
+) {
   load = load_of(ordinary, priority)
   found = blocking(circuits, reserved, load)
   expected = model.trunk_blocking(circuits, reserved, load.ordinary, load.priority)
@@ -40,8 +45,8 @@ test "matches the model" (circuits: Few, reserved: Few, ordinary: Tenths, priori
 }
 
 test "reserved circuits never help ordinary calls" (
-  unreserved: Few,
-  reserved: Few,
+  unreserved: Circuits,
+  reserved: Circuits,
   ordinary: Tenths,
   priority: Tenths,
 ) {

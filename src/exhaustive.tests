@@ -1,9 +1,8 @@
+import ./fixed_point { default_iterations }
 import ./input
 import ./model
-import ./samples
+import ./samples { UpTo3 }
 import ./search
-
-type Few = Int where 1 <= it <= 3
 
 const pair = """
   trunk a installed=30 module=30 price=900
@@ -50,9 +49,13 @@ fn model_has_order(hours: BusyHours, chosen: List<Size>, budget: i128) -> Bool {
   false
 }
 
-test "trying every cheaper order on the model finds none" (seed: u64, trunks: Few, routes: Few) {
+test "trying every cheaper order on the model finds none" (
+  seed: u64,
+  trunks: UpTo3,
+  routes: UpTo3,
+) {
   hours = samples.coarse_hours(seed, trunks, routes + 1)
-  found = search.find_plan(hours, 10_000, 100)
+  found = search.find_plan(hours, default_iterations, 100)
   expect found.is_cheapest
   expect not model_has_order(hours, [], found.plan.cost())
 }
@@ -69,8 +72,9 @@ const triangle = """
 
 test "the plan takes up a saving that adding, exchanging and trimming missed" {
   hours = input.parse(triangle)
-  found = search.find_plan(hours, 10_000, 100)
-  expect found.is_cheapest and found.plan.cost() < search.find_plan(hours, 10_000, 0).plan.cost()
+  found = search.find_plan(hours, default_iterations, 100)
+  expect found.is_cheapest
+    and found.plan.cost() < search.find_plan(hours, default_iterations, 0).plan.cost()
   expect not model_has_order(hours, [], found.plan.cost())
   expect model_has_order(hours, [], found.plan.cost() + 1)
 }
@@ -90,7 +94,7 @@ test "a route that is on its target only by rounding doesn't hide a cheaper orde
       route trickle via=single,roomy traffic={trickle} target=100%
       """
   )
-  found = search.find_plan(hours, 10_000, 100)
+  found = search.find_plan(hours, default_iterations, 100)
   expect found.is_cheapest and found.plan.cost() == 3800
 }
 
@@ -98,7 +102,9 @@ test "a route that is on its target only by rounding doesn't hide a cheaper orde
 // asks `accept` about every order, and so uses none of the bounds.
 fn least_cost(hours: BusyHours, chosen: List<Size>, limit: i128) -> i128 {
   if chosen.size == hours.trunks.size {
-    return (joint.accept(hours, chosen, 10_000) catch plan.Rejection(_) { return limit }).cost()
+    return (joint.accept(hours, chosen, default_iterations) catch plan.Rejection(_) {
+      return limit
+    }).cost()
   }
 
   var least = limit, order = chosen + [0]
@@ -118,13 +124,13 @@ test "trying every cheaper order finds none on five and six trunks" {
   set_time_limit(120s)
   seed = each(0..12)
   hours = samples.coarse_hours(u64(seed), 5 + seed % 2, 4)
-  found = search.find_plan(hours, 10_000, 100)
+  found = search.find_plan(hours, default_iterations, 100)
   expect found.is_cheapest
   expect least_cost(hours, [], found.plan.cost() + 1) == found.plan.cost()
 
   // From a poor start, the exhaustive stage has to find that order by itself.
   poor = found.plan.order.map(modules => Size(modules + 1))
-  outcome = improve(hours, bounds.least_order(hours), poor, 10_000, 100)
+  outcome = improve(hours, bounds.least_order(hours), poor, default_iterations, 100)
   expect outcome.is_cheapest and cost_in(hours, outcome) == found.plan.cost()
 }
 
@@ -147,19 +153,23 @@ test "the cheapest order for 27 trunks is that of their nine separate parts" {
   var expected: i128 = 0
   for file in parts {
     hours = input.parse(file)
-    expected += least_cost(hours, [], search.find_plan(hours, 10_000, 0).plan.cost() + 1)
+    expected += least_cost(
+      hours,
+      [],
+      search.find_plan(hours, default_iterations, 0).plan.cost() + 1,
+    )
   }
 
   whole = input.parse(parts.join(""))
-  found = search.find_plan(whole, 10_000, 100)
+  found = search.find_plan(whole, default_iterations, 100)
   expect found.is_cheapest and found.plan.cost() == expected
-  expect search.find_plan(whole, 10_000, 0).plan.cost() > expected
+  expect search.find_plan(whole, default_iterations, 0).plan.cost() > expected
 }
 
 test "on 26 connected trunks, moving modules from one to another never saves money" {
   seed: u64 = each(0, 1, 3, 8, 14, 16)  // With these, the stage finishes within its effort.
   hours = samples.coarse_hours(seed, 26, 20)
-  found = search.find_plan(hours, 10_000, 100)
+  found = search.find_plan(hours, default_iterations, 100)
   expect found.is_cheapest
   for shrunk, modules in found.plan.order {
     for removed in 1..=min(modules, 2) {
@@ -167,21 +177,26 @@ test "on 26 connected trunks, moving modules from one to another never saves mon
         var order = copy found.plan.order
         order[shrunk] -= removed
         order[grown] += Int((hours.trunks[shrunk].cost_of(removed) - 1) / trunk.cost_of(1))
-        expect joint.accept(hours, order, 10_000) fails :misses_target
+        expect joint.accept(hours, order, default_iterations) fails :misses_target
       }
     }
   }
 }
 
-test "no cheaper order serves several hours" (seed: u64, trunks: Few, routes: Few, count: Few) {
+test "no cheaper order serves several hours" (
+  seed: u64,
+  trunks: UpTo3,
+  routes: UpTo3,
+  count: UpTo3,
+) {
   file = samples.coarse_file(seed, trunks, routes + 1)
   hours = samples.hours_of(samples.variations(seed, file, count + 1))
-  found = search.find_plan(hours, 10_000, 100)
+  found = search.find_plan(hours, default_iterations, 100)
   expect found.is_cheapest
   expect least_cost(hours, [], found.plan.cost() + 1) == found.plan.cost()
 
   poor = found.plan.order.map(modules => Size(modules + 1))
-  outcome = improve(hours, bounds.least_order(hours), poor, 10_000, 100)
+  outcome = improve(hours, bounds.least_order(hours), poor, default_iterations, 100)
   expect outcome.is_cheapest and cost_in(hours, outcome) == found.plan.cost()
 }
 
@@ -222,7 +237,7 @@ test "with ceilings, the plan is the model's cheapest, or the model has none eit
       samples.variations(seed, samples.tight_file(seed, trunks, 2), 1 + count / 2 % 2),
     )
     unlimited = input.parse(file)
-    known = search.find_plan(unlimited, 10_000, 100).plan
+    known = search.find_plan(unlimited, default_iterations, 100).plan
 
     // One trunk loses its last module, though the lower bound doesn't say that it's needed.
     least = bounds.least_order(unlimited)
@@ -234,7 +249,7 @@ test "with ceilings, the plan is the model's cheapest, or the model has none eit
     hours = samples.with_ceilings(unlimited, ceilings)
 
     expected = model_least_cost(hours, [], known.order.map(modules => Size(modules + 4)))
-    found = search.find_plan(hours, 10_000, 100) catch search.NoRoom(failure) {
+    found = search.find_plan(hours, default_iterations, 100) catch search.NoRoom(failure) {
       expect failure.outlook == :ruled_out and expected is none
       refused += 1
       continue

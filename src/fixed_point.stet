@@ -10,6 +10,9 @@ part proofs/fixed_point
 // It's a ten-thousandth of the strictest target that can be written.
 const tolerance = 1e-12
 
+// How many iterations a calculation gets, unless --max-iterations says otherwise.
+pub const default_iterations = 10_000
+
 // If it didn't converge, `blocking` is only where the iteration stopped.
 pub data Solution { blocking: List<ByClass>, has_converged: Bool, iterations: Size }
 

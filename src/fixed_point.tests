@@ -1,7 +1,5 @@
 import ./model
-import ./samples
-
-type Few = Int where 1 <= it <= 6
+import ./samples { UpTo6 }
 
 // One route over `length` equal trunks.
 fn chain(length: Size, circuits: Size, traffic: Int) -> Network {
@@ -21,7 +19,7 @@ test "two single circuits in a row solve b = (1 - b) / (2 - b)" {
 
 test "a long overloaded route converges, but not in three iterations" {
   network = chain(8, 100, 1000)
-  expect solve(network, network.installed(), 10_000).has_converged
+  expect solve(network, network.installed(), default_iterations).has_converged
   expect not solve(network, network.installed(), 3).has_converged
 }
 
@@ -39,9 +37,9 @@ test "a chance below 0 isn't a fixed point, however close it is" {
   expect not is_fixed_point(network, [10], [ByClass { priority: -1e-13 }])
 }
 
-test "matches the model" (seed: u64, trunks: Few, routes: Few) {
+test "matches the model" (seed: u64, trunks: UpTo6, routes: UpTo6) {
   network = samples.random_hours(seed, trunks, routes).networks[0]
-  solution = solve(network, network.installed(), 10_000)
+  solution = solve(network, network.installed(), default_iterations)
   expect solution.has_converged
   for at, expected in model.solve(network, network.installed()).route_blocking {
     expect (route_blocking(network.routes[at], solution.blocking) - expected).abs() < 1e-9
@@ -51,6 +49,6 @@ test "matches the model" (seed: u64, trunks: Few, routes: Few) {
 test "thousands of random networks all converge" {
   for seed in 0..5000 {
     network = samples.random_hours(u64(seed), 2 + seed % 7, 2 + seed % 23).networks[0]
-    expect solve(network, network.installed(), 10_000).has_converged
+    expect solve(network, network.installed(), default_iterations).has_converged
   }
 }

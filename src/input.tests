@@ -1,5 +1,5 @@
 import unicode
-import ./samples
+import ./samples { UpTo6 }
 
 const sample = """
   route larm via=b,växjö traffic=2.5 target=0.01% class=priority  # ahead of its trunks
@@ -161,13 +161,11 @@ test "reads each hour's values, in the order that the hours are declared" {
   ]
 }
 
-type Few = Int where 1 <= it <= 6
-
 test "each hour is read as its own file would be" (
   seed: u64,
-  trunks: Few,
-  routes: Few,
-  count: Few,
+  trunks: UpTo6,
+  routes: UpTo6,
+  count: UpTo6,
 ) {
   files = samples.variations(seed, samples.random_file(seed, trunks, routes), count)
   expect parse(samples.merged(seed, files)) == samples.hours_of(files)

@@ -6,7 +6,7 @@ import io
 import system
 import ./busy_hours { BusyHours }
 import ./exhaustive
-import ./fixed_point { Solution }
+import ./fixed_point { Solution, default_iterations }
 import ./input
 import ./needs
 import ./plan
@@ -33,8 +33,8 @@ type Iterations = u32 where it >= 1
 //   route offices via=north traffic=day:40,evening:12.5 target=1%
 data Options {
   file: cli.FileOrDash,
-  max_iterations: Iterations = 10_000,  // give up on a calculation after N iterations
-  effort: u32 = 300,                    // how long to go on looking for a cheaper order
+  max_iterations: Iterations = default_iterations,  // give up on a calculation after N iterations
+  effort: u32 = 300,                                // how long to go on looking for a cheaper order
 }
 
 Options is cli.Cli { file as "FILE" }

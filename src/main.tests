@@ -3,21 +3,13 @@ import server/scenarios { CommandResult, run_command }
 import ./busy_hours { BusyHours }
 import ./model
 import ./network { Network }
-import ./samples
-
-type Few = Int where 1 <= it <= 6
+import ./samples { UpTo6 }
 
 // Erlang B for 1 erlang is 1/2 on one circuit, 1/16 on three and 1/326 on five.
 const small = """
   trunk växjö installed=1 module=2 price=1000.25
   trunk spare installed=30 reserved=30 module=30 price=5
   route local via=växjö traffic=1 target=1%
-  """
-
-const overloaded = """
-  trunk a installed=100 module=1000 price=1
-  trunk b installed=100 module=1000 price=1
-  route r via=a,b traffic=500 target=1%
   """
 
 // Runs the command once, on a new machine that has these files.
@@ -72,26 +64,25 @@ test "says when there's nothing to order" with scenarios {
 }
 
 test "says when a cheaper order hasn't been ruled out" with scenarios {
-  ran = run_on(overloaded.replace("500", "84"), "--effort 0")
+  ran = run_on(samples.overloaded(erlangs: 84), "--effort 0")
   expect ran.exit_code == 0 and ran.stdout.ends_with("may find a cheaper order.\n")
 }
 
 test "prints no plan if the calculation doesn't converge" with scenarios {
   reason = "the calculation didn't converge with --max-iterations 3"
-  expect_no_plan(overloaded.replace("1%", "100%"), reason, "--max-iterations 3")
+  expect_no_plan(samples.overloaded(target_percent: 100), reason, "--max-iterations 3")
 }
 
 // Two equal trunks in a row that both block heavily are the slowest case to solve.
 test "more iterations give a plan where the default is too few" with scenarios {
-  twins = overloaded
+  twins = samples.overloaded(erlangs: 20_000, target_percent: 50)
     .replace("installed=100 module=1000", "installed=0 module=30")
-    .replace("traffic=500 target=1%", "traffic=20000 target=50%")
   expect run_on(twins, "--effort 0").exit_code == 1
   expect run_on(twins, "--effort 0 --max-iterations 20000").exit_code == 0
 }
 
 test "gives no figure for today if only the plan converges" with scenarios {
-  ran = run_on(overloaded, "--max-iterations 3")
+  ran = run_on(samples.overloaded(), "--max-iterations 3")
   expect ran.exit_code == 0
   expect ran.stdout.contains("500.00      ?  0.000000%      1%\n?: the calculation didn't")
 }
@@ -200,7 +191,8 @@ fn expect_true_tables(printed: Str, network: Network, order: [Size]) {
   }
 }
 
-test "every printed figure is the model's" (seed: u64, trunks: Few, routes: Few) with scenarios {
+test "every printed figure is the model's" (seed: u64, trunks: UpTo6, routes: UpTo6)
+    with scenarios {
   expect_true_report(samples.random_file(seed, trunks, routes + 2))
 }
 
@@ -215,7 +207,7 @@ test "so are the figures where thinning and a reserve both show clearly" with sc
     """)
 }
 
-test "so are those of several hours" (seed: u64, trunks: Few, routes: Few, count: Few)
+test "so are those of several hours" (seed: u64, trunks: UpTo6, routes: UpTo6, count: UpTo6)
     with scenarios {
   files = samples.variations(seed, samples.random_file(seed, trunks, routes), count)
   expect_true_report(samples.merged(seed, files))

@@ -1,8 +1,7 @@
+import ./fixed_point { default_iterations }
 import ./input
 import ./model
-import ./samples
-
-type Many = Int where 1 <= it <= 30
+import ./samples { UpTo30 }
 
 test "leaves a cheap trunk small, so that a full one isn't swamped" {
   hours = input.parse("""
@@ -15,7 +14,7 @@ test "leaves a cheap trunk small, so that a full one isn't swamped" {
     route other via=dear traffic=10 target=40%
     """)
   expect model.worst_excess(hours, [0, 1, each(0, 1)]) > 0.0
-  expect search.find_plan(hours, 10_000, 0).plan.order == [0, 0, 1]
+  expect search.find_plan(hours, default_iterations, 0).plan.order == [0, 0, 1]
 }
 
 const narrow = """
@@ -27,7 +26,7 @@ const narrow = """
 
 test "holds back by less than a step, where only a few sizes will do" {
   hours = input.parse(narrow)
-  found = search.find_plan(hours, 10_000, 0).plan
+  found = search.find_plan(hours, default_iterations, 0).plan
   expect model.worst_excess(hours, found.order) <= 0.0
   expect model.worst_excess(hours, [0, found.order[1] + 5]) > 0.0
 }
@@ -36,9 +35,12 @@ test "stops holding back when its budget is spent" {
   hours = input.parse(narrow)
   least = bounds.least_order(hours)
   steps: List<Size> = [1, 1]
-  _ = search.add(hours, steps, [0, 5000], 10_000) catch Stuck(stuck) {
-    expect hold_back(hours, steps, least, stuck, 10_000, Budget(0, 1)) fails Stuck { .. }
-    _ = hold_back(hours, steps, least, stuck, 10_000, Budget(0, work_per_effort))
+  _ = search.add(hours, steps, [0, 5000], default_iterations) catch Stuck(stuck) {
+    expect hold_back(hours, steps, least, stuck, default_iterations, Budget(0, 1)) fails Stuck {
+      ..,
+    }
+
+    _ = hold_back(hours, steps, least, stuck, default_iterations, Budget(0, work_per_effort))
     return
   }
 
@@ -55,18 +57,18 @@ test "falls back on the order that it would give with no ceilings" {
     route r2 via=full,b,a traffic=25 target=1% class=priority
     route r3 via=full,b traffic=12 target=40%
     """)
-  expect search.find_plan(hours, 10_000, 0).plan.plans[0].circuits == [50, 54, 52]
+  expect search.find_plan(hours, default_iterations, 0).plan.plans[0].circuits == [50, 54, 52]
 }
 
 test "a plan is never lost to ceilings that it fits" (
   seed: u64,
-  trunks: Many,
-  routes: Many,
+  trunks: UpTo30,
+  routes: UpTo30,
   is_capped: [Bool; 30],
 ) {
   unlimited = samples.random_hours(seed, trunks, routes)
   effort: u32 = each(0, 1)
-  known = search.find_plan(unlimited, 10_000, effort).plan
+  known = search.find_plan(unlimited, default_iterations, effort).plan
   ceilings = List.filled_by(trunks, at => if is_capped[at] {
     u32.of(known.plans[0].circuits[at])
   } else {
@@ -74,6 +76,6 @@ test "a plan is never lost to ceilings that it fits" (
   })
 
   hours = samples.with_ceilings(unlimited, ceilings)
-  found = search.find_plan(hours, 10_000, effort)
+  found = search.find_plan(hours, default_iterations, effort)
   expect not found.is_cheapest or found.plan.cost() <= known.cost()
 }

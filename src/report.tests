@@ -1,12 +1,7 @@
 import ./samples
 
 test "each hour has its own tables and widths, and only an unsolved one gets the ?" {
-  busy = """
-    trunk a installed=100 module=1000 price=1
-    trunk b installed=100 module=1000 price=1
-    route r via=a,b traffic=500 target=1%
-    """
-  hours = samples.hours_of([busy, busy.replace("500", "0")])
+  hours = samples.hours_of([samples.overloaded(), samples.overloaded(erlangs: 0)])
   today = hours.networks.map(network => fixed_point.solve(network, network.installed(), 3))
   expect text(joint.accept(hours, [1, 1], 3), true, today, [[0], [0, 1]]) == """
     Order for  Modules  Circuits  SEK each   SEK  Needed for

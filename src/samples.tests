@@ -1,8 +1,23 @@
-// Random networks for the tests.
+// The networks that the tests share, most of them random.
 import random
 import ./busy_hours { BusyHours }
 import ./input
 import ./network { Network, Trunk }
+
+// How many trunks, routes or hours a generated test asks for.
+pub type UpTo3 = Int where 1 <= it <= 3
+pub type UpTo6 = Int where 1 <= it <= 6
+pub type UpTo30 = Int where 1 <= it <= 30
+
+// Two equal trunks in a row. With 500 erlangs, they take more than three iterations to solve as
+// they're installed, and block nothing once each has a module.
+pub fn overloaded(erlangs: Int = 500, target_percent: Int = 1) -> Text {
+  """
+    trunk a installed=100 module=1000 price=1
+    trunk b installed=100 module=1000 price=1
+    route r via=a,b traffic={erlangs} target={target_percent}%
+    """
+}
 
 // The network of a file that declares no hours.
 pub fn network_of(file: Str) -> Network { input.parse(file).networks[0] }

@@ -1,13 +1,12 @@
+import ./fixed_point { default_iterations }
 import ./input
 import ./model
-import ./samples
-
-type Few = Int where 1 <= it <= 6
+import ./samples { UpTo6 }
 
 // With no effort, so that the exhaustive stage can't make up for a fault in the others.
 fn order_for(text: Str) -> Order {
   hours = input.parse(text)
-  find_plan(hours, 10_000, 0).plan.order
+  find_plan(hours, default_iterations, 0).plan.order
 }
 
 test "a network with room to spare needs no order" {
@@ -60,7 +59,11 @@ test "routes that are exactly on their targets meet them, on trunks that thin ea
   cases = picks[..each(1..=4)].map(pick => exact_cases[Int(pick) % exact_cases.size])
   nothing = List.filled(cases.size, Size(0))
   expect order_for(tied_file(cases, 0)) == nothing
-  expect joint.accept(input.parse(tied_file(cases, 1)), nothing, 10_000) fails :misses_target
+  expect joint.accept(
+    input.parse(tied_file(cases, 1)),
+    nothing,
+    default_iterations,
+  ) fails :misses_target
 }
 
 test "so does one whose calculation takes most of the iterations" {
@@ -85,12 +88,13 @@ test "gets past a trunk that is swamped by priority calls" {
     route r via=cheap,swamped traffic=1 target=1%
     route flood via=swamped,roomy traffic=200 target=100% class=priority
     """)
-  expect model.worst_excess(hours, find_plan(hours, 10_000, 0).plan.order) <= 0.0
+  expect model.worst_excess(hours, find_plan(hours, default_iterations, 0).plan.order) <= 0.0
 }
 
-test "the model agrees that a plan meets every target" (seed: u64, trunks: Few, routes: Few) {
+test "the model agrees that a plan meets every target" (seed: u64, trunks: UpTo6, routes: UpTo6) {
   hours = samples.random_hours(seed, trunks, routes)
-  expect model.worst_excess(hours, find_plan(hours, 10_000, each(0, 1)).plan.order) <= 1e-10
+  expect model.worst_excess(hours, find_plan(hours, default_iterations, each(0, 1)).plan.order)
+    <= 1e-10
 }
 
 test "trims the cheap modules that a later, larger one made needless" {
@@ -116,9 +120,9 @@ fn expect_no_spare_module(found: JointPlan) {
   }
 }
 
-test "by the model, no module of a plan can be left out" (seed: u64, trunks: Few, routes: Few) {
+test "by the model, no module of a plan can be left out" (seed: u64, trunks: UpTo6, routes: UpTo6) {
   hours = samples.random_hours(seed, trunks, routes)
-  expect_no_spare_module(find_plan(hours, 10_000, each(0, 1)).plan)
+  expect_no_spare_module(find_plan(hours, default_iterations, each(0, 1)).plan)
 }
 
 test "nor can one where the search moves several modules at a time" {
@@ -126,14 +130,14 @@ test "nor can one where the search moves several modules at a time" {
   hours = samples.heavy_hours(u64(seed), 2 + seed % 3, 3)
   expect first_steps(hours).any(step => step > 1)
 
-  found = find_plan(hours, 10_000, 0).plan
+  found = find_plan(hours, default_iterations, 0).plan
   expect model.worst_excess(hours, found.order) <= 1e-10
   expect_no_spare_module(found)
 }
 
 test "nor can one on a network of thirty trunks" {
   hours = samples.random_hours(u64(each(0..4)), 30, 40)
-  found = find_plan(hours, 10_000, 1).plan
+  found = find_plan(hours, default_iterations, 1).plan
   expect model.worst_excess(hours, found.order) <= 1e-10
   expect_no_spare_module(found)
 }
@@ -141,7 +145,7 @@ test "nor can one on a network of thirty trunks" {
 test "nor can one on more heavy trunks than are trimmed in large steps" {
   hours = samples.heavy_hours(0, coarse_trims + 8, 40)
   expect first_steps(hours).count(step => step > 1) > coarse_trims
-  expect_none_accepted_with_less(find_plan(hours, 10_000, 0).plan)
+  expect_none_accepted_with_less(find_plan(hours, default_iterations, 0).plan)
 }
 
 // The model is too slow for so many, so this asks `accept`, which doesn't use the bounds.
@@ -150,27 +154,31 @@ fn expect_none_accepted_with_less(found: JointPlan) {
     if modules == 0 { continue }
     var order = copy found.order
     order[trunk] -= 1
-    expect joint.accept(found.hours, order, 10_000) fails :misses_target
+    expect joint.accept(found.hours, order, default_iterations) fails :misses_target
   }
 }
 
-test "nor is any heavy network's plan accepted without one" (seed: u64, trunks: Few, routes: Few) {
+test "nor is any heavy network's plan accepted without one" (
+  seed: u64,
+  trunks: UpTo6,
+  routes: UpTo6,
+) {
   hours = samples.heavy_hours(seed, trunks + 2, routes + 2)
-  expect_none_accepted_with_less(find_plan(hours, 10_000, 0).plan)
+  expect_none_accepted_with_less(find_plan(hours, default_iterations, 0).plan)
 }
 
 test "however soon the exchanges are cut off, no module is spare" (
   seed: u64,
-  trunks: Few,
-  routes: Few,
+  trunks: UpTo6,
+  routes: UpTo6,
   extra: [u16; 6],
 ) {
   hours = each(samples.random_hours(seed, trunks, routes), samples.heavy_hours(seed, trunks, 2))
   least = bounds.least_order(hours)
   steps = first_steps(hours)
   wasteful = List.filled_by(trunks, at => Size(least[at] + extra[at] % 1000))
-  best = add(hours, steps, wasteful, 10_000)
-  var search = Search { hours, max_iterations: 10_000, least, steps, best }
+  best = add(hours, steps, wasteful, default_iterations)
+  var search = Search { hours, max_iterations: default_iterations, least, steps, best }
   search.refine(Budget(0, each(0, 10)))
   expect_none_accepted_with_less(search.best)
 }
@@ -182,9 +190,9 @@ test "huge trunks are sized to the single circuit" {
     route r via=a,b traffic=100000 target=1%
     route s via=b traffic=50000 target=2%
     """)
-  var order = copy find_plan(hours, 10_000, 0).plan.order
+  var order = copy find_plan(hours, default_iterations, 0).plan.order
   order[each(0, 1)] -= 1
-  expect joint.accept(hours, order, 10_000) fails :misses_target
+  expect joint.accept(hours, order, default_iterations) fails :misses_target
 }
 
 test "a dear trunk beside a nearly free one gets no more than it needs alone" {
@@ -198,31 +206,26 @@ test "a dear trunk beside a nearly free one gets no more than it needs alone" {
 
 test "by the model, a plan serves every hour and has nothing spare" (
   seed: u64,
-  trunks: Few,
-  routes: Few,
-  count: Few,
+  trunks: UpTo6,
+  routes: UpTo6,
+  count: UpTo6,
 ) {
   hours =
     samples.hours_of(samples.variations(seed, samples.random_file(seed, trunks, routes), count))
-  found = find_plan(hours, 10_000, each(0, 1)).plan
+  found = find_plan(hours, default_iterations, each(0, 1)).plan
   expect model.worst_excess(hours, found.order) <= 1e-10
   expect_no_spare_module(found)
 }
 
-const twins = """
-  trunk a installed=100 module=1000 price=1
-  trunk b installed=100 module=1000 price=1
-  route r via=a,b traffic=500 target=100%
-  """
-
 test "gives up with the first hour that doesn't converge" {
-  quiet = twins.replace("500", "0")
-  hours = samples.hours_of([quiet, twins, quiet, twins])
+  quiet = samples.overloaded(erlangs: 0, target_percent: 100)
+  slow = samples.overloaded(target_percent: 100)
+  hours = samples.hours_of([quiet, slow, quiet, slow])
   expect find_plan(hours, 3, 0) fails NotConverged { hour: 1 }
 }
 
 test "doesn't give up on one hour while another still misses a target" {
-  hours = samples.hours_of([twins, twins.replace("100%", "1%")])
+  hours = samples.hours_of([samples.overloaded(target_percent: 100), samples.overloaded()])
   expect find_plan(hours, 3, 0).plan.order == [1, 1]
 }
 
@@ -240,7 +243,7 @@ test "buys one module for both hours, where each alone would buy a cheaper one o
   expect order_for(day) == [0, 1, 0] and order_for(evening) == [0, 0, 1]
 
   hours = samples.hours_of([day, evening])
-  expect find_plan(hours, 10_000, 0).plan.order == [1, 0, 0]
+  expect find_plan(hours, default_iterations, 0).plan.order == [1, 0, 0]
 }
 
 const pair = """
@@ -252,7 +255,7 @@ const pair = """
 test "goes on with a dearer trunk when the cheap one is full" {
   (ceiling, order) = each((30, [0, 1]), (59, [0, 1]), (60, [1, 0]))
   hours = samples.with_ceilings(input.parse(pair), [u32(ceiling), none])
-  expect find_plan(hours, 10_000, 0).plan.order == order
+  expect find_plan(hours, default_iterations, 0).plan.order == order
 }
 
 test "says that no order fits only once they're all ruled out" {
@@ -266,7 +269,7 @@ test "says that no order fits only once they're all ruled out" {
 }
 
 fn no_room(hours: BusyHours, effort: u32) -> NoRoom? {
-  _ = find_plan(hours, 10_000, effort) catch NoRoom(failure) { return failure }
+  _ = find_plan(hours, default_iterations, effort) catch NoRoom(failure) { return failure }
   none
 }
 
@@ -279,20 +282,20 @@ test "a trunk that has room for less than a step is filled to its last module" {
   ceiling = bounds.least_order(hours)[0] + 25
   expect first_steps(hours)[0] > 25
 
-  found = find_plan(samples.with_ceilings(hours, [u32(ceiling), none]), 10_000, 0).plan
+  found = find_plan(samples.with_ceilings(hours, [u32(ceiling), none]), default_iterations, 0).plan
   expect found.order[0] == ceiling
 }
 
 test "by the model, a plan with ceilings fits, meets its targets and has nothing spare" (
   seed: u64,
-  trunks: Few,
-  routes: Few,
+  trunks: UpTo6,
+  routes: UpTo6,
 ) {
   file = samples.random_file(seed, trunks, routes)
   unlimited = input.parse(file)
-  circuits = find_plan(unlimited, 10_000, 0).plan.plans[0].circuits
+  circuits = find_plan(unlimited, default_iterations, 0).plan.plans[0].circuits
   hours = input.parse(samples.capped_near(seed, file, circuits))
-  found = find_plan(hours, 10_000, each(0, 1)) catch NoRoom(failure) {
+  found = find_plan(hours, default_iterations, each(0, 1)) catch NoRoom(failure) {
     expect not model.fits(hours, order_for(file))
     via = hours.networks[0].routes[failure.miss.route].via
     expect via.any(trunk => hours.trunks[trunk].max_circuits is not none)
