@@ -1,0 +1,35 @@
+// What the command says when a calculation doesn't converge.
+import server/scenarios
+import /src/main { expect_no_plan, run_on }
+import /src/samples
+
+test "prints no plan if the calculation doesn't converge" with scenarios {
+  reason = "the calculation didn't converge with --max-iterations 3"
+  expect_no_plan(samples.overloaded(target_percent: 100), reason, "--max-iterations 3")
+}
+
+test "no plan names the hour that didn't converge" with scenarios {
+  file = """
+    hour day
+    hour evening
+    trunk north installed=30 module=30 price=39000
+    trunk south installed=30 module=30 price=31000
+    route through via=north,south traffic=day:0,evening:40 target=100%
+    """
+  reason = "the calculation for hour evening didn't converge with --max-iterations 1"
+  expect_no_plan(file, reason, "--max-iterations 1")
+}
+
+// Two equal trunks in a row that both block heavily are the slowest case to solve.
+test "more iterations give a plan where the default is too few" with scenarios {
+  twins = samples.overloaded(erlangs: 20_000, target_percent: 50)
+    .replace("installed=100 module=1000", "installed=0 module=30")
+  expect run_on(twins, "--effort 0").exit_code == 1
+  expect run_on(twins, "--effort 0 --max-iterations 20000").exit_code == 0
+}
+
+test "gives no figure for today if only the plan converges" with scenarios {
+  ran = run_on(samples.overloaded(), "--max-iterations 3")
+  expect ran.exit_code == 0
+  expect ran.stdout.contains("500.00      ?  0.000000%      1%\n?: the calculation didn't")
+}
