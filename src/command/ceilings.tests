@@ -164,6 +164,39 @@ test "max is the same in every hour" with scenarios {
   expect_report(file, report)
 }
 
+test "a cheap trunk is left small, so that a full one isn't swamped" with scenarios {
+  file = """
+    trunk full installed=30 max=30 module=30 price=1000
+    trunk cheap installed=10 module=30 price=1000
+    trunk dear installed=10 module=30 price=90000
+    route local via=full traffic=11 target=1%
+    route feeding via=cheap,full traffic=10 target=40%
+    route across via=cheap,dear traffic=0.1 target=30%
+    route other via=dear traffic=10 target=40%
+    """
+  report = """
+    Order for  Modules  Circuits  SEK each       SEK
+    dear             1        30  90000.00  90000.00
+    Total                                   90000.00
+
+    Trunk  Installed  Planned  Reserved  Erlangs    Ordinary    Priority
+    full          30       30         0    18.83   0.443004%   0.443004%
+    cheap         10       10         0    10.06  21.714439%  21.714439%
+    dear          10       40         0    10.08   0.000000%   0.000000%
+
+    Route    Class     Erlangs       Today     Planned  Target
+    local    ordinary    11.00   0.445699%   0.443004%      1%
+    feeding  ordinary    10.00  21.962274%  22.061247%     40%
+    across   ordinary     0.10  38.715902%  21.714439%     30%
+    other    ordinary    10.00  21.818640%   0.000000%     40%
+
+    Plan accepted: the calculation converged, and every route meets its target.
+    No cheaper order meets every target.
+
+    """
+  expect_report(file, report)
+}
+
 const cramped = """
   trunk a installed=30 max=30 module=30 price=1
   trunk b installed=30 max=59 module=30 price=1
@@ -180,6 +213,17 @@ test "prints no plan if no order fits, and names the route" with scenarios {
   )
   reason = "the search reached max with route hard still over its target{ending}"
   expect_no_plan(file, reason, options)
+}
+
+test "with no effort, it says that an order that fits may yet be found" with scenarios {
+  file = """
+    trunk north installed=30 max=30 module=30 price=39000
+    trunk south installed=30 max=59 module=30 price=31000
+    route through via=north,south traffic=20 target=1.55%
+    """
+  reason = "the search reached max with route through still over its target. "
+    + "More --effort or --max-iterations may find an order that fits."
+  expect_no_plan(file, reason, "--effort 0")
 }
 
 test "doesn't blame max for a miss in a calculation that didn't converge" with scenarios {

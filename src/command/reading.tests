@@ -2,6 +2,15 @@
 import server/scenarios
 import /src/main { expect_refused, expect_report }
 
+test "a route that goes over a trunk twice is refused" with scenarios {
+  file = """
+    trunk north installed=30 module=30 price=39000
+    trunk south installed=30 module=30 price=31000
+    route through via=north,south,north traffic=20 target=1%
+    """
+  expect_refused(file, "line 3: route through: it goes over north twice")
+}
+
 test "an hour that is declared twice is refused" with scenarios {
   file = """
     hour day
@@ -106,6 +115,29 @@ test "zeros may end a price's two decimals, and traffic and targets may have mor
 
     Route  Class     Erlangs       Today    Planned  Target
     x      ordinary    40.00  32.939757%  1.934190%      2%
+
+    Plan accepted: the calculation converged, and every route meets its target.
+    No cheaper order meets every target.
+
+    """
+  expect_report(file, report)
+}
+
+test "CR LF, a tab, a name in two spellings and an oversized reserve are all read" with scenarios {
+  file = "trunk växjö installed=2 reserved=5 module=2 price=700\r\n"
+    + "route standby via=va\u{308}xjo\u{308}\ttraffic=0 target=1%\r\n"
+    + "route larm via=växjö traffic=0.1 target=1% class=priority\r\n"
+  report = """
+    Order for  Modules  Circuits  SEK each      SEK
+    växjö            3         6    700.00  2100.00
+    Total                                   2100.00
+
+    Trunk  Installed  Planned  Reserved  Erlangs   Ordinary   Priority
+    växjö          2        8         5     0.10  0.015465%  0.000000%
+
+    Route    Class     Erlangs        Today    Planned  Target
+    standby  ordinary     0.00  100.000000%  0.015465%      1%
+    larm     priority     0.10    0.452489%  0.000000%      1%
 
     Plan accepted: the calculation converged, and every route meets its target.
     No cheaper order meets every target.
