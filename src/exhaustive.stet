@@ -4,10 +4,9 @@
 import ./bounds
 import ./busy_hours { BusyHours }
 import ./erlang { ByClass }
-import ./fixed_point
 import ./joint { JointPlan }
 import ./network { Network, Trunk }
-import ./plan { Order, Plan, Rejection }
+import ./plan { Order, Plan, Rejection, Trial }
 
 part proofs/exhaustive
 
@@ -149,13 +148,10 @@ fn judge(hours: BusyHours, order: Order, max_iterations: Size) -> (Rejection?, I
 
   var rejection: Rejection? = none, iterations = 0
   for network in hours.networks {
-    solution = fixed_point.solve(network, plan.circuits_with(network, order), max_iterations)
-    iterations += solution.iterations
-    if not solution.has_converged {
-      rejection = :not_converged
-    } else if not network.routes.all(route => plan.meets_target(route, solution.blocking)) {
-      return (:misses_target, iterations)
-    }
+    trial = Trial(network, order, max_iterations)
+    iterations += trial.solution.iterations
+    rejection = trial.rejection() else rejection
+    if rejection == :misses_target { break }
   }
 
   (rejection, iterations)

@@ -4,7 +4,7 @@ import ./bounds
 import ./joint { JointPlan }
 import ./memo { Memo }
 import ./network { Network }
-import ./plan { Order, Plan }
+import ./plan { Order, Plan, Trial }
 
 // For each trunk, the positions of those hours, in the order declared.
 pub fn by_trunk(accepted: JointPlan, max_iterations: Size) -> List<List<Size>> {
@@ -96,7 +96,5 @@ fn is_enough(network: Network, order: Order, max_iterations: Size, known: Memo) 
   claim if result { plan.is_acceptable(network, order, max_iterations) }
   claim if not result { is_rejected(network, order, max_iterations) }
 
-  solution = memo.solve(network, plan.circuits_with(network, order), max_iterations, known)
-  solution.has_converged
-    and network.routes.all(route => plan.meets_target(route, solution.blocking))
+  Trial(network, order, max_iterations, known).rejection() is none
 }

@@ -1,7 +1,8 @@
 // What it takes for an order to be accepted in one hour. Only `accept` can make a Plan of it, and
 // the JointPlan that is printed needs one for every hour.
 import ./erlang { ByClass }
-import ./fixed_point
+import ./fixed_point { Solution }
+import ./memo { Memo }
 import ./network { Network, Route, Trunk }
 import ./textbook
 
@@ -100,6 +101,59 @@ pub spec fn is_acceptable(network: Network, order: Order, max_iterations: Size) 
     and every route in network.routes { meets_target(route, solution.blocking) }
 }
 
+// Whether the calculation ends with no route over its target, and with this `has_converged`.
+pub spec fn ends_within_targets(
+  network: Network,
+  order: Order,
+  max_iterations: Size,
+  has_converged: Bool,
+) -> Bool {
+  if not (circuits_with(network, order) returns _) { return false }
+  circuits = circuits_with(network, order)
+  if not (fixed_point.solve(network, circuits, max_iterations) returns _) { return false }
+  solution = fixed_point.solve(network, circuits, max_iterations)
+  solution.has_converged == has_converged
+    and every route in network.routes { meets_target(route, solution.blocking) }
+}
+
+// How an order does in one hour, whether or not it fits.
+pub type Trial {
+  pub readonly circuits: List<Size>,
+  pub readonly solution: Solution,
+  pub readonly meets_targets: Bool,  // by where the calculation ended, even if it didn't converge
+}
+
+// Solves the network with the order installed. A memo only makes that quicker.
+pub fn Trial.new(
+  network: Network,
+  order: Order,
+  max_iterations: Size,
+  known: read Memo? = none,
+) -> Trial {
+  claim if result.meets_targets {
+    ends_within_targets(network, order, max_iterations, result.solution.has_converged)
+  }
+
+  circuits = circuits_with(network, order)
+  solution = if known is some(earlier) {
+    memo.solve(network, circuits, max_iterations, earlier)
+  } else {
+    fixed_point.solve(network, circuits, max_iterations)
+  }
+
+  Trial {
+    meets_targets: network.routes.all(route => meets_target(route, solution.blocking)),
+    circuits,
+    solution,
+  }
+}
+
+// A calculation that didn't converge can't show that a route misses its target.
+pub fn Trial.rejection(self) -> Rejection? {
+  if not @solution.has_converged { return :not_converged }
+  if @meets_targets { none } else { :misses_target }
+}
+
 // Solves the network with the order installed, and fails with a Rejection if it isn't good enough.
 pub fn accept(network: Network, take order: Order, max_iterations: Size) -> Plan {
   require order.size == network.trunks.size
@@ -123,14 +177,9 @@ pub fn accept(network: Network, take order: Order, max_iterations: Size) -> Plan
     if not trunk.has_room_for(order[at]) { fail Rejection.over_max }
   }
 
-  circuits = circuits_with(network, order)
-  solution = fixed_point.solve(network, circuits, max_iterations)
-  if not solution.has_converged { fail Rejection.not_converged }
-  if not network.routes.all(route => meets_target(route, solution.blocking)) {
-    fail Rejection.misses_target
-  }
-
-  Plan { network, order, circuits, blocking: solution.blocking }
+  trial = Trial(network, order, max_iterations)
+  if trial.rejection() is some(reason) { fail reason }
+  Plan { network, order, circuits: trial.circuits, blocking: trial.solution.blocking }
 }
 
 pub fn meets_target(route: Route, blocking: [ByClass]) -> Bool {

@@ -4,10 +4,8 @@ import ./bounds
 import ./budget { Budget }
 import ./busy_hours { BusyHours, Miss }
 import ./exhaustive
-import ./fixed_point { Solution }
 import ./joint { JointPlan }
-import ./network { Network }
-import ./plan { Order }
+import ./plan { Order, Trial }
 import ./relief
 import ./sketch { Sketch }
 
@@ -79,26 +77,11 @@ pub spec fn has_no_spare_module(found: JointPlan, max_iterations: Size) -> Bool 
   }
 }
 
-// Whether the calculation ends with no route over its target, and with this `has_converged`.
-pub spec fn ends_within_targets(
-  network: Network,
-  order: Order,
-  max_iterations: Size,
-  has_converged: Bool,
-) -> Bool {
-  if not (plan.circuits_with(network, order) returns _) { return false }
-  circuits = plan.circuits_with(network, order)
-  if not (fixed_point.solve(network, circuits, max_iterations) returns _) { return false }
-  solution = fixed_point.solve(network, circuits, max_iterations)
-  solution.has_converged == has_converged
-    and every route in network.routes { plan.meets_target(route, solution.blocking) }
-}
-
 // Whether no hour ends with a route over its target, and `first` is the first not to converge.
 pub spec fn is_stalled(hours: BusyHours, order: Order, max_iterations: Size, first: Size) -> Bool {
   first < hours.networks.size and every hour, network in hours.networks {
-    (hour != first and ends_within_targets(network, order, max_iterations, true))
-      or (hour >= first and ends_within_targets(network, order, max_iterations, false))
+    (hour != first and plan.ends_within_targets(network, order, max_iterations, true))
+      or (hour >= first and plan.ends_within_targets(network, order, max_iterations, false))
   }
 }
 
@@ -217,19 +200,6 @@ fn sketch_additions(
   draft.add_for(misses, except: last_resort)
   if draft.order == order { draft.add_for(misses) }
   draft
-}
-
-// How an order does in one hour.
-data Trial { solution: Solution, meets_targets: Bool }
-
-fn Trial.new(network: Network, order: Order, max_iterations: Size) -> Trial {
-  claim if result.meets_targets {
-    ends_within_targets(network, order, max_iterations, result.solution.has_converged)
-  }
-
-  solution = fixed_point.solve(network, plan.circuits_with(network, order), max_iterations)
-  meets_targets = network.routes.all(route => plan.meets_target(route, solution.blocking))
-  Trial { solution, meets_targets }
 }
 
 // Exchanges and trims in ever smaller steps, until not even a single module can be trimmed. The
