@@ -2,6 +2,7 @@
 // settles a small network. For a large one it stops after a fixed amount of work, and not of time,
 // so that the same file always gives the same plan.
 import ./bounds
+import ./budget { Budget }
 import ./busy_hours { BusyHours }
 import ./erlang { ByClass }
 import ./joint { JointPlan }
@@ -72,9 +73,6 @@ pub spec fn is_idle_in_every_hour(rival: JointPlan, trunk: Size) -> Bool {
   every accepted in rival.plans { bounds.has_idle_module(accepted, trunk) }
 }
 
-// About how many states and routes are visited for each unit of effort, and each hour.
-const work_per_effort = 1_000_000
-
 pub fn improve(
   hours: BusyHours,
   least: [Size],
@@ -91,7 +89,7 @@ pub fn improve(
 
   var outcome = Outcome { order: known, is_cheapest: true }
   var to_beat = known.map(order => plan.cost_of(hours.trunks, order))
-  var walk = Walk(hours, least), work_left = Int(effort) * work_per_effort
+  var walk = Walk(hours, least), budget = Budget(:exhaustive, effort)
   loop {
     invariant identical(walk.hours, hours)
     invariant if to_beat is some(cost) {
@@ -113,8 +111,8 @@ pub fn improve(
       if not walk.back_up() { return outcome }
     }
 
-    if work_left <= 0 { return Outcome { ..outcome, is_cheapest: false } }
-    work_left -= walk.work_on(walk.at)
+    if budget.is_spent() { return Outcome { ..outcome, is_cheapest: false } }
+    budget.charge_for_trunk(hours, walk.at, walk.order[walk.at])
 
     if not walk.try_choice() {
       walk.add_module()
@@ -122,8 +120,7 @@ pub fn improve(
       walk.go_on()
     } else {
       (rejection, iterations) = judge(hours, walk.order, max_iterations)
-      work = iterations * hours.trunk_positions().sum(at => walk.work_on(at))
-      work_left -= work / hours.networks.size
+      budget.charge(hours, walk.order, iterations)
       if rejection == :not_converged {
         outcome.is_cheapest = false
       } else if rejection is none {
@@ -263,5 +260,3 @@ fn Walk.back_up(edit self) -> Bool {
   @add_module()
   true
 }
-
-fn Walk.work_on(self, trunk: Size) -> Int { @hours.networks[0].work_on(trunk, @order[trunk]) }

@@ -4,6 +4,7 @@
 import cli
 import io
 import system
+import ./budget { default_effort }
 import ./busy_hours { BusyHours }
 import ./exhaustive
 import ./fixed_point { Solution, default_iterations }
@@ -34,7 +35,7 @@ type Iterations = u32 where it >= 1
 data Options {
   file: cli.FileOrDash,
   max_iterations: Iterations = default_iterations,  // give up on a calculation after N iterations
-  effort: u32 = 300,                                // how long to go on looking for a cheaper order
+  effort: u32 = default_effort,                     // how long to go on looking for a cheaper order
 }
 
 Options is cli.Cli { file as "FILE" }

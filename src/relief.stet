@@ -8,9 +8,6 @@ import ./joint { JointPlan }
 import ./plan { Order }
 import ./search { NoRoom, NotConverged, Stuck }
 
-// The budget for holding back. At the default effort it's up to about ten seconds.
-const work_per_effort = 10_000_000
-
 pub fn find_plan(
   hours: BusyHours,
   steps: [Size],
@@ -35,7 +32,7 @@ pub fn find_plan(
     failure.outlook != :ruled_out or exhaustive.is_unbeaten(hours, max_iterations, none)
   }
 
-  allowance = Budget(effort, work_per_effort)
+  allowance = Budget(:holding_back, effort)
   hold_back(hours, steps, least, stuck, max_iterations, allowance) catch Stuck(closest) {
     walked = exhaustive.improve(hours, least, none, max_iterations, effort)
     miss = closest.misses[0]

@@ -36,11 +36,16 @@ test "stops holding back when its budget is spent" {
   least = bounds.least_order(hours)
   steps: List<Size> = [1, 1]
   _ = search.add(hours, steps, [0, 5000], default_iterations) catch Stuck(stuck) {
-    expect hold_back(hours, steps, least, stuck, default_iterations, Budget(0, 1)) fails Stuck {
-      ..,
-    }
+    expect hold_back(
+      hours,
+      steps,
+      least,
+      stuck,
+      default_iterations,
+      budget.of_work(300),
+    ) fails Stuck { .. }
 
-    _ = hold_back(hours, steps, least, stuck, default_iterations, Budget(0, work_per_effort))
+    _ = hold_back(hours, steps, least, stuck, default_iterations, Budget(:holding_back, 0))
     return
   }
 

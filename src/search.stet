@@ -31,9 +31,6 @@ pub data Stuck {
   iterations: Int,  // that it took to get there, in all the hours
 }
 
-// The exchanges' budget for each size of step. At the default effort it's up to about a second.
-const work_per_effort = 500_000
-
 // How many trunks are tried for a step less, as long as any step is more than one module.
 const coarse_trims = 32
 
@@ -120,7 +117,7 @@ pub fn find_plan(hours: BusyHours, max_iterations: Size, effort: u32) -> Found {
   }
 
   var search = Search { hours, max_iterations, least, steps, best }
-  allowance = Budget(effort, work_per_effort)
+  allowance = Budget(:exchanging, effort)
   search.refine(allowance)
   outcome = exhaustive.improve(hours, search.least, search.best.order, max_iterations, effort)
   if outcome.order is some(order) and search.adopt(order) { search.refine(allowance) }

@@ -179,7 +179,7 @@ test "however soon the exchanges are cut off, no module is spare" (
   wasteful = List.filled_by(trunks, at => Size(least[at] + extra[at] % 1000))
   best = add(hours, steps, wasteful, default_iterations)
   var search = Search { hours, max_iterations: default_iterations, least, steps, best }
-  search.refine(Budget(0, each(0, 10)))
+  search.refine(budget.of_work(each(0, 3000)))
   expect_none_accepted_with_less(search.best)
 }
 
