@@ -24,12 +24,11 @@ pub fn Budget.is_spent(self) -> Bool { @work_left <= 0 }
 
 // Pays for solving the order, in this many iterations for all the hours together.
 pub fn Budget.charge(edit self, hours: BusyHours, order: [Size], iterations: Int) {
-  layout = hours.networks[0]
-  work = hours.trunk_positions().sum(trunk => layout.work_on(trunk, order[trunk]))
+  work = hours.trunk_positions().sum(trunk => hours.work_on(trunk, order[trunk]))
   @work_left -= i128(iterations) * work / hours.networks.size
 }
 
 // Pays for finding one trunk's blocking, once in each hour.
 pub fn Budget.charge_for_trunk(edit self, hours: BusyHours, trunk: Size, modules: Size) {
-  @work_left -= hours.networks[0].work_on(trunk, modules)
+  @work_left -= hours.work_on(trunk, modules)
 }

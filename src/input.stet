@@ -19,10 +19,10 @@ type Entry { line: Int, kind: Kind, name: Text, fields: Map<Text, Text> }
 type Kind = hour | trunk | route
 
 // The hours that the file declares, in order.
-type Hours { names: Set<Text> }
+type DeclaredHours { names: Set<Text> }
 
 // A file that declares none describes a single hour.
-fn Hours.count(self) -> Size { max(@names.size, 1) }
+fn DeclaredHours.count(self) -> Size { max(@names.size, 1) }
 
 table Field | expected: Str {
   installed | "a whole number of circuits, from 0 to 4294967295"
@@ -106,7 +106,7 @@ fn split_line(line: Int, text: Str) -> Entry? {
   entry
 }
 
-fn read_hours(entries: [Entry]) -> Hours {
+fn read_hours(entries: [Entry]) -> DeclaredHours {
   var names = Set<Text>()
   for entry in entries {
     if entry.kind != :hour { continue }
@@ -115,11 +115,11 @@ fn read_hours(entries: [Entry]) -> Hours {
     names.add(entry.name)
   }
 
-  Hours { names }
+  DeclaredHours { names }
 }
 
 // Returns the trunk, and its reserve in each hour.
-fn read_trunk(take entry: Entry, hours: Hours) -> (Trunk, List<u32>) {
+fn read_trunk(take entry: Entry, hours: DeclaredHours) -> (Trunk, List<u32>) {
   installed = entry.required(:installed, read_circuits)
   reserved = entry.hourly(:reserved, hours, read_circuits) else List.filled(hours.count(), u32(0))
   max_circuits = entry.optional(:max, read_circuits)
@@ -140,7 +140,7 @@ fn read_trunk(take entry: Entry, hours: Hours) -> (Trunk, List<u32>) {
 }
 
 // Returns the route as it is in each hour.
-fn read_route(take entry: Entry, positions: Map<Text, Size>, hours: Hours) -> List<Route> {
+fn read_route(take entry: Entry, positions: Map<Text, Size>, hours: DeclaredHours) -> List<Route> {
   var via = List<Size>()
   for name in entry.required(:via, read_names) {
     trunk = positions.get(name) else fail entry.mistake("no trunk is named {name}")
@@ -190,7 +190,7 @@ fn Entry.required<T: Owned>(edit self, field: Field, read_value: fn(Str) -> T?) 
 fn Entry.hourly<T: Owned + Copy>(
   edit self,
   field: Field,
-  hours: Hours,
+  hours: DeclaredHours,
   read_value: fn(Str) -> T?,
 ) -> List<T>? {
   text = try @fields.swap_remove(field.name)
@@ -207,7 +207,7 @@ fn Entry.hourly<T: Owned + Copy>(
 }
 
 // What a list gives for each hour that it names.
-fn Entry.split_list(self, field: Field, text: Str, hours: Hours) -> Map<Text, Text> {
+fn Entry.split_list(self, field: Field, text: Str, hours: DeclaredHours) -> Map<Text, Text> {
   var listed = Map<Text, Text>()
   for item in text.split(',') {
     (hour, some(value)) = item.cut(':') else fail @bad_item(field, item)

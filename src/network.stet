@@ -124,24 +124,11 @@ pub fn Network.blocking_with(self, trunk: Size, modules: Size, load: ByClass) ->
   erlang.blocking(@trunks[trunk].circuits_with(modules), @reserved[trunk], load)
 }
 
-// About how many states and routes it takes to find that blocking.
-pub fn Network.work_on(self, trunk: Size, modules: Size) -> Int {
-  20 * (@trunks[trunk].circuits_with(modules).isqrt() + 1) + @routes_over[trunk].size
-}
-
 // The circuits that each trunk has today.
 pub fn Network.installed(self) -> List<Size> { @trunks.map(trunk => Size(trunk.installed)) }
 
-pub fn Network.trunk_positions(self) -> List<Size> { List.filled_by(@trunks.size, at => Size(at)) }
-
-// The other trunks that share a route with any of these.
-pub fn Network.neighbors(self, trunks: [Size]) -> List<Size> {
-  var is_neighbor = List.filled(@trunks.size, false)
-  for trunk in trunks {
-    for route in @routes_over[trunk] {
-      for other in @routes[route].via { is_neighbor[other] = true }
-    }
-  }
-
-  @trunk_positions().filter(at => is_neighbor[at] and not trunks.has(at))
+// Whether both have as many routes, each over the same trunks.
+pub fn Network.has_same_paths(self, other: Network) -> Bool {
+  @routes.size == other.routes.size
+    and every at, route in @routes { route.via == other.routes[at].via }
 }

@@ -108,9 +108,8 @@ fn hold_back(
 
 // Whether some route over this trunk goes on to a full one that a missing route uses.
 fn feeds_full_trunk(hours: BusyHours, stuck: Stuck, trunk: Size) -> Bool {
-  layout = hours.networks[0]
-  layout.neighbors([trunk]).any(other => {
+  hours.neighbors([trunk]).any(other => {
     not hours.trunks[other].has_room_for(stuck.order[other] + 1)
-      and stuck.misses.any(miss => layout.routes[miss.route].via.has(other))
+      and stuck.misses.any(miss => hours.goes_over(miss.route, other))
   })
 }

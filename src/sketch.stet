@@ -11,14 +11,14 @@ import ./plan { Order }
 const max_moves = 256
 
 pub type Sketch {
-  trunks: [Trunk],
+  hours: read BusyHours,
   steps: [Size],  // how many modules to move at a time on each trunk
   pub readonly order: Order,
-  hours: List<Hour>,
+  estimates: List<Estimate>,  // one for each hour
 }
 
-// The estimate for one hour, with a figure for each trunk.
-type Hour {
+// The figures of one hour, for each trunk.
+type Estimate {
   network: read Network,
   loads: List<ByClass>,
   blocking: List<ByClass>,
@@ -35,11 +35,11 @@ pub fn Sketch.new(
   from hours, steps
 
   estimates =
-    List.filled_by(blocking.size, at => Hour(hours.networks[at], steps, order, blocking[at]))
-  Sketch { trunks: hours.trunks, steps, order, hours: estimates }
+    List.filled_by(blocking.size, at => Estimate(hours.networks[at], steps, order, blocking[at]))
+  Sketch { hours, steps, order, estimates }
 }
 
-fn Hour.new(network: Network, steps: [Size], order: [Size], blocking: [ByClass]) -> Hour {
+fn Estimate.new(network: Network, steps: [Size], order: [Size], blocking: [ByClass]) -> Estimate {
   from network
 
   loads = List.filled_by(order.size, trunk => fixed_point.offered_load(network, blocking, trunk))
@@ -51,39 +51,43 @@ fn Hour.new(network: Network, steps: [Size], order: [Size], blocking: [ByClass])
     )
   })
 
-  Hour { network, loads, blocking, blocking_if_grown }
+  Estimate { network, loads, blocking, blocking_if_grown }
 }
 
 fn Sketch.resize(edit self, trunk: Size, modules: Size) {
   @order[trunk] = modules
   grown = @grown(trunk)
-  for edit hour in @hours {
-    hour.blocking[trunk] = hour.blocking_with(trunk, modules)
-    hour.blocking_if_grown[trunk] = hour.blocking_with(trunk, grown)
+  for edit estimate in @estimates {
+    estimate.blocking[trunk] = estimate.blocking_with(trunk, modules)
+    estimate.blocking_if_grown[trunk] = estimate.blocking_with(trunk, grown)
   }
 }
 
-fn Hour.blocking_with(self, trunk: Size, modules: Size) -> ByClass {
+fn Estimate.blocking_with(self, trunk: Size, modules: Size) -> ByClass {
   @network.blocking_with(trunk, modules, @loads[trunk])
 }
 
-fn Sketch.grown(self, trunk: Size) -> Size { @trunks[trunk].step_up(@order[trunk], @steps[trunk]) }
-
-fn Sketch.is_full(self, trunk: Size) -> Bool { not @trunks[trunk].has_room_for(@order[trunk] + 1) }
-
-fn Sketch.step_cost(self, trunk: Size) -> i128 {
-  @trunks[trunk].cost_of(@grown(trunk) - @order[trunk])
+fn Sketch.grown(self, trunk: Size) -> Size {
+  @hours.trunks[trunk].step_up(@order[trunk], @steps[trunk])
 }
 
-fn Hour.misses(self, route: Size) -> Bool {
+fn Sketch.is_full(self, trunk: Size) -> Bool {
+  not @hours.trunks[trunk].has_room_for(@order[trunk] + 1)
+}
+
+fn Sketch.step_cost(self, trunk: Size) -> i128 {
+  @hours.trunks[trunk].cost_of(@grown(trunk) - @order[trunk])
+}
+
+fn Estimate.misses(self, route: Size) -> Bool {
   not plan.meets_target(@network.routes[route], @blocking)
 }
 
 pub fn Sketch.all_misses(self) -> List<Miss> {
   var missing = List<Miss>()
-  for at, hour in @hours {
-    for route in 0..hour.network.routes.size {
-      if hour.misses(route) { missing.push(Miss { hour: at, route }) }
+  for hour, estimate in @estimates {
+    for route in 0..estimate.network.routes.size {
+      if estimate.misses(route) { missing.push(Miss { hour, route }) }
     }
   }
 
@@ -91,14 +95,16 @@ pub fn Sketch.all_misses(self) -> List<Miss> {
 }
 
 pub fn Sketch.total_shortfall(self) -> F64 {
-  @hours.sum(hour => hour.network.routes.sum(route => shortfall(route, hour.blocking)))
+  @estimates.sum(
+    estimate => estimate.network.routes.sum(route => shortfall(route, estimate.blocking))
+  )
 }
 
 fn Sketch.misses_over(self, trunk: Size) -> List<Miss> {
   var missing = List<Miss>()
-  for at, hour in @hours {
-    for route in hour.network.routes_over[trunk] {
-      if hour.misses(route) { missing.push(Miss { hour: at, route }) }
+  for hour, estimate in @estimates {
+    for route in estimate.network.routes_over[trunk] {
+      if estimate.misses(route) { missing.push(Miss { hour, route }) }
     }
   }
 
@@ -114,31 +120,31 @@ pub fn Sketch.add_for(edit self, take missing: List<Miss>, except: Size? = none)
     trunk =
       @best_buy(missing, except) else panic("a route that misses its target is blocked somewhere")
     @resize(trunk, @grown(trunk))
-    missing.retain(miss => @hours[miss.hour].misses(miss.route))
+    missing.retain(miss => @estimates[miss.hour].misses(miss.route))
     if @is_full(trunk) { missing.retain(miss => @has_room_for(miss, except)) }
   }
 }
 
 // Whether the route would meet its target if the trunks that can still grow blocked nothing.
 fn Sketch.has_room_for(self, miss: Miss, except: Size?) -> Bool {
-  hour = @hours[miss.hour]
-  route = hour.network.routes[miss.route]
+  estimate = @estimates[miss.hour]
+  route = estimate.network.routes[miss.route]
   fixed = route.via.filter(trunk => except == trunk or @is_full(trunk))
-  fixed.is_empty() or plan.meets_target(Route { ..route, via: fixed }, hour.blocking)
+  fixed.is_empty() or plan.meets_target(Route { ..route, via: fixed }, estimate.blocking)
 }
 
 // The trunk where one more step does most for the missing routes of all hours, for each krona.
 fn Sketch.best_buy(edit self, missing: [Miss], except: Size?) -> Size? {
   var gains = Map<Size, F64>()
   for miss in missing {
-    edit hour = @hours[miss.hour]
-    route = hour.network.routes[miss.route]
-    before = shortfall(route, hour.blocking)
+    edit estimate = @estimates[miss.hour]
+    route = estimate.network.routes[miss.route]
+    before = shortfall(route, estimate.blocking)
     for trunk in route.via {
-      if except == trunk or hour.blocking[trunk].get(route.class) == 0.0 { continue }
-      current = replace(edit hour.blocking[trunk], hour.blocking_if_grown[trunk])
-      gains.get_or_insert(trunk, 0.0) += before - shortfall(route, hour.blocking)
-      hour.blocking[trunk] = current
+      if except == trunk or estimate.blocking[trunk].get(route.class) == 0.0 { continue }
+      current = replace(edit estimate.blocking[trunk], estimate.blocking_if_grown[trunk])
+      gains.get_or_insert(trunk, 0.0) += before - shortfall(route, estimate.blocking)
+      estimate.blocking[trunk] = current
     }
   }
 
@@ -147,7 +153,10 @@ fn Sketch.best_buy(edit self, missing: [Miss], except: Size?) -> Size? {
   // One step may gain nothing measurable on a swamped trunk, so a tie goes to the most blocked.
   gains.entry_list()
     .max_by(gain => {
-      (gain.value / F64(@step_cost(gain.key)), @hours.sum(hour => hour.blocking[gain.key].ordinary))
+      (
+        gain.value / F64(@step_cost(gain.key)),
+        @estimates.sum(estimate => estimate.blocking[gain.key].ordinary),
+      )
     })?.key
 }
 
@@ -165,26 +174,23 @@ pub fn Sketch.exchange_around(edit self, trunk: Size) {
   if other.cost() < @cost() { self = other }
 }
 
-// A route goes over the same trunks in every hour.
-fn Sketch.layout(self) -> read Network { @hours[0].network }
-
-fn Sketch.cost(self) -> i128 { plan.cost_of(@trunks, @order) }
+fn Sketch.cost(self) -> i128 { plan.cost_of(@hours.trunks, @order) }
 
 // Returns none if the trunk would block too much for its neighbors to make up for.
 fn Sketch.with_step_less(take self, trunk: Size) -> Sketch? {
   before = copy @order
   @resize(trunk, try Size.of(@order[trunk] - @steps[trunk]))
-  if not @hours.all(hour => hour.is_enough_alone(trunk)) { return none }
+  if not @estimates.all(estimate => estimate.is_enough_alone(trunk)) { return none }
 
   @add_for(@misses_over(trunk), except: trunk)
   if not @misses_over(trunk).is_empty() { return none }
 
-  @trim_around(@layout().trunk_positions().filter(at => @order[at] > before[at]))
+  @trim_around(@hours.trunk_positions().filter(at => @order[at] > before[at]))
   self
 }
 
 // Whether the routes over a trunk would meet their targets if no other trunk blocked anything.
-fn Hour.is_enough_alone(self, trunk: Size) -> Bool {
+fn Estimate.is_enough_alone(self, trunk: Size) -> Bool {
   @network.routes_over[trunk].all(at => {
     route = @network.routes[at]
     @blocking[trunk].get(route.class) <= route.allowed_blocking()
@@ -199,7 +205,7 @@ fn Sketch.with_step_more(take self, trunk: Size) -> Sketch {
 
 // Takes what can be spared off the other trunks that share a route with one that has grown.
 fn Sketch.trim_around(edit self, grown: [Size]) {
-  for trunk in dearest_first(@trunks, @steps, @layout().neighbors(grown)) {
+  for trunk in dearest_first(@hours.trunks, @steps, @hours.neighbors(grown)) {
     for _ in 0..max_moves {
       if not @can_spare_step(trunk) { break }
       @resize(trunk, @order[trunk] - @steps[trunk])
@@ -209,14 +215,14 @@ fn Sketch.trim_around(edit self, grown: [Size]) {
 
 fn Sketch.can_spare_step(edit self, trunk: Size) -> Bool {
   fewer = Size.of(@order[trunk] - @steps[trunk]) else return false
-  for edit hour in @hours {
-    if not hour.can_do_with(trunk, fewer) { return false }
+  for edit estimate in @estimates {
+    if not estimate.can_do_with(trunk, fewer) { return false }
   }
 
   true
 }
 
-fn Hour.can_do_with(edit self, trunk: Size, fewer: Size) -> Bool {
+fn Estimate.can_do_with(edit self, trunk: Size, fewer: Size) -> Bool {
   if_shrunk = @blocking_with(trunk, fewer)
   current = replace(edit @blocking[trunk], if_shrunk)
   is_enough = not @network.routes_over[trunk].any(route => @misses(route))
