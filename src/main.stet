@@ -9,7 +9,7 @@ import ./busy_hours { BusyHours }
 import ./exhaustive
 import ./fixed_point { Solution, default_iterations }
 import ./input
-import ./needs
+import ./needs { NeededFor }
 import ./plan
 import ./report
 import ./search { Found, NoRoom, NotConverged }
@@ -68,7 +68,7 @@ fn no_room_reason(hours: BusyHours, no_room: NoRoom, limit: Iterations) -> Text 
   "the search reached max with route {route.name} still over its target{when}. {outlook}"
 }
 
-fn print_report(found: Found, today: [Solution], needed_for: [List<Size>]) fails io.Error {
+fn print_report(found: Found, today: [Solution], needed_for: NeededFor?) fails io.Error {
   proved require report.are_for_today(found.plan, today)
 
   claim if succeeds {
@@ -101,10 +101,15 @@ fn main() -> u8 {
     }
   }
 
-  // `Needed for` has exactly the hours that need a trunk's last module, and is never empty.
-  claim before print_report(shown, _, listed) {
-    not shown.plan.hours.are_named() or any search.find_plan(_, allowed, _) returned _ {
-      needs.are_exact(shown.plan, allowed, listed)
+  // `Needed for` is shown just if the hours are named. It has exactly the hours that need a trunk's
+  // last module, and is never empty.
+  claim before print_report(shown, _, needing) {
+    (needing is not none) == shown.plan.hours.are_named()
+  }
+
+  claim before print_report(shown, _, needing) {
+    needing is none or any search.find_plan(_, allowed, _) returned _ {
+      needing is some(listed) and needs.are_exact(shown.plan, allowed, listed)
     }
   }
 
@@ -136,7 +141,7 @@ fn main() -> u8 {
   }
 
   today = hours.networks.map(network => fixed_point.solve(network, network.installed(), limit))
-  needed_for = if hours.are_named() { needs.by_trunk(found.plan, limit) } else { [] }
+  needed_for = if hours.are_named() { needs.by_trunk(found.plan, limit) } else { none }
   print_report(found, today, needed_for) catch e {
     return stop(:lost_output, "the output is incomplete: {e}")
   }

@@ -7,7 +7,9 @@ import ./network { Network }
 import ./plan { Order, Plan, Trial }
 
 // For each trunk, the positions of those hours, in the order declared.
-pub fn by_trunk(accepted: JointPlan, max_iterations: Size) -> List<List<Size>> {
+pub type NeededFor = List<List<Size>>
+
+pub fn by_trunk(accepted: JointPlan, max_iterations: Size) -> NeededFor {
   claim are_exact(accepted, max_iterations, result)
 
   memos = parallel.map(accepted.plans, planned => Memo(planned.network, planned.circuits))

@@ -214,5 +214,3 @@ pub fn cost_of(trunks: [Trunk], order: [Size]) -> i128 {
   for at, modules in order { total += trunks[at].cost_of(modules) }
   total
 }
-
-pub fn Plan.cost(self) -> i128 { cost_of(@network.trunks, @order) }

@@ -19,7 +19,7 @@ test "each route is held to its own target" {
   expect accept(network, [0], 10) fails :misses_target
 
   plan = accept(network, [1], 10)
-  expect plan.circuits == [3] and plan.cost() == 1050
+  expect plan.circuits == [3] and cost_of(network.trunks, plan.order) == 1050
   expect (plan.blocking[0].ordinary - 0.0625).abs() < 1e-15
 }
 
@@ -30,7 +30,7 @@ test "an order that meets every target is still rejected until it converges" {
     route r via=a,b traffic=1 target=100%
     """)
   expect accept(network, [0, 0], 2) fails :not_converged
-  expect accept(network, [0, 0], 100).cost() == 0
+  expect accept(network, [0, 0], 100).order == [0, 0]
 }
 
 test "a trunk that is all reserved carries priority calls and no others" {
@@ -38,5 +38,5 @@ test "a trunk that is all reserved carries priority calls and no others" {
   ordinary = samples.network_of(text)
   priority = samples.network_of("{text} class=priority")
   expect accept(ordinary, [0], 10) fails :misses_target
-  expect accept(priority, [0], 10).cost() == 0
+  expect accept(priority, [0], 10).order == [0]
 }

@@ -3,17 +3,18 @@ import unicode
 import ./busy_hours { BusyHours }
 import ./fixed_point { Solution }
 import ./joint { JointPlan }
+import ./needs { NeededFor }
 import ./network { Network, Percent, Route }
 import ./plan { Plan }
 import ./textbook
 
-// `today` has each hour's solution for the installed circuits alone. `needed_for` has the hours
-// that need each trunk, and is only read if the hours are named.
+// `today` has each hour's solution for the installed circuits alone. The order list has a column
+// for `needed_for` if there is one.
 pub fn text(
   accepted: JointPlan,
   is_cheapest: Bool,
   today: [Solution],
-  needed_for: [List<Size>],
+  needed_for: NeededFor?,
 ) -> Text {
   proved require are_for_today(accepted, today)
 
@@ -44,7 +45,7 @@ pub spec fn is_for_today(network: Network, today: Solution) -> Bool {
   not today.has_converged or textbook.is_solution(network, installed, today.blocking)
 }
 
-fn order_list(accepted: JointPlan, needed_for: [List<Size>]) -> Text {
+fn order_list(accepted: JointPlan, needed_for: NeededFor?) -> Text {
   if accepted.order.all(modules => modules == 0) {
     return "Nothing to order: the installed circuits are enough.\n"
   }
@@ -59,7 +60,7 @@ fn order_list(accepted: JointPlan, needed_for: [List<Size>]) -> Text {
   ])
 }
 
-fn order_rows(accepted: JointPlan, needed_for: [List<Size>]) -> List<List<Text>> {
+fn order_rows(accepted: JointPlan, needed_for: NeededFor?) -> List<List<Text>> {
   // Every module of the plan is on the list, and the total is what they cost.
   claim every at, modules in accepted.order {
     if modules > 0 { result.has(order_row(accepted, needed_for, at)) }
@@ -69,7 +70,7 @@ fn order_rows(accepted: JointPlan, needed_for: [List<Size>]) -> List<List<Text>>
   claim result[result.size - 1][4] == kronor(plan.exact_cost(accepted.hours.trunks, accepted.order))
 
   var heading: List<Text> = ["Order for", "Modules", "Circuits", "SEK each", "SEK"]
-  if accepted.hours.are_named() { heading.push("Needed for") }
+  if needed_for is not none { heading.push("Needed for") }
 
   var rows: List<List<Text>> = [heading]
   for at, modules in accepted.order {
@@ -80,19 +81,19 @@ fn order_rows(accepted: JointPlan, needed_for: [List<Size>]) -> List<List<Text>>
   rows
 }
 
-fn order_row(accepted: JointPlan, needed_for: [List<Size>], at: Size) -> List<Text> {
+fn order_row(accepted: JointPlan, needed_for: NeededFor?, at: Size) -> List<Text> {
   require at < accepted.order.size
 
   // What is ordered is what the plan has beyond the installed circuits.
   spec ordered = accepted.hours.trunks[at]
-  claim result.size == if accepted.hours.are_named() { 6 } else { 5 }
+  claim result.size == if needed_for is not none { 6 } else { 5 }
   claim result[0] == ordered.name and result[1] == "{accepted.order[at]}"
   claim every planned in accepted.plans {
     result[2].bytes == signed_decimal(planned.circuits[at] - ordered.installed)
   }
 
   claim result[4] == kronor(accepted.order[at] * ordered.price.units)
-  claim if accepted.hours.are_named() { result[5] == hour_names(accepted.hours, needed_for[at]) }
+  claim if needed_for is some(listed) { result[5] == hour_names(accepted.hours, listed[at]) }
 
   trunk = accepted.hours.trunks[at]
   modules = accepted.order[at]
@@ -103,7 +104,7 @@ fn order_row(accepted: JointPlan, needed_for: [List<Size>], at: Size) -> List<Te
     kronor(trunk.cost_of(1)),
     kronor(trunk.cost_of(modules)),
   ]
-  if accepted.hours.are_named() { row.push(hour_names(accepted.hours, needed_for[at])) }
+  if needed_for is some(listed) { row.push(hour_names(accepted.hours, listed[at])) }
   row
 }
 
