@@ -42,17 +42,9 @@ type Walk {
   }
   claim every method { identical(@hours, old @hours) }
 
-// Whether every order that would be accepted costs at least this much. That leaves out an order
-// with an idle module, which gives the same figures as a cheaper one without it.
-pub spec fn is_least_cost(hours: BusyHours, max_iterations: Size, cost: Int) -> Bool {
-  every rival: JointPlan {
-    if is_contender(hours, max_iterations, rival) {
-      plan.exact_cost(hours.trunks, rival.order) >= cost
-    }
-  }
-}
-
 // Whether no order would be accepted that is cheaper than `best`, or none at all if that's none.
+// That leaves out an order with an idle module, which gives the same figures as a cheaper one
+// without it.
 pub spec fn is_unbeaten(hours: BusyHours, max_iterations: Size, best: Order?) -> Bool {
   every rival: JointPlan {
     if is_contender(hours, max_iterations, rival) {

@@ -84,14 +84,6 @@ pub fn response(network: Network, circuits: [Size], blocking: [ByClass], trunk: 
 
 // Whether `blocking` solves every trunk's equation.
 pub fn is_fixed_point(network: Network, circuits: [Size], blocking: [ByClass]) -> Bool {
-  claim if result {
-    every trunk in 0..network.trunks.size {
-      due = response(network, circuits, blocking, trunk)
-      (blocking[trunk].ordinary - due.ordinary).abs() <= 1e-12
-        and (blocking[trunk].priority - due.priority).abs() <= 1e-12
-    }
-  }
-
   claim result == textbook.is_solution(network, circuits, blocking)
 
   if not blocking.all(trunk => trunk.are_chances()) { return false }
@@ -114,7 +106,6 @@ pub fn solve(network: Network, circuits: [Size], max_iterations: Size) -> Soluti
   claim never panics
   claim terminates
   claim result.blocking.size == network.trunks.size
-  claim if result.has_converged { is_fixed_point(network, circuits, result.blocking) }
   claim if result.has_converged { textbook.is_solution(network, circuits, result.blocking) }
 
   var blocking = List.filled(network.trunks.size, ByClass {})

@@ -10,7 +10,6 @@ import ./exhaustive
 import ./fixed_point { Solution, default_iterations }
 import ./input
 import ./needs { NeededFor }
-import ./plan
 import ./report
 import ./search { Found, NoRoom, NotConverged }
 
@@ -86,9 +85,9 @@ fn main() -> u8 {
 
   claim before print_report(shown, _, _) {
     any search.find_plan(_, allowed, _) returned _ {
-      cost = plan.exact_cost(shown.plan.hours.trunks, shown.plan.order)
       search.has_no_spare_module(shown.plan, allowed)
-        and (not shown.is_cheapest or exhaustive.is_least_cost(shown.plan.hours, allowed, cost))
+        and (not shown.is_cheapest
+          or exhaustive.is_unbeaten(shown.plan.hours, allowed, shown.plan.order))
     }
   }
 

@@ -31,7 +31,6 @@ pub type Plan {
   claim every at, trunk in @network.trunks { trunk.is_within_max(@circuits[at]) }
 
   // The calculation converged.
-  claim fixed_point.is_fixed_point(@network, @circuits, @blocking)
   claim textbook.is_solution(@network, @circuits, @blocking)
 
   // Every route meets its own target.
@@ -207,7 +206,6 @@ pub spec fn exact_cost(trunks: [Trunk], order: [Size]) -> Int {
 
 // The price of a whole order, in öre.
 pub fn cost_of(trunks: [Trunk], order: [Size]) -> i128 {
-  claim result == range_list(0, order.size).sum(at => order[at] * trunks[at].price.units)
   claim result == exact_cost(trunks, order)
 
   var total: i128 = 0

@@ -101,11 +101,7 @@ pub fn find_plan(hours: BusyHours, max_iterations: Size, effort: u32) -> Found {
   // The engineer is never told to buy a module that the plan would be accepted without.
   claim if succeeds { has_no_spare_module(result.plan, max_iterations) }
   claim if succeeds and result.is_cheapest {
-    exhaustive.is_least_cost(
-      hours,
-      max_iterations,
-      plan.exact_cost(hours.trunks, result.plan.order),
-    )
+    exhaustive.is_unbeaten(hours, max_iterations, result.plan.order)
   }
 
   if bounds.out_of_reach(hours) is some(miss) { fail NoRoom { miss, outlook: :ruled_out } }
