@@ -10,10 +10,11 @@ import ./textbook
 part proofs/bounds
 
 // Rounding and the fixed point's tolerance can put a figure slightly on the wrong side of its
-// bound, so each bound leaves this much room for every trunk of a route.
-const margin = 1e-11
+// bound, so each bound leaves this much room for every trunk of a route. It only makes the search
+// try more orders, and is no part of the margin by which a route may be over its target.
+const slack = 1e-11
 
-fn margin_for(route: Route) -> F64 { F64(route.via.size) * margin }
+fn slack_for(route: Route) -> F64 { F64(route.via.size) * slack }
 
 // The bounds are proved for any plan for the network, given that its trunks' blocking is monotone.
 pub spec fn apply_to(network: Network, rival: Plan) -> Bool {
@@ -61,7 +62,7 @@ fn least_load(network: Network, trunk: Size) -> ByClass {
 fn least_traffic(route: Route) -> F64 {
   if route.via.size == 1 { return route.traffic }
   kept = route.traffic * (1.0 - route.allowed_blocking())
-  max(kept - (route.traffic + 1.0) * margin_for(route), 0.0)
+  max(kept - (route.traffic + 1.0) * slack_for(route), 0.0)
 }
 
 // The traffic that a trunk is offered if no other trunk blocks anything.
@@ -134,7 +135,7 @@ pub fn best_case(network: Network, trunk: Size, modules: Size) -> ByClass {
   network.blocking_with(trunk, modules, least_load(network, trunk))
 }
 
-// The margin covers a best case that is this little above the real figure.
+// The slack covers a best case that is this little above the real figure.
 pub spec fn is_best_case(least: ByClass, real: ByClass) -> Bool {
   0.0 <= least.ordinary <= 1.0
     and least.ordinary <= real.ordinary + 5e-12
@@ -158,7 +159,7 @@ pub fn may_meet_target(route: Route, best_cases: [ByClass]) -> Bool {
     best_case_loses_less(route, best_cases, blocking)
   }
 
-  fixed_point.route_blocking(route, best_cases) <= route.allowed_blocking() + margin_for(route)
+  fixed_point.route_blocking(route, best_cases) <= route.allowed_blocking() + slack_for(route)
 }
 
 // A route whose trunks' ceilings rule out every order, however far the other trunks grow.
@@ -248,7 +249,7 @@ pub fn may_be_enough(network: Network, trunk: Size, modules: Size) -> Bool {
   blocking = best_case(network, trunk, modules)
   network.routes_over[trunk].all(at => {
     route = network.routes[at]
-    blocking.get(route.class) <= route.allowed_blocking() + margin_for(route)
+    blocking.get(route.class) <= route.allowed_blocking() + slack_for(route)
   })
 }
 

@@ -77,7 +77,7 @@ proof fn scaling_step(amount: F64, share: F64, left: F64, hops: Size, refusal: F
 proof fn kept_is_less(route: Route, share: F64, left: F64) {
   require route.via.size > 0, is_scaled(route.traffic, share, left, route.via.size)
   require 1.0 - share <= F64(route.target.units) / 1e8 + 1e-12 + F64(route.via.size + 2) * 2e-15
-  claim route.traffic * (1.0 - route.allowed_blocking()) - (route.traffic + 1.0) * margin_for(route)
+  claim route.traffic * (1.0 - route.allowed_blocking()) - (route.traffic + 1.0) * slack_for(route)
     <= left
 }
 
@@ -224,7 +224,7 @@ proof fn passing_step(best: F64, passing: F64, least: F64, real: F64, hops: Size
 proof fn best_case_loses_less(route: Route, least: List<ByClass>, real: List<ByClass>) {
   require are_best_cases(least, real), textbook.is_within_target(route, real)
   require every trunk in route.via { trunk < least.size }
-  claim fixed_point.route_blocking(route, least) <= route.allowed_blocking() + margin_for(route)
+  claim fixed_point.route_blocking(route, least) <= route.allowed_blocking() + slack_for(route)
 
   best_case_passes_more(route.via, route.class, least, real)
   prove textbook.are_chances(least)
@@ -297,7 +297,7 @@ proof fn best_case_is_enough(rival: Plan, trunk: Size, least: ByClass) {
   require trunk < rival.order.size, is_best_case(least, rival.blocking[trunk])
   claim every at in rival.network.routes_over[trunk] {
     route = rival.network.routes[at]
-    least.get(route.class) <= route.allowed_blocking() + margin_for(route)
+    least.get(route.class) <= route.allowed_blocking() + slack_for(route)
   } by {
     listed = rival.network.routes[at]
     prove listed.via.has(trunk) and textbook.is_within_target(listed, rival.blocking)
