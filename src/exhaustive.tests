@@ -1,6 +1,7 @@
 import ./fixed_point { default_iterations }
 import ./input
 import ./model
+import ./no_plan { NoRoom }
 import ./samples { UpTo3 }
 import ./search
 
@@ -249,7 +250,7 @@ test "with ceilings, the plan is the model's cheapest, or the model has none eit
     hours = samples.with_ceilings(unlimited, ceilings)
 
     expected = model_least_cost(hours, [], known.order.map(modules => Size(modules + 4)))
-    found = search.find_plan(hours, default_iterations, 100) catch search.NoRoom(failure) {
+    found = search.find_plan(hours, default_iterations, 100) catch NoRoom(failure) {
       expect failure.outlook == :ruled_out and expected is none
       refused += 1
       continue

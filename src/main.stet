@@ -10,8 +10,9 @@ import ./exhaustive
 import ./fixed_point { Solution, default_iterations }
 import ./input
 import ./needs { NeededFor }
+import ./no_plan { NoRoom, NotConverged }
 import ./report
-import ./search { Found, NoRoom, NotConverged }
+import ./search { Found }
 
 type Iterations = u32 where it >= 1
 

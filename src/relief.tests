@@ -1,7 +1,9 @@
+import ./bounds
 import ./fixed_point { default_iterations }
 import ./input
 import ./model
 import ./samples { UpTo30 }
+import ./search
 
 test "leaves a cheap trunk small, so that a full one isn't swamped" {
   hours = input.parse("""
@@ -35,7 +37,7 @@ test "stops holding back when its budget is spent" {
   hours = input.parse(narrow)
   least = bounds.least_order(hours)
   steps: List<Size> = [1, 1]
-  _ = search.add(hours, steps, [0, 5000], default_iterations) catch Stuck(stuck) {
+  _ = adding.add(hours, steps, [0, 5000], default_iterations) catch Stuck(stuck) {
     expect hold_back(
       hours,
       steps,

@@ -1,35 +1,18 @@
 // Looks for the cheapest order that is accepted.
 import parallel
+import ./adding { Stuck }
 import ./bounds
 import ./budget { Budget }
-import ./busy_hours { BusyHours, Miss }
+import ./busy_hours { BusyHours }
 import ./exhaustive
 import ./joint { JointPlan }
+import ./no_plan { NoRoom, NotConverged }
 import ./plan { Order, Trial }
 import ./relief
 import ./sketch { Sketch }
 
 // `is_cheapest` says that every cheaper order was ruled out.
 pub data Found { plan: JointPlan, is_cheapest: Bool }
-pub data NotConverged { hour: Size }
-
-// No order that fits was found to meet every target. `miss` is a route that ran out of room.
-pub data NoRoom { miss: Miss, outlook: Outlook }
-
-pub type Outlook =
-  | ruled_out  // no order would be accepted
-  | open       // not every order was ruled out
-  | unsolved   // the route only missed in a calculation that didn't converge
-
-// Adding came to an order whose full trunks alone keep these routes over their targets.
-// `has_converged` is for the hour of the first.
-pub data Stuck {
-  order: Order,
-  misses: List<Miss>,
-  shortfall: F64,
-  has_converged: Bool,
-  iterations: Int,  // that it took to get there, in all the hours
-}
 
 // How many trunks are tried for a step less, as long as any step is more than one module.
 const coarse_trims = 32
@@ -74,14 +57,6 @@ pub spec fn has_no_spare_module(found: JointPlan, max_iterations: Size) -> Bool 
   }
 }
 
-// Whether no hour ends with a route over its target, and `first` is the first not to converge.
-pub spec fn is_stalled(hours: BusyHours, order: Order, max_iterations: Size, first: Size) -> Bool {
-  first < hours.networks.size and every hour, network in hours.networks {
-    (hour != first and plan.ends_within_targets(network, order, max_iterations, true))
-      or (hour >= first and plan.ends_within_targets(network, order, max_iterations, false))
-  }
-}
-
 // `effort` limits the stages that look for a cheaper order, or for one that fits.
 pub fn find_plan(hours: BusyHours, max_iterations: Size, effort: u32) -> Found {
   claim if succeeds {
@@ -90,7 +65,9 @@ pub fn find_plan(hours: BusyHours, max_iterations: Size, effort: u32) -> Found {
 
   // No network is refused for any other reason than the one that the engineer is given.
   claim if fails NotConverged(failure) {
-    any order: Order { is_stalled(hours, order, max_iterations, failure.hour) }
+    any order: Order {
+      no_plan.is_stalled(hours, order, max_iterations, failure.hour)
+    }
   }
 
   claim if fails NoRoom(_) { hours.trunks.any(trunk => trunk.max_circuits is not none) }
@@ -108,8 +85,8 @@ pub fn find_plan(hours: BusyHours, max_iterations: Size, effort: u32) -> Found {
 
   least = bounds.least_order(hours)
   steps = first_steps(hours)
-  best = add(hours, steps, least, max_iterations) catch Stuck(stuck) {
-    relief.find_plan(hours, steps, least, stuck, max_iterations, effort)
+  best = adding.add(hours, steps, least, max_iterations) catch Stuck(stuck) {
+    plan_that_fits(hours, steps, least, stuck, max_iterations, effort)
   }
 
   var search = Search { hours, max_iterations, least, steps, best }
@@ -118,6 +95,56 @@ pub fn find_plan(hours: BusyHours, max_iterations: Size, effort: u32) -> Found {
   outcome = exhaustive.improve(hours, search.least, search.best.order, max_iterations, effort)
   if outcome.order is some(order) and search.adopt(order) { search.refine(allowance) }
   Found { plan: search.best, is_cheapest: outcome.is_cheapest }
+}
+
+// Adding got stuck on full trunks, but there may still be an order that fits.
+fn plan_that_fits(
+  hours: BusyHours,
+  steps: [Size],
+  least: Order,
+  stuck: Stuck,
+  max_iterations: Size,
+  effort: u32,
+) -> JointPlan {
+  from hours
+  require hours.has_ceiling()
+  proved require bounds.is_lower_bound(hours, least)
+
+  claim if succeeds {
+    identical(result.hours, hours) and result.is_solved_in(max_iterations)
+  }
+
+  claim if fails NotConverged(failure) {
+    any last: Order {
+      no_plan.is_stalled(hours, last, max_iterations, failure.hour)
+    }
+  }
+
+  claim if fails NoRoom(failure) {
+    failure.outlook != :ruled_out or exhaustive.is_unbeaten(hours, max_iterations, none)
+  }
+
+  allowance = Budget(:holding_back, effort)
+  relief.hold_back(hours, steps, least, stuck, max_iterations, allowance) catch Stuck(closest) {
+    walked = exhaustive.improve(hours, least, none, max_iterations, effort)
+    miss = closest.misses[0]
+    if walked.is_cheapest and walked.order is none { fail NoRoom { miss, outlook: :ruled_out } }
+
+    no_room = NoRoom { miss, outlook: if closest.has_converged { :open } else { :unsolved } }
+    order =
+      walked.order else order_without_ceilings(hours, max_iterations, effort) else fail no_room
+    joint.accept(hours, order, max_iterations) catch plan.Rejection(_) { fail no_room }
+  }
+}
+
+// The last thing to try, so that a plan is never lost to ceilings that it fits.
+fn order_without_ceilings(hours: BusyHours, max_iterations: Size, effort: u32) -> Order? {
+  unlimited = hours.without_ceilings()
+  found = find_plan(unlimited, max_iterations, effort) catch NotConverged(_) | NoRoom(_) {
+    return none
+  }
+
+  found.plan.order
 }
 
 // A step is one module, or about a 256th of the busiest hour's traffic if that's more, so that a
@@ -131,68 +158,6 @@ fn first_steps(hours: BusyHours) -> List<Size> {
     erlangs = peak.floor().to_int() else panic("each route's traffic fits in 32 bits")
     Size(1 + Size(erlangs) / 256 / hours.trunks[trunk].module_size)
   })
-}
-
-// Adds to the order until every route meets its target in every hour. More circuits on one trunk
-// let more traffic through to the others, so this may take several rounds. The trunk
-// `last_resort` only grows when no other can help.
-// Fails if it gets Stuck, or if some hour doesn't converge for the order that it ends with.
-pub fn add(
-  hours: BusyHours,
-  steps: [Size],
-  take order: Order,
-  max_iterations: Size,
-  last_resort: Size? = none,
-) -> JointPlan {
-  from hours
-  claim if succeeds {
-    identical(result.hours, hours) and result.is_solved_in(max_iterations)
-  }
-
-  claim if fails NotConverged(failure) {
-    any last: Order { is_stalled(hours, last, max_iterations, failure.hour) }
-  }
-
-  var iterations = 0
-  loop {
-    trials = hours.networks.map(network => Trial(network, order, max_iterations))
-    iterations += trials.sum(trial => trial.solution.iterations)
-    if trials.all(trial => trial.meets_targets) {
-      if trials.find_where(trial => not trial.solution.has_converged) is some(hour) {
-        fail NotConverged { hour }
-      }
-
-      return joint.accept(hours, order, max_iterations) catch plan.Rejection(_) {
-        panic("the same order was just solved, and met every target")
-      }
-    }
-
-    draft = sketch_additions(hours, steps, order, trials, last_resort)
-    if draft.order == order {
-      misses = draft.all_misses()
-      has_converged = trials[misses[0].hour].solution.has_converged
-      fail Stuck { order, misses, shortfall: draft.total_shortfall(), has_converged, iterations }
-    }
-
-    order = draft.order
-  }
-}
-
-// One round of adding. Overload converges slowly, but even an unfinished trial shows where to add.
-fn sketch_additions(
-  hours: BusyHours,
-  steps: [Size],
-  order: Order,
-  trials: [Trial],
-  last_resort: Size? = none,
-) -> Sketch {
-  from hours, steps
-
-  var draft = Sketch(hours, steps, order, trials.map(trial => trial.solution.blocking))
-  misses = draft.all_misses()
-  draft.add_for(misses, except: last_resort)
-  if draft.order == order { draft.add_for(misses) }
-  draft
 }
 
 // Exchanges and trims in ever smaller steps, until not even a single module can be trimmed. The
@@ -250,7 +215,7 @@ fn Search.completed(self, take order: Order, edit budget: Budget) -> Order? {
     budget.charge(@hours, order, trials.sum(trial => trial.solution.iterations))
     if trials.all(trial => trial.meets_targets) { return order }
 
-    draft = sketch_additions(@hours, @steps, order, trials)
+    draft = adding.sketch_additions(@hours, @steps, order, trials)
     if draft.order == order { return none }
     order = draft.order
   }

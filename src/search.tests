@@ -1,3 +1,4 @@
+import ./busy_hours { Miss }
 import ./fixed_point { default_iterations }
 import ./input
 import ./model
@@ -177,7 +178,7 @@ test "however soon the exchanges are cut off, no module is spare" (
   least = bounds.least_order(hours)
   steps = first_steps(hours)
   wasteful = List.filled_by(trunks, at => Size(least[at] + extra[at] % 1000))
-  best = add(hours, steps, wasteful, default_iterations)
+  best = adding.add(hours, steps, wasteful, default_iterations)
   var search = Search { hours, max_iterations: default_iterations, least, steps, best }
   search.refine(budget.of_work(each(0, 3000)))
   expect_none_accepted_with_less(search.best)
