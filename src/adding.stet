@@ -1,4 +1,5 @@
 // Adds modules to an order until every route meets its target in every hour.
+import ./budget { Budget }
 import ./busy_hours { BusyHours, Miss }
 import ./joint { JointPlan }
 import ./no_plan { NotConverged }
@@ -15,9 +16,7 @@ pub data Stuck {
   iterations: Int,  // that it took to get there, in all the hours
 }
 
-// Adds to the order until every route meets its target in every hour. More circuits on one trunk
-// let more traffic through to the others, so this may take several rounds. The trunk
-// `last_resort` only grows when no other can help.
+// The plan that adding leads to. The trunk `last_resort` only grows when no other can help.
 // Fails if it gets Stuck, or if some hour doesn't converge for the order that it ends with.
 pub fn add(
   hours: BusyHours,
@@ -37,19 +36,56 @@ pub fn add(
     }
   }
 
+  (last, trials) =
+    grow(hours, steps, order, last_resort, tried => solve_each_hour(hours, tried, max_iterations))
+  if trials.find_where(trial => not trial.solution.has_converged) is some(hour) {
+    fail NotConverged { hour }
+  }
+
+  joint.accept(hours, last, max_iterations) catch plan.Rejection(_) {
+    panic("the same order was just solved, and met every target")
+  }
+}
+
+data NotWorthIt {}
+
+// The order that adding leads to, unless it gets stuck, saves nothing on `cost_to_beat` or spends
+// the budget first. Its calculation may not have converged.
+pub fn add_if_cheaper(
+  hours: BusyHours,
+  steps: [Size],
+  take order: Order,
+  max_iterations: Size,
+  cost_to_beat: i128,
+  edit budget: Budget,
+) -> Order? {
+  (last, _) = grow(hours, steps, order, none, tried => {
+    if plan.cost_of(hours.trunks, tried) >= cost_to_beat or budget.is_spent() { fail NotWorthIt {} }
+    trials = solve_each_hour(hours, tried, max_iterations)
+    budget.charge(hours, tried, iterations_in(trials))
+    trials
+  }) catch Stuck(_) | NotWorthIt(_) {
+    return none
+  }
+
+  last
+}
+
+// Solves and adds in rounds, and returns the first order whose trials meet every target. On heavy
+// trunks that can take hundreds, since each one lets more traffic through to the other trunks.
+// Fails if it gets Stuck, or if `solve` fails.
+fn grow<E>(
+  hours: BusyHours,
+  steps: [Size],
+  take order: Order,
+  last_resort: Size?,
+  solve: fn(Order) -> List<Trial> fails E,
+) -> (Order, List<Trial>) {
   var iterations = 0
   loop {
-    trials = hours.networks.map(network => Trial(network, order, max_iterations))
-    iterations += trials.sum(trial => trial.solution.iterations)
-    if trials.all(trial => trial.meets_targets) {
-      if trials.find_where(trial => not trial.solution.has_converged) is some(hour) {
-        fail NotConverged { hour }
-      }
-
-      return joint.accept(hours, order, max_iterations) catch plan.Rejection(_) {
-        panic("the same order was just solved, and met every target")
-      }
-    }
+    trials = solve(order)
+    iterations += iterations_in(trials)
+    if trials.all(trial => trial.meets_targets) { return (order, trials) }
 
     draft = sketch_additions(hours, steps, order, trials, last_resort)
     if draft.order == order {
@@ -62,13 +98,19 @@ pub fn add(
   }
 }
 
+fn solve_each_hour(hours: BusyHours, order: Order, max_iterations: Size) -> List<Trial> {
+  hours.networks.map(network => Trial(network, order, max_iterations))
+}
+
+fn iterations_in(trials: [Trial]) -> Int { trials.sum(trial => trial.solution.iterations) }
+
 // One round of adding. Overload converges slowly, but even an unfinished trial shows where to add.
-pub fn sketch_additions(
+fn sketch_additions(
   hours: BusyHours,
   steps: [Size],
   order: Order,
   trials: [Trial],
-  last_resort: Size? = none,
+  last_resort: Size?,
 ) -> Sketch {
   from hours, steps
 

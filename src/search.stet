@@ -7,7 +7,7 @@ import ./busy_hours { BusyHours }
 import ./exhaustive
 import ./joint { JointPlan }
 import ./no_plan { NoRoom, NotConverged }
-import ./plan { Order, Trial }
+import ./plan { Order }
 import ./relief
 import ./sketch { Sketch }
 
@@ -199,28 +199,15 @@ fn Search.exchange(edit self, trunks: [Size], edit budget: Budget) -> Bool {
   var draft = Sketch(@hours, @steps, @best.order, @best.plans.map(hour => hour.blocking))
   for trunk in trunks { draft.exchange_around(trunk) }
   if draft.order == @best.order { return false }
-  if @completed(draft.order, edit budget) is some(order) and @adopt(order) { return true }
+
+  completed =
+    adding.add_if_cheaper(@hours, @steps, draft.order, @max_iterations, @best.cost(), edit budget)
+  if completed is some(order) and @adopt(order) { return true }
 
   if trunks.size == 1 { return false }
   half = trunks.size / 2
   has_improved = @exchange(trunks[..half], edit budget)
   @exchange(trunks[half..], edit budget) or has_improved
-}
-
-// The order with what it takes to meet every target, unless that doesn't fit or saves nothing.
-// On heavy trunks it can take hundreds of rounds, since each one lets more traffic through.
-fn Search.completed(self, take order: Order, edit budget: Budget) -> Order? {
-  while plan.cost_of(@hours.trunks, order) < @best.cost() and not budget.is_spent() {
-    trials = @hours.networks.map(network => Trial(network, order, @max_iterations))
-    budget.charge(@hours, order, trials.sum(trial => trial.solution.iterations))
-    if trials.all(trial => trial.meets_targets) { return order }
-
-    draft = adding.sketch_additions(@hours, @steps, order, trials)
-    if draft.order == order { return none }
-    order = draft.order
-  }
-
-  none
 }
 
 // Takes a step off each trunk that can spare it, the dearest first. Returns whether any could.
