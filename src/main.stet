@@ -13,6 +13,7 @@ import ./needs { NeededFor }
 import ./no_plan { NoRoom, NotConverged }
 import ./report
 import ./search { Found }
+import ./spare_modules { has_no_spare_module }
 
 type Iterations = u32 where it >= 1
 
@@ -86,7 +87,7 @@ fn main() -> u8 {
 
   claim before print_report(shown, _, _) {
     any search.find_plan(_, allowed, _) returned _ {
-      search.has_no_spare_module(shown.plan, allowed)
+      has_no_spare_module(shown.plan, allowed)
         and (not shown.is_cheapest
           or exhaustive.is_unbeaten(shown.plan.hours, allowed, shown.plan.order))
     }

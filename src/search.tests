@@ -2,6 +2,7 @@ import ./busy_hours { Miss }
 import ./fixed_point { default_iterations }
 import ./input
 import ./model
+import ./refining { expect_none_accepted_with_less }
 import ./samples { UpTo6 }
 
 // With no effort, so that the exhaustive stage can't make up for a fault in the others.
@@ -143,22 +144,6 @@ test "nor can one on a network of thirty trunks" {
   expect_no_spare_module(found)
 }
 
-test "nor can one on more heavy trunks than are trimmed in large steps" {
-  hours = samples.heavy_hours(0, coarse_trims + 8, 40)
-  expect first_steps(hours).count(step => step > 1) > coarse_trims
-  expect_none_accepted_with_less(find_plan(hours, default_iterations, 0).plan)
-}
-
-// The model is too slow for so many, so this asks `accept`, which doesn't use the bounds.
-fn expect_none_accepted_with_less(found: JointPlan) {
-  for trunk, modules in found.order {
-    if modules == 0 { continue }
-    var order = copy found.order
-    order[trunk] -= 1
-    expect joint.accept(found.hours, order, default_iterations) fails :misses_target
-  }
-}
-
 test "nor is any heavy network's plan accepted without one" (
   seed: u64,
   trunks: UpTo6,
@@ -166,22 +151,6 @@ test "nor is any heavy network's plan accepted without one" (
 ) {
   hours = samples.heavy_hours(seed, trunks + 2, routes + 2)
   expect_none_accepted_with_less(find_plan(hours, default_iterations, 0).plan)
-}
-
-test "however soon the exchanges are cut off, no module is spare" (
-  seed: u64,
-  trunks: UpTo6,
-  routes: UpTo6,
-  extra: [u16; 6],
-) {
-  hours = each(samples.random_hours(seed, trunks, routes), samples.heavy_hours(seed, trunks, 2))
-  least = bounds.least_order(hours)
-  steps = first_steps(hours)
-  wasteful = List.filled_by(trunks, at => Size(least[at] + extra[at] % 1000))
-  best = adding.add(hours, steps, wasteful, default_iterations)
-  var search = Search { hours, max_iterations: default_iterations, least, steps, best }
-  search.refine(budget.of_work(each(0, 3000)))
-  expect_none_accepted_with_less(search.best)
 }
 
 test "huge trunks are sized to the single circuit" {

@@ -3,8 +3,9 @@
 import ./busy_hours { BusyHours, Miss }
 import ./erlang { ByClass }
 import ./fixed_point
-import ./network { Network, Route, Trunk }
+import ./network { Network, Route }
 import ./plan { Order }
+import ./steps { dearest_first }
 
 // The most steps that are taken in a row. A larger change is left to another round or to coarser
 // steps, since on a huge trunk it could take a hundred thousand.
@@ -228,9 +229,4 @@ fn Estimate.can_do_with(edit self, trunk: Size, fewer: Size) -> Bool {
   is_enough = not @network.routes_over[trunk].any(route => @misses(route))
   @blocking[trunk] = current
   is_enough
-}
-
-// The trunks at these positions, by the price of a step.
-pub fn dearest_first(trunks: [Trunk], steps: [Size], positions: [Size]) -> List<Size> {
-  positions.sorted_by(at => -trunks[at].cost_of(steps[at]))
 }
