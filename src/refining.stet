@@ -48,7 +48,13 @@ pub fn Refiner.refine(edit self, allowance: Budget) {
 
   loop {
     var budget = allowance
-    while @exchange(@hours.trunk_positions(), edit budget) or @trim(budget) {}
+    loop {
+      if @exchange(@hours.trunk_positions(), edit budget) { continue }
+
+      // An exchange may make better use of a second spare step, while there's budget to try one.
+      if not @trim(if budget.is_spent() { :every_spare_step } else { :one_step }) { break }
+    }
+
     if not @shrink_steps() { return }
   }
 }

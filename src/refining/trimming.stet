@@ -3,9 +3,11 @@ part of refining
 // How many trunks are tried for a step less, as long as any step is more than one module.
 const coarse_trims = 32
 
-// Takes a step off each trunk that can spare it, the dearest first. Returns whether any could.
-// An exchange may make better use of a second step, so that is left until their budget is spent.
-fn Refiner.trim(edit self, budget: Budget) -> Bool {
+type Amount = one_step | every_spare_step
+
+// Takes this much off each trunk that can spare a step, the dearest first. Returns whether any
+// could.
+fn Refiner.trim(edit self, amount: Amount) -> Bool {
   claim if not result and @steps.all(step => step == 1) {
     has_no_spare_module(@best, @max_iterations)
   }
@@ -21,7 +23,7 @@ fn Refiner.trim(edit self, budget: Budget) -> Bool {
 
   // Two trunks may each be able to spare a step when they can't both, so solve them again.
   for trunk in dearest {
-    if can_spare[trunk] and @take_off(trunk, @steps[trunk]) and budget.is_spent() {
+    if can_spare[trunk] and @take_off(trunk, @steps[trunk]) and amount == :every_spare_step {
       @take_off_the_rest(trunk)
     }
   }
