@@ -27,6 +27,20 @@ test "doesn't call an order the cheapest if it ran out of effort, or couldn't so
   expect not improve(lenient, [0, 0, 0], [0, 1, 0], 1, 1).is_cheapest
 }
 
+test "a cheaper order that can't be solved in one hour is ruled out only if another misses" {
+  // As installed, this takes over ten iterations.
+  slow = pair.replace("traffic=20 target=1%", "traffic=40 target=100%")
+
+  // This takes fewer. It's over its target by too little for the bounds to tell.
+  missing = pair.replace("traffic=20 target=1%", "traffic=20 target=1.55%")
+  for (other, is_cheapest) in [(missing, true), (pair.replace("traffic=20", "traffic=0"), false)] {
+    var files: List<Text> = [slow]
+    files.insert(each(0, 1), other)
+    hours = samples.hours_of(files)
+    expect improve(hours, [0, 0, 0], [0, 0, 1], 10, 1).is_cheapest == is_cheapest
+  }
+}
+
 test "with no order to start from, finds the cheapest that fits or rules them all out" {
   roomy = samples.with_ceilings(input.parse(pair), [60, none, 59])
   expect improve(roomy, [0, 0, 0], none, 100, 1) == Outcome { order: [1, 0, 0], is_cheapest: true }
@@ -36,18 +50,43 @@ test "with no order to start from, finds the cheapest that fits or rules them al
   expect improve(full, [0, 0, 0], none, 100, 0) == Outcome { order: none, is_cheapest: false }
 }
 
-// Whether the model accepts an order that begins with `chosen` and adds less than `budget` öre.
-fn model_has_order(hours: BusyHours, chosen: List<Size>, budget: i128) -> Bool {
-  if chosen.size == hours.trunks.size { return model.worst_excess(hours, chosen) < -1e-10 }
-
-  var modules: Size = 0, left = budget
-  while left > 0 {
-    if model_has_order(hours, chosen + [modules], left) { return true }
-    modules += 1
-    left -= hours.trunks[chosen.size].price.units
+// Every order that `is_in_range`. That is asked of an order's beginnings too, and once it's false
+// it has to stay so with more modules.
+fn all_orders(hours: BusyHours, is_in_range: fn(Order) -> Bool) -> List<Order> {
+  var orders: List<Order> = [[]]
+  for trunk in 0..hours.trunks.size {
+    for beginning in replace(edit orders, []) {
+      var order = beginning + [0]
+      while is_in_range(order) {
+        orders.push(order)
+        order[trunk] += 1
+      }
+    }
   }
 
-  false
+  orders
+}
+
+// The least that any of the orders costs, of those that the judge passes.
+fn least_cost(hours: BusyHours, orders: [Order], passes: fn(Order) -> Bool) -> i128? {
+  orders.filter(passes).map(order => plan.cost_of(hours.trunks, order)).min()
+}
+
+fn orders_up_to(hours: BusyHours, cost: i128) -> List<Order> {
+  all_orders(hours, order => plan.cost_of(hours.trunks, order) <= cost)
+}
+
+// This judge is the model, which has to be clear of its own error.
+fn least_by_model(hours: BusyHours, up_to: i128) -> i128? {
+  least_cost(hours, orders_up_to(hours, up_to), order => model.worst_excess(hours, order) < -1e-10)
+}
+
+// This one is `accept`, which is quicker, and uses none of the bounds.
+fn least_accepted(hours: BusyHours, up_to: i128) -> i128? {
+  least_cost(hours, orders_up_to(hours, up_to), order => {
+    _ = joint.accept(hours, order, default_iterations) catch plan.Rejection(_) { return false }
+    true
+  })
 }
 
 test "trying every cheaper order on the model finds none" (
@@ -58,7 +97,7 @@ test "trying every cheaper order on the model finds none" (
   hours = samples.coarse_hours(seed, trunks, routes + 1)
   found = search.find_plan(hours, default_iterations, 100)
   expect found.is_cheapest
-  expect not model_has_order(hours, [], found.plan.cost())
+  expect least_by_model(hours, found.plan.cost() - 1) is none
 }
 
 // Only the exhaustive stage finds its cheapest order.
@@ -76,8 +115,7 @@ test "the plan takes up a saving that adding, exchanging and trimming missed" {
   found = search.find_plan(hours, default_iterations, 100)
   expect found.is_cheapest
     and found.plan.cost() < search.find_plan(hours, default_iterations, 0).plan.cost()
-  expect not model_has_order(hours, [], found.plan.cost())
-  expect model_has_order(hours, [], found.plan.cost() + 1)
+  expect least_by_model(hours, found.plan.cost()) == found.plan.cost()
 }
 
 // Rounding puts `tie` a last digit above its target, or above its margin, at its own traffic. With
@@ -99,40 +137,32 @@ test "a route that is on its target only by rounding doesn't hide a cheaper orde
   expect found.is_cheapest and found.plan.cost() == 3800
 }
 
-// The least that an acceptable order costs, if it begins with `chosen` and that's below `limit`. It
-// asks `accept` about every order, and so uses none of the bounds.
-fn least_cost(hours: BusyHours, chosen: List<Size>, limit: i128) -> i128 {
-  if chosen.size == hours.trunks.size {
-    return (joint.accept(hours, chosen, default_iterations) catch plan.Rejection(_) {
-      return limit
-    }).cost()
-  }
+// Both the search and, from a poor start, the exhaustive stage by itself have to find the cheapest.
+fn expect_cheapest_is_found(hours: BusyHours) {
+  found = search.find_plan(hours, default_iterations, 100)
+  expect found.is_cheapest
+  expect least_accepted(hours, found.plan.cost()) == found.plan.cost()
 
-  var least = limit, order = chosen + [0]
-  while plan.cost_of(hours.trunks, order) < least {
-    least = least_cost(hours, order, least)
-    order[chosen.size] += 1
-  }
-
-  least
-}
-
-fn cost_in(hours: BusyHours, outcome: Outcome) -> i128? {
-  outcome.order.map(order => plan.cost_of(hours.trunks, order))
+  poor = found.plan.order.map(modules => Size(modules + 1))
+  outcome = improve(hours, bounds.least_order(hours), poor, default_iterations, 100)
+  expect outcome.is_cheapest
+  expect outcome.order.map(order => plan.cost_of(hours.trunks, order)) == found.plan.cost()
 }
 
 test "trying every cheaper order finds none on five and six trunks" {
   set_time_limit(120s)
   seed = each(0..12)
-  hours = samples.coarse_hours(u64(seed), 5 + seed % 2, 4)
-  found = search.find_plan(hours, default_iterations, 100)
-  expect found.is_cheapest
-  expect least_cost(hours, [], found.plan.cost() + 1) == found.plan.cost()
+  expect_cheapest_is_found(samples.coarse_hours(u64(seed), 5 + seed % 2, 4))
+}
 
-  // From a poor start, the exhaustive stage has to find that order by itself.
-  poor = found.plan.order.map(modules => Size(modules + 1))
-  outcome = improve(hours, bounds.least_order(hours), poor, default_iterations, 100)
-  expect outcome.is_cheapest and cost_in(hours, outcome) == found.plan.cost()
+test "no cheaper order serves several hours" (
+  seed: u64,
+  trunks: UpTo3,
+  routes: UpTo3,
+  count: UpTo3,
+) {
+  file = samples.coarse_file(seed, trunks, routes + 1)
+  expect_cheapest_is_found(samples.hours_of(samples.variations(seed, file, count + 1)))
 }
 
 // Parts that share no route are independent, so the cheapest order is the cheapest for each part.
@@ -154,11 +184,8 @@ test "the cheapest order for 27 trunks is that of their nine separate parts" {
   var expected: i128 = 0
   for file in parts {
     hours = input.parse(file)
-    expected += least_cost(
-      hours,
-      [],
-      search.find_plan(hours, default_iterations, 0).plan.cost() + 1,
-    )
+    known = search.find_plan(hours, default_iterations, 0).plan
+    expected += least_accepted(hours, known.cost()) else panic("that plan's order is accepted")
   }
 
   whole = input.parse(parts.join(""))
@@ -184,49 +211,6 @@ test "on 26 connected trunks, moving modules from one to another never saves mon
   }
 }
 
-test "no cheaper order serves several hours" (
-  seed: u64,
-  trunks: UpTo3,
-  routes: UpTo3,
-  count: UpTo3,
-) {
-  file = samples.coarse_file(seed, trunks, routes + 1)
-  hours = samples.hours_of(samples.variations(seed, file, count + 1))
-  found = search.find_plan(hours, default_iterations, 100)
-  expect found.is_cheapest
-  expect least_cost(hours, [], found.plan.cost() + 1) == found.plan.cost()
-
-  poor = found.plan.order.map(modules => Size(modules + 1))
-  outcome = improve(hours, bounds.least_order(hours), poor, default_iterations, 100)
-  expect outcome.is_cheapest and cost_in(hours, outcome) == found.plan.cost()
-}
-
-test "a cheaper order that can't be solved in one hour is ruled out only if another misses" {
-  // As installed, this takes over ten iterations.
-  slow = pair.replace("traffic=20 target=1%", "traffic=40 target=100%")
-
-  // This takes fewer. It's over its target by too little for the bounds to tell.
-  missing = pair.replace("traffic=20 target=1%", "traffic=20 target=1.55%")
-  for (other, is_cheapest) in [(missing, true), (pair.replace("traffic=20", "traffic=0"), false)] {
-    var files: List<Text> = [slow]
-    files.insert(each(0, 1), other)
-    hours = samples.hours_of(files)
-    expect improve(hours, [0, 0, 0], [0, 0, 1], 10, 1).is_cheapest == is_cheapest
-  }
-}
-
-// What the cheapest order that fits costs by the model, with at most `most` modules on each trunk.
-fn model_least_cost(hours: BusyHours, chosen: List<Size>, most: [Size]) -> i128? {
-  if not model.fits(hours, chosen) { return none }
-  if chosen.size == most.size {
-    if model.worst_excess(hours, chosen) > 0.0 { return none }
-    return plan.cost_of(hours.trunks, chosen)
-  }
-
-  choices = List.filled_by(most[chosen.size] + 1, modules => chosen + [Size(modules)])
-  choices.filter_map(choice => model_least_cost(hours, choice, most)).min()
-}
-
 test "with ceilings, the plan is the model's cheapest, or the model has none either" {
   set_time_limit(120s)
   var dearer = 0, refused = 0
@@ -249,7 +233,11 @@ test "with ceilings, the plan is the model's cheapest, or the model has none eit
     ceilings[short] = u32(circuits[short] - 1)
     hours = samples.with_ceilings(unlimited, ceilings)
 
-    expected = model_least_cost(hours, [], known.order.map(modules => Size(modules + 4)))
+    fitting = all_orders(hours, order => {
+      model.fits(hours, order) and order[order.size - 1] <= known.order[order.size - 1] + 4
+    })
+
+    expected = least_cost(hours, fitting, order => model.worst_excess(hours, order) <= 0.0)
     found = search.find_plan(hours, default_iterations, 100) catch NoRoom(failure) {
       expect failure.outlook == :ruled_out and expected is none
       refused += 1
