@@ -2,74 +2,20 @@ import ./busy_hours { Miss }
 import ./fixed_point { default_iterations }
 import ./input
 import ./model
-import ./refining { expect_none_accepted_with_less }
 import ./samples { UpTo6 }
+import ./spare_modules { expect_none_spare_by_model }
 
 // With no effort, so that the exhaustive stage can't make up for a fault in the others.
-fn order_for(text: Str) -> Order {
+pub fn order_for(text: Str) -> Order {
   hours = input.parse(text)
   find_plan(hours, default_iterations, 0).plan.order
 }
 
+// One hour, with no ceilings.
+
 test "a network with room to spare needs no order" {
   expect order_for("trunk t installed=900 module=30 price=1\nroute r via=t traffic=5 target=1%")
     == [0]
-}
-
-// Circuits, the erlangs that reach them and the percentage that Erlang B then blocks, all exact.
-const exact_cases: List<(Int, F64, F64)> = [
-  (1, 0.25, 20.0),
-  (1, 0.28, 21.875),
-  (1, 0.6, 37.5),
-  (1, 1.0, 50.0),
-  (1, 1.5, 60.0),
-  (1, 4.0, 80.0),
-  (1, 9.0, 90.0),
-  (1, 19.0, 95.0),
-  (1, 99.0, 99.0),
-  (2, 1.0, 20.0),
-  (2, 2.0, 40.0),
-  (2, 4.5, 64.8),
-  (2, 6.0, 72.0),
-  (3, 1.0, 6.25),
-]
-
-// The cases in a row, with one route through them all. Each has a local route that makes up the
-// rest of its erlangs, and whose target is `short` millionths of a percent under its blocking.
-fn tied_file(cases: [(Int, F64, F64)], short: Int) -> Text {
-  var passing = 1.0, least_carried = F64.infinity(), file = ""
-  for (_, erlangs, percent) in cases {
-    passing *= 1.0 - percent / 100.0
-    least_carried = min(least_carried, erlangs * (1.0 - percent / 100.0))
-  }
-
-  through = (least_carried / passing * 0.999).floor()
-  for at, (circuits, erlangs, percent) in cases {
-    local = erlangs - through * passing / (1.0 - percent / 100.0)
-    target = (percent - F64(short) / 1e6).to_fixed(6)
-    file += "trunk t{at} installed={circuits} module=1 price=1\n"
-    file += "route r{at} via=t{at} traffic={local} target={target}%\n"
-  }
-
-  via = List.filled_by(cases.size, at => "t{at}").join(",")
-  file + "route through via={via} traffic={through} target=100%"
-}
-
-test "routes that are exactly on their targets meet them, on trunks that thin each other too" (
-  picks: [u8; 4],
-) {
-  cases = picks[..each(1..=4)].map(pick => exact_cases[Int(pick) % exact_cases.size])
-  nothing = List.filled(cases.size, Size(0))
-  expect order_for(tied_file(cases, 0)) == nothing
-  expect joint.accept(
-    input.parse(tied_file(cases, 1)),
-    nothing,
-    default_iterations,
-  ) fails :misses_target
-}
-
-test "so does one whose calculation takes most of the iterations" {
-  expect order_for(tied_file([(1, 999.0, 99.9), (1, 999.0, 99.9)], 0)) == [0, 0]
 }
 
 test "buys on the cheaper trunk when either would do" {
@@ -99,72 +45,6 @@ test "the model agrees that a plan meets every target" (seed: u64, trunks: UpTo6
     <= 1e-10
 }
 
-test "trims the cheap modules that a later, larger one made needless" {
-  expect order_for("""
-    trunk small installed=30 module=1 price=1
-    trunk b installed=30 module=30 price=100
-    trunk c installed=30 module=30 price=100
-    trunk d installed=30 module=30 price=500
-    route long via=small,b,c traffic=10 target=1%
-    route other via=b,c,d traffic=10 target=1%
-    route on_small via=small traffic=10 target=1%
-    route on_d via=d traffic=10 target=1%
-    """)
-    == [0, 1, 1, 0]
-}
-
-fn expect_no_spare_module(found: JointPlan) {
-  for trunk, modules in found.order {
-    if modules == 0 { continue }
-    var order = copy found.order
-    order[trunk] -= 1
-    expect model.worst_excess(found.hours, order) > 0.0
-  }
-}
-
-test "by the model, no module of a plan can be left out" (seed: u64, trunks: UpTo6, routes: UpTo6) {
-  hours = samples.random_hours(seed, trunks, routes)
-  expect_no_spare_module(find_plan(hours, default_iterations, each(0, 1)).plan)
-}
-
-test "nor can one where the search moves several modules at a time" {
-  seed = each(0..12)
-  hours = samples.heavy_hours(u64(seed), 2 + seed % 3, 3)
-  expect first_steps(hours).any(step => step > 1)
-
-  found = find_plan(hours, default_iterations, 0).plan
-  expect model.worst_excess(hours, found.order) <= 1e-10
-  expect_no_spare_module(found)
-}
-
-test "nor can one on a network of thirty trunks" {
-  hours = samples.random_hours(u64(each(0..4)), 30, 40)
-  found = find_plan(hours, default_iterations, 1).plan
-  expect model.worst_excess(hours, found.order) <= 1e-10
-  expect_no_spare_module(found)
-}
-
-test "nor is any heavy network's plan accepted without one" (
-  seed: u64,
-  trunks: UpTo6,
-  routes: UpTo6,
-) {
-  hours = samples.heavy_hours(seed, trunks + 2, routes + 2)
-  expect_none_accepted_with_less(find_plan(hours, default_iterations, 0).plan)
-}
-
-test "huge trunks are sized to the single circuit" {
-  hours = input.parse("""
-    trunk a installed=0 reserved=5 module=1 price=3
-    trunk b installed=0 module=1 price=2
-    route r via=a,b traffic=100000 target=1%
-    route s via=b traffic=50000 target=2%
-    """)
-  var order = copy find_plan(hours, default_iterations, 0).plan.order
-  order[each(0, 1)] -= 1
-  expect joint.accept(hours, order, default_iterations) fails :misses_target
-}
-
 test "a dear trunk beside a nearly free one gets no more than it needs alone" {
   alone = """
     trunk dear installed=0 module=1 price=1000000000
@@ -173,6 +53,8 @@ test "a dear trunk beside a nearly free one gets no more than it needs alone" {
     """
   expect order_for(alone.replace("via=dear", "via=dear,cheap"))[0] == order_for(alone)[0]
 }
+
+// Several hours.
 
 test "by the model, a plan serves every hour and has nothing spare" (
   seed: u64,
@@ -184,7 +66,7 @@ test "by the model, a plan serves every hour and has nothing spare" (
     samples.hours_of(samples.variations(seed, samples.random_file(seed, trunks, routes), count))
   found = find_plan(hours, default_iterations, each(0, 1)).plan
   expect model.worst_excess(hours, found.order) <= 1e-10
-  expect_no_spare_module(found)
+  expect_none_spare_by_model(found)
 }
 
 test "gives up with the first hour that doesn't converge" {
@@ -215,6 +97,8 @@ test "buys one module for both hours, where each alone would buy a cheaper one o
   hours = samples.hours_of([day, evening])
   expect find_plan(hours, default_iterations, 0).plan.order == [1, 0, 0]
 }
+
+// Ceilings.
 
 const pair = """
   trunk cheap installed=30 module=30 price=1
@@ -274,5 +158,5 @@ test "by the model, a plan with ceilings fits, meets its targets and has nothing
 
   expect model.fits(hours, found.plan.order)
   expect model.worst_excess(hours, found.plan.order) <= 1e-10
-  expect_no_spare_module(found.plan)
+  expect_none_spare_by_model(found.plan)
 }
