@@ -30,7 +30,7 @@ test "a huge trunk follows the expansion 1/B = sqrt(pi * n / 2) + 2/3" {
   expect (1.0 / erlang_b(4_000_000_000, 4e9) - 79267.2126).abs() < 1e-3
 }
 
-test "matches the model" (
+test "a trunk's blocking is the model's" (
   circuits: Circuits,
   reserved: Circuits,
   ordinary: Tenths,
@@ -57,7 +57,9 @@ test "reserved circuits never help ordinary calls" (
 }
 
 // The proof about the reserve leaves this case out.
-test "nor do they on a trunk of any size that priority calls alone would fill" (seed: u64) {
+test "reserved circuits never help ordinary calls on a trunk that priority calls alone would fill" (
+  seed: u64,
+) {
   var rng = random.new(seed)
   unreserved = 4e9.pow(rng.float()).to_int_clamped(1, 1 << 32)
   spread = F64(unreserved).sqrt()
@@ -103,7 +105,7 @@ test "more circuits or less traffic never block more, on every small trunk" {
   }
 }
 
-test "nor do they on a trunk of any size, down to the last digit of its traffic" (seed: u64) {
+test "more circuits or less traffic never block more, on any trunk and by any amount" (seed: u64) {
   var rng = random.new(seed)
   erlangs = 4e9.pow(rng.float())
   priority = erlangs * [0.0, 0.01, 0.5, 1.0][rng.below(4)]

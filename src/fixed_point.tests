@@ -37,7 +37,7 @@ test "a chance below 0 isn't a fixed point, however close it is" {
   expect not is_fixed_point(network, [10], [ByClass { priority: -1e-13 }])
 }
 
-test "matches the model" (seed: u64, trunks: UpTo6, routes: UpTo6) {
+test "each route's blocking is the model's" (seed: u64, trunks: UpTo6, routes: UpTo6) {
   network = samples.random_hours(seed, trunks, routes).networks[0]
   solution = solve(network, network.installed(), default_iterations)
   expect solution.has_converged

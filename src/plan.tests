@@ -97,6 +97,6 @@ test "routes that are exactly on their targets meet them, on trunks that thin ea
   ) fails :misses_target
 }
 
-test "so does one whose calculation takes most of the iterations" {
+test "a route exactly on its target meets it when its calculation takes most of the iterations" {
   expect order_for(tied_file([(1, 999.0, 99.9), (1, 999.0, 99.9)], 0)) == [0, 0]
 }

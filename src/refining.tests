@@ -4,7 +4,7 @@ import ./search
 import ./spare_modules { expect_none_spare_by_accept }
 import ./steps { first_steps }
 
-test "nor can one on more heavy trunks than are trimmed in large steps" {
+test "no module is spare on more heavy trunks than are trimmed in large steps" {
   hours = samples.heavy_hours(0, coarse_trims + 8, 40)
   expect first_steps(hours).count(step => step > 1) > coarse_trims
   expect_none_spare_by_accept(search.find_plan(hours, default_iterations, 0).plan)

@@ -50,7 +50,7 @@ test "by the model, no module of a plan can be left out" (seed: u64, trunks: UpT
   expect_none_spare_by_model(find_plan(hours, default_iterations, each(0, 1)).plan)
 }
 
-test "nor can one where the search moves several modules at a time" {
+test "no module is spare where the search moves several modules at a time" {
   seed = each(0..12)
   hours = samples.heavy_hours(u64(seed), 2 + seed % 3, 3)
   expect first_steps(hours).any(step => step > 1)
@@ -60,14 +60,14 @@ test "nor can one where the search moves several modules at a time" {
   expect_none_spare_by_model(found)
 }
 
-test "nor can one on a network of thirty trunks" {
+test "no module is spare on a network of thirty trunks" {
   hours = samples.random_hours(u64(each(0..4)), 30, 40)
   found = find_plan(hours, default_iterations, 1).plan
   expect model.worst_excess(hours, found.order) <= 1e-10
   expect_none_spare_by_model(found)
 }
 
-test "nor is any heavy network's plan accepted without one" (
+test "no heavy network's plan is accepted with a module fewer" (
   seed: u64,
   trunks: UpTo6,
   routes: UpTo6,

@@ -105,7 +105,7 @@ test "every printed figure is the model's" (seed: u64, trunks: UpTo6, routes: Up
   expect_true_report(samples.random_file(seed, trunks, routes + 2))
 }
 
-test "so are the figures where thinning and a reserve both show clearly" with scenarios {
+test "the printed figures are the model's where thinning and a reserve both show" with scenarios {
   expect_true_report("""
     trunk a installed=12 reserved=2 module=4 price=10.05
     trunk b installed=6 reserved=1 module=3 price=7.50
@@ -116,8 +116,12 @@ test "so are the figures where thinning and a reserve both show clearly" with sc
     """)
 }
 
-test "so are those of several hours" (seed: u64, trunks: UpTo6, routes: UpTo6, count: UpTo6)
-    with scenarios {
+test "the printed figures of several hours are the model's" (
+  seed: u64,
+  trunks: UpTo6,
+  routes: UpTo6,
+  count: UpTo6,
+) with scenarios {
   files = samples.variations(seed, samples.random_file(seed, trunks, routes), count)
   expect_true_report(samples.merged(seed, files))
 }

@@ -71,7 +71,7 @@ test "an hour that would be exactly on its target doesn't need the module" with 
   expect_report(file, report)
 }
 
-test "a route that is over its target by 1.6e-11 does need one" with scenarios {
+test "a route that is over its target by 1.6e-11 needs a module" with scenarios {
   file = """
     trunk t installed=1 module=1 price=1
     route r via=t traffic=1.5000000001 target=60%
