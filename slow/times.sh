@@ -3,7 +3,7 @@
 # gate doesn't run it. Run it from the project's top, after `stet build`.
 set -eu
 
-program=$PWD/tmp/main
+project=$PWD
 folder=$(mktemp -d)
 trap 'rm -r "$folder"' EXIT
 cd "$folder"
@@ -12,7 +12,7 @@ failed=0
 # Runs FILE for at most SECONDS, and leaves its exit code in $code and what it prints in FILE.out.
 run() {
   start=$(date +%s) code=0
-  timeout "$2" "$program" "$1" > "$1.out" 2>&1 || code=$?
+  timeout "$2" "$project/tmp/main" "$1" > "$1.out" 2>&1 || code=$?
   echo "$1: exit $code after $(($(date +%s) - start)) s, of $2"
 }
 
@@ -30,19 +30,7 @@ expect_plan_or_refusal() {
 }
 
 # The network of test/large.sh, with modules of MODULE circuits and SCALE times the traffic.
-national() {
-  awk -v module="$1" -v scale="$2" 'BEGIN {
-    for (t = 0; t < 500; t++)
-      printf "trunk t%d installed=%d reserved=%d module=%d price=%d\n",
-        t, t % 97, t % 4, module, 9000 + t * 77
-    for (r = 0; r < 5000; r++) {
-      via = "t" (r % 500)
-      for (hop = 1; hop <= r % 7 % 4; hop++) via = via ",t" ((r + hop * (1 + r % 101)) % 500)
-      printf "route r%d via=%s traffic=%d %s\n", r, via, (1 + r % 37) * scale,
-        r % 11 ? "target=1%" : "target=0.01% class=priority"
-    }
-  }'
-}
+national() { awk -v module="$1" -v scale="$2" -f "$project/test/national.awk"; }
 
 # 500 trunks, of which CORE are in the middle of every route, with a TARGET in percent.
 hub() {

@@ -3,152 +3,14 @@
 # and checks every printed figure against a solution that awk works out from the network file.
 set -eu
 
-awk 'BEGIN {
-  for (t = 0; t < 500; t++)
-    printf "trunk t%d installed=%d reserved=%d module=30 price=%d\n",
-      t, t % 97, t % 4, 9000 + t * 77
-  for (r = 0; r < 5000; r++) {
-    via = "t" (r % 500)
-    for (hop = 1; hop <= r % 7 % 4; hop++) via = via ",t" ((r + hop * (1 + r % 101)) % 500)
-    printf "route r%d via=%s traffic=%d %s\n", r, via, 1 + r % 37,
-      r % 11 ? "target=1%" : "target=0.01% class=priority"
-  }
-}' > network
+here=$(dirname "$0")
 
-# Checks the order list, and the tables of `hour`, which is empty if the file declares none.
-checker='
-  function abs(x) { return x < 0 ? -x : x }
-  function check(holds, what) { if (!holds) { print what; failed = 1 } }
+# Checks the order list in the file `report`, and its tables for HOUR, against the network in FILE.
+check_report() { LC_ALL=C awk -v hour="${2:-}" -f "$here/check_report.awk" "$1" report; }
 
-  # It may be off by half of its last digit. A NaN has no digit to begin with.
-  function check_figure(cell, figure, margin, what) {
-    check(cell ~ /^[0-9]/ && (figure "") ~ /^[0-9]/ && abs(cell - figure) < margin,
-      what " is " cell ", and not " figure)
-  }
-
-  # The chance that a call on route r gets through its trunks, apart from the one that is skipped.
-  function passing(r, skipped,    chance, hop, t) {
-    chance = 1
-    for (hop = hops[r]; hop > 0; hop--) {
-      t = via[4 * r + hop]
-      if (t != skipped) chance *= 1 - (is_priority[r] ? priority[t] : ordinary[t])
-    }
-    return chance
-  }
-
-  # Sets the traffic and blocking of trunk t from those of the others, by adding a state at a time.
-  function respond(t, circuits,    all, urgent, i, r, thinned, busy, weight, last, shut) {
-    for (i = users[t]; i > 0; i--) {
-      r = user[t, i]
-      thinned = traffic[r] * passing(r, t)
-      all += thinned
-      if (is_priority[r]) urgent += thinned
-    }
-    last = 1
-    shut = circuits <= reserved[t]
-    for (busy = 0; busy < circuits; busy++) {
-      weight = last * (busy < circuits - reserved[t] ? all : urgent) / (busy + 1)
-      last = weight / (1 + weight)
-      shut = busy + 1 < circuits - reserved[t] ? 0 : (shut + weight) / (1 + weight)
-    }
-    change += abs(ordinary[t] - shut) + abs(priority[t] - last)
-    erlangs[t] = all; ordinary[t] = shut; priority[t] = last
-  }
-
-  function solve(circuits,    t) {
-    do {
-      change = 0
-      for (t = 0; t < trunks; t++) respond(t, circuits[t])
-    } while (change > 1e-10)
-  }
-
-  function value(list,    items, i, item) {
-    for (i = split(list, items, ","); i > 0; i--)
-      if (split(items[i], item, ":") == 2 && item[1] == hour) return item[2]
-    return list
-  }
-
-  BEGIN { trunks = routes = 0 }
-
-  $1 == "hour" { next }
-  FILENAME != "report" {
-    split("", field)
-    for (i = 3; i <= NF; i++) { split($i, pair, "="); field[pair[1]] = value(pair[2]) }
-    if ($1 == "trunk") {
-      position[$2] = trunks
-      installed[trunks] = planned[trunks] = field["installed"] + 0
-      reserved[trunks] = field["reserved"] + 0
-      if ("max" in field) ceiling[trunks] = field["max"] + 0
-      price[trunks++] = field["price"] + 0
-      next
-    }
-    hops[routes] = split(field["via"], names, ",")
-    for (hop = 1; hop <= hops[routes]; hop++) {
-      t = via[4 * routes + hop] = position[names[hop]]
-      user[t, ++users[t]] = routes
-    }
-    traffic[routes] = field["traffic"] + 0
-    is_priority[routes] = field["class"] == "priority"
-    target[routes++] = field["target"]
-    next
-  }
-
-  NF == 0 { table = ""; next }
-  $1 == "Hour" { section = $2; next }
-  table == "" { table = $1; next }
-  $1 == "Total" { total = $2; next }
-  table == "Order" {
-    t = position[$1]
-    check($2 ~ /^[1-9][0-9]*$/ && $3 == 30 * $2 && $4 == price[t] && $5 == $2 * price[t], $0)
-    planned[t] += 30 * $2
-    is_needed[t] = index("," $6 ",", "," hour ",") > 0
-    cost += $2 * price[t]
-  }
-  section == hour && table == "Trunk" { trunk_row[trunk_rows++] = $0 }
-  section == hour && table == "Route" { route_row[route_rows++] = $0 }
-
-  END {
-    check(trunk_rows == 500 && route_rows == 5000, "rows are missing")
-    check(cost > 0 && total == cost, "the total is wrong")
-
-    solve(installed)
-    for (r = 0; r < routes; r++) today[r] = 100 * (1 - passing(r, -1))
-
-    solve(planned)
-    for (t = 0; t < trunks; t++) {
-      $0 = trunk_row[t]
-      check($1 == "t" t && $2 == installed[t] && $3 == planned[t] && $4 == reserved[t], $0)
-      check(!(t in ceiling) || planned[t] <= ceiling[t], $1 " is over its max")
-      check_figure($5, erlangs[t], 0.005001, $1 ": Erlangs")
-      check_figure($6, 100 * ordinary[t], 6e-7, $1 ": Ordinary")
-      check_figure($7, 100 * priority[t], 6e-7, $1 ": Priority")
-    }
-    for (r = 0; r < routes; r++) {
-      $0 = route_row[r]
-      check($1 == "r" r && $2 == (is_priority[r] ? "priority" : "ordinary"), $0)
-      check($3 == traffic[r] && $6 == target[r], $0)
-      check_figure($4, today[r], 6e-7, $1 ": Today")
-      check_figure($5, 100 * (1 - passing(r, -1)), 6e-7, $1 ": Planned")
-      check($5 + 0 <= $6 + 0, $1 " misses its target")
-    }
-
-    # The hour needs just the modules that are listed for it, and an unnamed hour needs them all.
-    # Each try takes a new solution, so this samples the trunks.
-    for (t = 0; t < trunks; t += 25) {
-      if (planned[t] == installed[t]) continue
-      planned[t] -= 30
-      solve(planned)
-      misses = 0
-      for (r = 0; r < routes; r++) misses += 100 * (1 - passing(r, -1)) > target[r] + 1e-10
-      check((misses > 0) == is_needed[t], "with less on t" t ", " misses " routes miss")
-      planned[t] += 30
-    }
-    exit failed
-  }
-'
-
+awk -v module=30 -v scale=1 -f "$here/national.awk" > network
 "$PROGRAM" network > report
-LC_ALL=C awk -v hour= "$checker" network report
+check_report network
 
 # Three trunks are left a circuit short of that plan, and every second one can get one module more.
 awk '
@@ -159,8 +21,9 @@ awk '
 ' report network > capped
 
 "$PROGRAM" capped > report
-LC_ALL=C awk -v hour= "$checker" capped report
+check_report capped
 
+# The day is that network's hour, and the evening has other reserves, traffic and targets.
 awk 'BEGIN { print "hour day\nhour evening" } {
   sub(/reserved=/, "&evening:" NR % 3 ",day:")
   sub(/traffic=/, "&evening:" NR % 41 ",day:")
@@ -169,4 +32,5 @@ awk 'BEGIN { print "hour day\nhour evening" } {
 }' network > hours
 
 "$PROGRAM" hours > report
-for hour in day evening; do LC_ALL=C awk -v hour=$hour "$checker" hours report; done
+check_report hours day
+check_report hours evening
