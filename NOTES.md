@@ -14,8 +14,6 @@
 8. A price is used just as I wrote it, with at most two decimals, or my file is refused.
 
 ## Other rules
-- A route is one fixed path, and a call that is blocked on it is lost.
-- If only today's circuits fail to converge, the plan stands, and that hour's Today shows `?`.
 - If the first order that meets every hour's targets doesn't converge in some hour, there's no plan,
   and the first such hour in the order declared is named. Nothing is bought just to converge.
 - Once there is a plan, a cheaper order whose calculation doesn't converge is passed over. The plan
